@@ -1,0 +1,146 @@
+// Reads the scripts that a producer pastes.
+//
+//     # Greetings                 begins a lesson
+//     Ana (slow, warm): Hola.     a voice, its delivery note and what it says
+//     Ana: pero | perro           a contrasting pair
+//     Luis (slow):                the voice and note for the bare rows below, up to the next lesson
+//     // Check this with Ana.     a remark, which nobody reads aloud
+import unicode
+import ./phrase { Phrase }
+
+pub table Problem | advice: Str {
+  no_voice        | "Say who reads this, as in “Ana: …”."
+  broken_note     | "Put one note in brackets before the colon, as in “Ana (slow): …”."
+  empty_word      | "Put a word on each side of the “|”."
+  same_word       | "A word can’t contrast with itself."
+}
+
+// A row that can't be understood is still a line of its lesson, so the cut list shows it as
+// missing.
+pub type Content = spoken(Phrase) | unreadable(text: Text, problem: Problem)
+
+pub data Lesson { number: Int, title: Text }
+
+// `row` counts the script's rows from 1. `label` is like "2.7" for the seventh line of the second
+// lesson. Each word of a pair is a line of its own, as in "2.7a" and "2.7b".
+pub data Line { row: Size, lesson: Lesson, key label: Text, content: Content }
+
+pub data Pair { first: Phrase, second: Phrase }
+
+pub data Script { lines: List<Line> = [], pairs: List<Pair> = [] }
+
+data Speaker { voice: Text, note: Text = "" }
+
+pub fn Line.phrase(self) -> Phrase? {
+  if @content is :spoken(phrase) { phrase } else { none }
+}
+
+// Every spoken line's phrase, with the repeats left in.
+pub fn Script.phrases(self) -> List<Phrase> { @lines.filter_map(line => line.phrase()) }
+
+pub fn parse(text: Str) -> Script {
+  var reader = Reader {}
+  for row in text.lines() { reader.read_row(unicode.trim(row)) }
+  reader.script
+}
+
+type Reader {
+  script: Script = Script {},
+  row: Size = 0,
+  lesson: Lesson = Lesson { number: 0, title: "" },
+  lines_in_lesson: Int = 0,
+  usual_speaker: Speaker? = none,
+}
+
+fn Reader.read_row(edit self, text: Str) {
+  @row += 1
+  if text.is_empty() or text.starts_with("//") { return }
+  if text.starts_with("#") {
+    @usual_speaker = none
+    return @begin_lesson(title_of(text))
+  }
+
+  @read_speech(text) catch problem { @add_lines([:unreadable(text, problem)]) }
+}
+
+fn title_of(heading: Str) -> Str {
+  (_, title) = unicode.split_prefix_where(heading, c => c == '#')
+  unicode.trim(title)
+}
+
+fn Reader.begin_lesson(edit self, title: Str) {
+  number = @lesson.number + 1
+  @lesson = Lesson { number, title: if title.is_empty() { "Lesson {number}" } else { title } }
+  @lines_in_lesson = 0
+}
+
+fn Reader.read_speech(edit self, text: Str) {
+  (before, words) = cut_at_colon(text) else {
+    speaker = @usual_speaker else fail Problem.no_voice
+    return @add_phrases(read_phrases(text, speaker))
+  }
+
+  speaker = read_speaker(before)
+  if words.is_empty() {
+    @usual_speaker = speaker
+  } else {
+    @add_phrases(read_phrases(words, speaker))
+  }
+}
+
+fn Reader.add_phrases(edit self, phrases: [Phrase]) {
+  @add_lines(phrases.map(phrase => Content.spoken(phrase)))
+  for i in 1..phrases.size {
+    @script.pairs.push(Pair { first: phrases[i - 1], second: phrases[i] })
+  }
+}
+
+fn Reader.add_lines(edit self, contents: [Content]) {
+  if @lesson.number == 0 { @begin_lesson("") }
+  @lines_in_lesson += 1
+  for i, content in contents {
+    suffix = if contents.size > 1 { letters(i) } else { "" }
+    label = "{@lesson.number}.{@lines_in_lesson}{suffix}"
+    @script.lines.push(Line { row: @row, lesson: @lesson, label, content })
+  }
+}
+
+// Counts a, b, … z, and then aa, bb and so on.
+fn letters(index: Size) -> Text { "{Char('a' + u8(index % 26))}".repeat(index / 26 + 1) }
+
+// Cuts a row at the colon after its speaker, which isn't one in a note or in a time such as 10:30.
+fn cut_at_colon(text: Str) -> (Str, Str)? {
+  for (at, c) in unicode.char_indices(text) {
+    if c is not (':' | '：') { continue }
+    (before, after) = (text[..at], text[at + "{c}".size..])
+    is_in_note = before.has('(') and not before.has(')') and after.has(')')
+    is_in_time = before.bytes.last() is some('0'..='9') and after.bytes.first() is some('0'..='9')
+    if not is_in_note and not is_in_time { return (unicode.trim(before), unicode.trim(after)) }
+  }
+
+  none
+}
+
+fn read_speaker(text: Str) -> Speaker {
+  (name, rest) = text.cut('(')
+  voice = unicode.trim(name)
+  if voice.is_empty() { fail Problem.no_voice }
+  if voice.has(')') { fail Problem.broken_note }
+
+  bracketed = rest else return Speaker { voice }
+  note = bracketed.strip_suffix(")") else fail Problem.broken_note
+  if note.has('(') or note.has(')') { fail Problem.broken_note }
+  Speaker { voice, note: unicode.trim(note) }
+}
+
+fn read_phrases(words: Str, speaker: Speaker) -> List<Phrase> {
+  var phrases = List<Phrase>()
+  for word in words.split('|') {
+    phrase = Phrase { text: unicode.trim(word), voice: speaker.voice, note: speaker.note }
+    if phrase.text.is_empty() { fail Problem.empty_word }
+    if phrases.has(phrase) { fail Problem.same_word }
+    phrases.push(phrase)
+  }
+
+  phrases
+}
