@@ -1,0 +1,89 @@
+// Merges a script's duplicates, and gathers its phrases into cues.
+import ./phrase { Phrase }
+import ./script { Pair }
+
+// What an actor reads in one go: a phrase by itself, or all the words that contrast with each
+// other. Pairs that share a word make one cue, since that word is only recorded once.
+pub data Cue { phrases: List<Phrase> } where phrases.size > 0
+
+pub fn Cue.first(self) -> Phrase { @phrases[0] }
+
+pub fn Cue.is_contrast(self) -> Bool { @phrases.size > 1 }
+
+// Every phrase is in just one cue, and is there once.
+pub type Cues { pub readonly ids: Map<Phrase, Int>, pub readonly by_id: Map<Int, Cue> }
+  claim every phrase, id in @ids { @by_id.get(id) is some(cue) and cue.phrases.has(phrase) }
+  claim every id, cue in @by_id {
+    every phrase in cue.phrases { @ids.get(phrase) == id }
+  }
+  claim every _, cue in @by_id { has_no_repeats(cue.phrases) }
+
+spec fn has_no_repeats(phrases: [Phrase]) -> Bool {
+  every later in 0..phrases.size {
+    every earlier in 0..later { phrases[earlier] != phrases[later] }
+  }
+}
+
+spec fn is_joined(ids: Map<Phrase, Int>, pair: Pair) -> Bool {
+  not ids.has(pair.first) or not ids.has(pair.second) or ids.get(pair.first) == ids.get(pair.second)
+}
+
+pub fn Cues.new(phrases: [Phrase], pairs: [Pair]) -> Cues {
+  claim every phrase: Phrase { result.ids.has(phrase) == phrases.has(phrase) }
+  claim every pair in pairs { is_joined(result.ids, pair) }
+
+  var ids = Map<Phrase, Int>()
+  for i, phrase in phrases {
+    if not ids.has(phrase) { ids[phrase] = i }
+  }
+
+  for at, pair in pairs {
+    invariant every phrase: Phrase { ids.has(phrase) == phrases.has(phrase) }
+    invariant every done in pairs[..at] { is_joined(ids, done) }
+
+    join(edit ids, pair)
+  }
+
+  gather(ids)
+}
+
+// Moves everything that's in the second word's cue to the first word's.
+fn join(edit ids: Map<Phrase, Int>, pair: Pair) {
+  claim every phrase: Phrase { ids.has(phrase) == (old ids).has(phrase) }
+  claim is_joined(ids, pair)
+  claim every other: Pair {
+    if is_joined(old ids, other) { is_joined(ids, other) }
+  }
+
+  kept = ids.get(pair.first) else return
+  dropped = ids.get(pair.second) else return
+  for _, edit id in ids {
+    if id == dropped { id = kept }
+  }
+}
+
+fn gather(take ids: Map<Phrase, Int>) -> Cues {
+  var by_id = Map<Int, Cue>()
+  for phrase, id in ids {
+    invariant every _, cue in by_id {
+      every done in cue.phrases { not _rest.has(done) }
+    }
+
+    invariant every _, cue in by_id { has_no_repeats(cue.phrases) }
+
+    if edit by_id.get(id) is some(cue) {
+      cue.phrases.push(phrase)
+    } else {
+      by_id[id] = Cue { phrases: [phrase] }
+    }
+  }
+
+  Cues { ids, by_id }
+}
+
+// The cues, in the order that the script first needs them.
+pub fn Cues.all(self) -> List<Cue> { @by_id.values() }
+
+pub fn Cues.cue_of(self, phrase: Phrase) -> Cue? { @by_id.get(try @ids.get(phrase)) }
+
+pub fn Cues.phrase_count(self) -> Size { @ids.size }
