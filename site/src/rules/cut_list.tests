@@ -1,0 +1,57 @@
+import ./cues { Cue }
+import ./phrase { Phrase }
+import ./script { parse }
+import ./takes { Take, Verdict }
+
+fn by_ana(text: Str) -> Phrase { Phrase { text, voice: "Ana" } }
+
+// Passes are separated by commas, and "!" marks a fluff, as in "a b!, a b".
+fn log_of(passes: Str) -> TakeLog {
+  var log = TakeLog()
+  for pass, words in passes.split(',').list() {
+    for word in words.words() {
+      verdict: Verdict = if word.ends_with("!") { :fluffed } else { :kept }
+      phrase = by_ana(word.replace("!", ""))
+      log.add(Take { phrase, pass, recording: 1, start: 0, end: 1, verdict })
+    }
+  }
+
+  log
+}
+
+// Each line's take number, with "-" for one that's missing.
+fn numbers(text: Str, log: TakeLog) -> Text {
+  cut_list(parse(text), log)
+    .map(cut => if cut.chosen is some(at) { "{at + 1}" } else { "-" })
+    .join(" ")
+}
+
+test "duplicates share a take, and a line with no good take is missing" {
+  expect numbers("Ana:\na\nb\nc\nd\na\nLuis: a", log_of("a, b!, c!, b")) == "1 4 - - 1 -"
+}
+
+test "an unreadable line is missing" { expect numbers("a\nAna: a", log_of("a")) == "- 1" }
+
+test "a good word isn't used if its partner was fluffed" {
+  expect numbers("Ana: a | b\nAna: a", log_of("a b!")) == "- - -"
+  expect numbers("Ana: a | b\nAna: a", log_of("a b!, a b")) == "3 4 3"
+}
+
+test "words that were read apart are missing once they're marked as a pair" {
+  expect numbers("Ana: a\nAna: b", log_of("a, b")) == "1 2"
+  expect numbers("Ana: a | b", log_of("a, b")) == "- -"
+}
+
+test "a pair is rejected and chosen as a whole" {
+  text = "Ana: a | b\nAna: c"
+  pair = Cue { phrases: [by_ana("a"), by_ana("b")] }
+  var log = log_of("a!, a b!, c, a b")
+  expect numbers(text, log) == "5 6 4"
+
+  log.choose(pair, 0)
+  expect numbers(text, log) == "5 6 4"
+  log.choose(pair, 1)
+  expect numbers(text, log) == "2 3 4"
+  log.reject(pair)
+  expect numbers(text, log) == "- - 4"
+}

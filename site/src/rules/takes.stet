@@ -1,0 +1,104 @@
+// The log of everything that was read aloud, and the rule for which take is chosen.
+//
+// No choice is stored. It's worked out from the log and the cue as the script has it now, so
+// editing the script can't leave a line with a take of other words, or half of a pair with an older
+// sound.
+import json { Json }
+import ./cues { Cue }
+import ./phrase { Phrase }
+
+// A take is `rejected` if it was kept at first, and someone later asked for another.
+pub type Verdict = kept | fluffed | rejected
+
+pub data Take {
+  phrase: Phrase,
+  // The takes of one unbroken reading of a cue share a pass.
+  pass: Int,
+  // The recorder's files count from 1, and the times are in milliseconds after that file's beep.
+  recording: Int,
+  start: Int,
+  end: Int,
+  verdict: Verdict,
+}
+
+// A take's number is its position plus 1. Takes are never removed, so a number never changes.
+pub type TakeLog { pub readonly takes: List<Take> = [] }
+pub TakeLog is Json
+
+pub fn TakeLog.new() -> TakeLog { TakeLog {} }
+
+pub fn TakeLog.next_number(self) -> Int { @takes.size + 1 }
+
+pub fn TakeLog.add(edit self, take added: Take) {
+  claim @takes == old @takes + [added]
+
+  @takes.push(added)
+}
+
+fn TakeLog.kept_take(self, pass: Int, phrase: Phrase) -> Size? {
+  @takes.find_last_where(it => it.pass == pass and it.verdict == :kept and it.phrase == phrase)
+}
+
+spec fn is_clean(takes: [Take], cue: Cue, pass: Int) -> Bool {
+  every word in cue.phrases {
+    any it in takes {
+      it.pass == pass and it.phrase == word and it.verdict == :kept
+    }
+  }
+}
+
+// The latest pass in which every word of the cue was kept.
+pub fn TakeLog.chosen_pass(self, cue: Cue) -> Int? {
+  claim if result is some(pass) { is_clean(@takes, cue, pass) }
+  claim every pass: Int {
+    if is_clean(@takes, cue, pass) { result is not none }
+  }
+
+  latest = @takes.last_where(it => {
+    it.phrase == cue.first() and cue.phrases.all(word => @kept_take(it.pass, word) is not none)
+  })
+
+  latest?.pass
+}
+
+// The position of the take that's chosen for one of the cue's phrases.
+pub fn TakeLog.chosen_take(self, cue: Cue, phrase: Phrase) -> Size? {
+  @kept_take(try @chosen_pass(cue), phrase)
+}
+
+// Asks for the whole cue to be read again.
+pub fn TakeLog.reject(edit self, cue: Cue) {
+  claim @chosen_pass(cue) is none
+  claim differs_only_in_verdicts(@takes, old @takes, cue)
+
+  for edit it in @takes {
+    if it.verdict == :kept and cue.phrases.has(it.phrase) { it.verdict = :rejected }
+  }
+
+  prove every it in @takes { it.phrase != cue.first() or it.verdict != :kept }
+}
+
+// Whether the pass has every word of the cue, whatever was thought of them.
+pub fn TakeLog.can_choose(self, cue: Cue, pass: Int) -> Bool {
+  cue.phrases.all(word => @takes.any(it => it.pass == pass and it.phrase == word))
+}
+
+// Overrules the booth, as when an earlier reading was better or a fluff was marked by mistake.
+pub fn TakeLog.choose(edit self, cue: Cue, pass: Int) {
+  claim if old @can_choose(cue, pass) { @chosen_pass(cue) == pass } else { @takes == old @takes }
+  claim differs_only_in_verdicts(@takes, old @takes, cue)
+
+  if not @can_choose(cue, pass) { return }
+  for edit it in @takes {
+    if not cue.phrases.has(it.phrase) { continue }
+    if it.pass == pass { it.verdict = :kept } else if it.verdict == :kept { it.verdict = :rejected }
+  }
+}
+
+// No take has a new number, time or text, and only this cue's takes have new verdicts.
+spec fn differs_only_in_verdicts(after: [Take], before: [Take], cue: Cue) -> Bool {
+  after.size == before.size and every i, was in before {
+    after[i] == was
+      or (cue.phrases.has(was.phrase) and after[i] == Take { ..was, verdict: after[i].verdict })
+  }
+}
