@@ -1,23 +1,6 @@
 import ./cues { Cue }
-import ./phrase { Phrase }
+import ./fixtures { by_ana, log_of }
 import ./script { parse }
-import ./takes { Take, Verdict }
-
-fn by_ana(text: Str) -> Phrase { Phrase { text, voice: "Ana" } }
-
-// Passes are separated by commas, and "!" marks a fluff, as in "a b!, a b".
-fn log_of(passes: Str) -> TakeLog {
-  var log = TakeLog()
-  for pass, words in passes.split(',').list() {
-    for word in words.words() {
-      verdict: Verdict = if word.ends_with("!") { :fluffed } else { :kept }
-      phrase = by_ana(word.replace("!", ""))
-      log.add(Take { phrase, pass, recording: 1, start: 0, end: 1, verdict })
-    }
-  }
-
-  log
-}
 
 // Each line's take number, with "-" for one that's missing.
 fn numbers(text: Str, log: TakeLog) -> Text {
