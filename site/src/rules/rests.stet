@@ -1,4 +1,5 @@
 // Voice rests, which come by the syllables that each voice has spoken. Times are in milliseconds.
+import json { Json }
 import ./groups { Group, syllables_in }
 import ./phrase { Phrase }
 import ./settings { Settings }
@@ -8,6 +9,7 @@ data Stint { syllables: Int, last_spoke: Int }
 
 // What each voice has said since it last rested.
 pub type Strain { stints: Map<Text, Stint> = Map() }
+pub Strain is Json
 
 pub fn Strain.new() -> Strain { Strain {} }
 

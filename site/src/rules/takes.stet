@@ -23,13 +23,33 @@ pub data Take {
 
 // A take's number is its position plus 1. Takes are never removed, so a number never changes.
 pub type TakeLog { pub readonly takes: List<Take> = [] }
+  claim every i in 1..@takes.size {
+    can_follow(@takes[i - 1], @takes[i].pass, @takes[i].recording, @takes[i].start)
+  }
+
 pub TakeLog is Json
+
+// A pass runs on without a break in one file, and once it's over it's never taken up again.
+pub fn can_follow(previous: Take, pass: Int, recording: Int, start: Int) -> Bool {
+  if pass == previous.pass {
+    return recording == previous.recording and start == previous.end
+  }
+
+  pass > previous.pass and (recording != previous.recording or start >= previous.end)
+}
+
+pub fn TakeLog.can_add(self, pass: Int, recording: Int, start: Int) -> Bool {
+  can_follow(@takes.last() else return true, pass, recording, start)
+}
 
 pub fn TakeLog.new() -> TakeLog { TakeLog {} }
 
 pub fn TakeLog.next_number(self) -> Int { @takes.size + 1 }
 
+pub fn TakeLog.next_pass(self) -> Int { (@takes.last()?.pass else 0) + 1 }
+
 pub fn TakeLog.add(edit self, take added: Take) {
+  proved require @can_add(added.pass, added.recording, added.start)
   claim @takes == old @takes + [added]
 
   @takes.push(added)

@@ -1,0 +1,189 @@
+// What happens in the booth at each key. Every `now` is the wall clock in milliseconds, because the
+// recorder runs on through a reload of the page.
+import json { Json }
+import ./cues { Cue }
+import ./groups { Group, Part, part_of }
+import ./phrase { Phrase }
+import ./queue
+import ./rests { Strain }
+import ./settings { Settings }
+import ./takes { Take, TakeLog, Verdict }
+
+// Nobody reads a phrase this fast, so a key that comes sooner is a double press.
+pub const shortest_take_ms = 300
+
+// A prompt that has shown for this long has been left behind.
+const longest_take_ms = 5 * 60 * 1000
+
+pub data Plan { order: List<Group>, settings: Settings }
+
+// One file on the recorder. `beep_at` is how many milliseconds into that file the beep is heard.
+pub data Recording { started_at: Int, beep_at: Int = 0 }
+
+// The take that's being read.
+pub data Prompt { cue: Cue, word: Size, pass: Int, start: Int } where word < cue.phrases.size
+
+// The recorder runs in every phase but `stopped`.
+pub type Phase = stopped | standby | reading(Prompt) | resting(voice: Text, until: Int)
+
+pub type Step = start | go | keep | fluff | redo_last | skip | pause | cut_rest_short | stop
+
+pub type Session {
+  pub readonly log: TakeLog = TakeLog(),
+  pub readonly recordings: List<Recording> = [],
+  pub readonly phase: Phase = :stopped,
+  pub readonly strain: Strain = Strain(),
+  // The group that was last read or picked.
+  pub readonly part: Part? = none,
+  pub readonly skipped: List<Phrase> = [],
+}
+  claim if @phase is :reading(prompt) { @log.can_add(prompt.pass, @recordings.size, prompt.start) }
+
+pub Session is Json
+
+pub fn Session.new() -> Session { Session {} }
+
+pub fn Prompt.phrase(self) -> Phrase { @cue.phrases[@word] }
+
+// Milliseconds since the latest recording's beep.
+pub fn Session.elapsed(self, now: Int) -> Int {
+  max(0, now - (@recordings.last()?.started_at else now))
+}
+
+pub fn Session.is_abandoned(self, now: Int) -> Bool {
+  @phase is :reading(prompt) and @elapsed(now) - prompt.start >= longest_take_ms
+}
+
+// A step that makes no sense in the current phase does nothing.
+pub fn Session.apply(edit self, step: Step, plan: Plan, now: Int) {
+  match (step, copy @phase) {
+    (:start, :stopped) => @start(now)
+    (:go, :standby) => @prompt_next(plan, now)
+    (:go, :resting(_, until)) if now >= until => @prompt_next(plan, now)
+    (:keep, :reading(_)) => @end_take(:kept, plan, now)
+    (:fluff, :reading(_)) => @end_take(:fluffed, plan, now)
+    (:redo_last, _) => @redo_last(plan, now)
+    (:skip, :reading(prompt)) => {
+      @skipped.push(prompt.cue.first())
+      @move_on(plan, now)
+    }
+    (:pause, :reading(_)) => @phase = :standby
+    (:cut_rest_short, :resting(voice, _)) => {
+      @strain.forget(voice)
+      @phase = :standby
+    }
+    (:stop, _) => {
+      @phase = :stopped
+      @skipped.clear()
+    }
+    else => {}
+  }
+}
+
+fn Session.start(edit self, now: Int) {
+  @phase = :standby
+  @recordings.push(Recording { started_at: now })
+}
+
+fn Session.end_take(edit self, verdict: Verdict, plan: Plan, now: Int) {
+  :reading(prompt) = copy @phase else return
+  (phrase, start, end) = (prompt.phrase(), prompt.start, @elapsed(now))
+  if end - start < shortest_take_ms { return }
+
+  @phase = :standby
+  @strain.add(phrase, now - (end - start), now, plan.settings)
+  @log.add(Take { phrase, pass: prompt.pass, recording: @recordings.size, start, end, verdict })
+
+  if verdict == :kept and prompt.word + 1 < prompt.cue.phrases.size {
+    @phase = :reading(Prompt { ..prompt, word: prompt.word + 1, start: end })
+  } else {
+    @move_on(plan, now)
+  }
+}
+
+// The cue of the latest take, if that was kept and so could still be taken back.
+pub fn Session.last_kept(self, plan: Plan) -> Cue? {
+  latest = try @log.takes.last()
+  if latest.verdict != :kept { return none }
+  plan.order.flat_map(group => group.cues).first_where(cue => cue.phrases.has(latest.phrase))
+}
+
+fn Session.redo_last(edit self, plan: Plan, now: Int) {
+  cue = @last_kept(plan) else return
+  @log.reject(cue)
+
+  // If that was the first half of the pair that's showing, the second half is no use.
+  if @phase is :reading(prompt) and prompt.cue == cue { @move_on(plan, now) }
+}
+
+// Goes straight to the next cue, but waits for a key wherever the voice or the speed changes.
+fn Session.move_on(edit self, plan: Plan, now: Int) {
+  @phase = :standby
+  next = @upcoming(plan).first() else return
+  is_tired = @strain.rest_ends(next.first().voice, now, plan.settings) is not none
+  if is_tired or @part == part_of(next) { @prompt_next(plan, now) }
+}
+
+fn Session.prompt_next(edit self, plan: Plan, now: Int) {
+  @phase = :standby
+  cue = @upcoming(plan).first() else return
+  voice = cue.first().voice
+  @part = part_of(cue)
+  if @strain.rest_ends(voice, now, plan.settings) is some(until) {
+    @phase = :resting(voice, until)
+  } else {
+    @phase = :reading(Prompt { cue, word: 0, pass: @log.next_pass(), start: @next_start(now) })
+  }
+}
+
+// Takes mustn't overlap, even if the computer's clock has been set back.
+fn Session.next_start(self, now: Int) -> Int {
+  match @log.takes.last() {
+    some(latest) if latest.recording == @recordings.size => max(latest.end, @elapsed(now))
+    else => @elapsed(now)
+  }
+}
+
+// The cues that follow the one that's showing, up to the end of a group. The current group is
+// finished first, and then the same voice's others, so that an actor only comes in once.
+pub fn Session.upcoming(self, plan: Plan) -> List<Cue> {
+  for group in plan.order.sorted_by(it => (@part != it.part, @part?.voice != it.part.voice)) {
+    cues = @waiting_in(group, plan.settings)
+    if not cues.is_empty() { return cues }
+  }
+
+  []
+}
+
+fn Session.waiting_in(self, group: Group, settings: Settings) -> List<Cue> {
+  var cues = group.cues.filter(cue => not @skipped.has(cue.first()))
+  var next_pass = @log.next_pass()
+  if @phase is :reading(prompt) {
+    cues.retain(cue => cue != prompt.cue)
+    next_pass = prompt.pass + 1
+  }
+
+  queue.waiting(cues, @log, next_pass, settings.retake_gap)
+}
+
+// Makes this the next group to be read, and brings back whatever was skipped.
+pub fn Session.turn_to(edit self, part: Part) {
+  if @phase is not :stopped { @phase = :standby }
+  @part = part
+  @skipped.clear()
+}
+
+// The producer's two ways to overrule the booth. Each pauses it, since it may be showing that cue.
+pub fn Session.reject(edit self, cue: Cue) {
+  if @phase is :reading(_) { @phase = :standby }
+  @log.reject(cue)
+}
+
+pub fn Session.choose(edit self, cue: Cue, pass: Int) {
+  if @phase is :reading(_) { @phase = :standby }
+  @log.choose(cue, pass)
+}
+
+pub fn Session.place_beep(edit self, index: Size, beep_at: Int) {
+  @recordings[index].beep_at = beep_at
+}

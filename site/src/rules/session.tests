@@ -1,0 +1,120 @@
+import ./cut_list { cut_list }
+import ./fixtures { groups_of }
+import ./script
+
+type Booth { plan: Plan, session: Session = Session(), now: Int = 50_000 }
+
+// A booth that's showing its first prompt, a second after the beep.
+fn Booth.new(text: Str, settings: Settings = Settings {}) -> Booth {
+  var booth = Booth { plan: Plan { order: groups_of(text), settings } }
+  _ = booth.press([:start, :go])
+  booth
+}
+
+// Takes a step each second, and returns what shows after each.
+fn Booth.press(edit self, steps: [Step]) -> ignorable Text {
+  var shown = List<Text>()
+  for step in steps {
+    @now += 1000
+    @session.apply(step, @plan, @now)
+    shown.push(match @session.phase {
+      :reading(prompt) => prompt.phrase().text
+      :resting(_, _) => "(rest)"
+      :standby => "(standby)"
+      :stopped => "(stopped)"
+    })
+  }
+
+  shown.join(" ")
+}
+
+fn Booth.takes(self) -> List<Text> {
+  @session.log.takes.map(
+    it => "{it.phrase.text} {it.verdict.name} {it.recording}:{it.start}-{it.end}"
+  )
+}
+
+test "a take runs from its prompt to its key, counted from its own recording's beep" {
+  var booth = Booth("Ana:\na\nb\nc")
+  booth.press([:keep, :pause, :go, :fluff, :stop, :start, :go, :keep])
+  expect booth.takes() == ["a kept 1:1000-2000", "b fluffed 1:4000-5000", "c kept 2:1000-2000"]
+}
+
+test "a fluff on a pair's second word brings back both, after the gap" {
+  var booth = Booth("Ana:\na | b\nc\nd\ne")
+  expect booth.press([:keep, :fluff, :keep, :keep, :keep, :keep, :keep]) == "b c d a b e (standby)"
+}
+
+test "a pair that's interrupted starts again" {
+  var booth = Booth("Ana:\na | b\nc")
+  expect booth.press([:keep, :pause, :go, :keep, :stop, :start, :go])
+    == "b (standby) a b (stopped) (standby) a"
+}
+
+test "the last take can be taken back, but only once" {
+  var booth = Booth("Ana:\na\nb\nc | d\ne")
+  expect booth.press([:keep, :keep, :redo_last, :redo_last]) == "b c c c"
+  expect booth.press([:keep, :redo_last, :keep, :keep, :keep, :keep]) == "d e b c d (standby)"
+}
+
+test "a double press doesn't pass a phrase that nobody read" {
+  var booth = Booth("Ana:\na\nb\nc")
+  booth.press([:keep])
+  booth.session.apply(each(Step.keep, Step.fluff), booth.plan, booth.now + 299)
+  expect booth.takes().size == 1
+}
+
+test "fluffs tire the voice too, and the rest waits for the end of a pair" {
+  var booth = Booth("Ana:\nhola\npero | perro\nsí", settings: Settings {
+    syllables_between_rests: 3,
+    rest_seconds: 3,
+  })
+
+  expect booth.press([:fluff, :keep, :keep, :go, :go, :go]) == "pero perro (rest) (rest) (rest) sí"
+  expect booth.press([:fluff, :fluff, :cut_rest_short, :go]) == "hola (rest) (standby) sí"
+}
+
+test "the booth waits between groups, and finishes a voice that was picked out of turn" {
+  var booth = Booth("Ana: a\nLuis: b\nLuis (slow): c")
+  booth.session.turn_to(Part { voice: "Luis", speed: :slow })
+  expect booth.press([:go, :keep, :go, :keep, :go]) == "c (standby) b (standby) a"
+}
+
+test "a skipped cue comes back in the next recording" {
+  var booth = Booth("Ana:\na\nb")
+  expect booth.press([:skip, :keep, :go]) == "b (standby) (standby)"
+  expect booth.press([:stop, :start, :go]) == "(stopped) (standby) a"
+}
+
+type Word = a | b | c | d | e
+data Row { word: Word, contrast: Word?, is_luis: Bool, is_slow: Bool }
+
+fn Row.text(self) -> Text {
+  speaker = "{if @is_luis { "Luis" } else { "Ana" }} ({if @is_slow { "slow" } else { "" }})"
+  match @contrast {
+    some(other) if other != @word => "{speaker}: {@word.name} | {other.name}"
+    else => "{speaker}: {@word.name}"
+  }
+}
+
+test "whatever has happened, reading on records each missing phrase just once" (
+  rows: List<Row>,
+  steps: List<Step>,
+  rows_at_first: u8,
+) {
+  texts = rows.map(row => row.text())
+  settings = Settings { syllables_between_rests: 4, rest_seconds: 2 }
+  var booth = Booth(texts[..Int(rows_at_first) % (texts.size + 1)].join("\n"), settings: settings)
+  booth.press(steps)
+  booth.press([:stop, :start])
+
+  booth.plan.order = groups_of(texts.join("\n"))
+  parsed = script.parse(texts.join("\n"))
+  missing = cut_list(parsed, booth.session.log).filter(cut => cut.chosen is none)
+  expected = booth.takes().size + Set.of(missing.filter_map(cut => cut.line.phrase())).size
+
+  for _ in 0..60 { booth.press([:go, :keep]) }
+  expect cut_list(parsed, booth.session.log).all(cut => cut.chosen is not none)
+  expect booth.takes().size == expected
+  expect json.try_decode<Session>(json.encode(booth.session)) == booth.session
+}
