@@ -6,6 +6,11 @@ import unicode
 pub data Phrase { text: Text, voice: Text, note: Text = "" }
 pub Phrase is Json
 
+// The voice and its note, as a script has them.
+pub fn Phrase.speaker(self) -> Text {
+  if @note.is_empty() { @voice } else { "{@voice} ({@note})" }
+}
+
 // A voice reads its speeds in this order.
 pub table Speed | label: Str {
   natural       | "Natural"

@@ -1,0 +1,132 @@
+// Where the producer pastes the lessons, and sees what merging them saves.
+import extra/code_view
+import ../course
+import ../rules/lookalikes { Spelling }
+import ../rules/script { Line }
+
+pub view ScriptScreen() {
+  <div class="script-screen">
+    <div class="stack">
+      <hgroup>
+        <h1>"Lesson scripts"</h1>
+        <p>
+          if course.is_sample {
+            "This is a sample course to try. Paste your own lessons over it when you’re ready."
+          } else {
+            "Paste every lesson here. A phrase that they share is only recorded once."
+          }
+        </p>
+      </hgroup>
+      <Editor/>
+    </div>
+    <aside class="stack">
+      <Savings/>
+      <Problems/>
+      <Lookalikes/>
+      <Format/>
+    </aside>
+  </div>
+}
+
+view Editor() {
+  var draft = course.text
+
+  // The script may also be replaced from another window.
+  task follow_course {
+    restart on course.text
+
+    @draft = course.text
+  }
+
+  <code_view.CodeField
+    aria-label="Script"
+    placeholder="Ana (slow): Buenos días."
+    value={edit @draft}
+    marks={marks(course.text, course.script.lines)}
+    on.input={course.set_text(@draft)}
+  />
+}
+
+fn marks(text: Str, lines: [Line]) -> List<code_view.Mark> {
+  rows = text.lines()
+  unreadable = lines.filter(line => line.phrase() is none)
+  unreadable.map(line => code_view.Mark { line: line.row, start: 0, end: rows[line.row - 1].size })
+}
+
+view Savings() {
+  live lines = course.script.phrases().size
+  live phrases = course.cues.phrase_count()
+  live contrasts = course.cues.all().count(cue => cue.is_contrast())
+
+  <div class="card stack">
+    <dl class="stats">
+      <div><dt>"Lesson lines"</dt><dd>"{course.script.lines.size}"</dd></div>
+      <div><dt>"To record"</dt><dd>"{@phrases}"</dd></div>
+    </dl>
+    if @lines > 0 {
+      <div class="savings" aria-hidden="true">
+        <span style.width="{@phrases * 100 / @lines}%"></span>
+      </div>
+      <p class="muted">
+        "{(@lines - @phrases).with_noun("repeat", "repeats")} merged · "
+        "{@contrasts.with_noun("contrast", "contrasts")} kept together"
+      </p>
+    }
+  </div>
+}
+
+view Problems() {
+  if course.script.lines.any(line => line.phrase() is none) {
+    <div class="notice problems">
+      <h2>"Can’t be recorded yet"</h2>
+      <ul>
+        for line in course.script.lines {
+          :unreadable(text, problem) = line.content else continue
+          <li>
+            <span><b>"Row {line.row} "</b><bdi>{text}</bdi></span><small>{problem.advice}</small>
+          </li>
+        }
+      </ul>
+    </div>
+  }
+}
+
+view Lookalikes() {
+  live found = lookalikes.find(course.script, course.cues)
+
+  if not @found.is_empty() {
+    <div class="notice lookalikes">
+      <h2>"Nearly the same"</h2>
+      <small>"These are recorded separately. To merge them, make them match exactly."</small>
+      <ul>
+        for i, pair in @found key i {
+          <li><Spelled spelling={pair.earlier}/><Spelled spelling={pair.later}/></li>
+        }
+      </ul>
+    </div>
+  }
+}
+
+view Spelled(spelling: Spelling) {
+  <span>
+    <b>"Row {spelling.row} "</b>"{spelling.phrase.speaker()}: "<bdi>{spelling.phrase.text}</bdi>
+  </span>
+}
+
+view Format() {
+  <div class="format">
+    <h2>"How to write it"</h2>
+    <dl>
+      <dt>"# Greetings"</dt>
+      <dd>"Begins a lesson."</dd>
+      <dt>"Ana (slow, warm): Hola."</dt>
+      <dd>"A voice, an optional delivery note, and the words. “slow” or “fast” sets the speed."</dd>
+      <dt>"Ana: pero | perro"</dt>
+      <dd>"Contrasting words, always retaken together."</dd>
+      <dt>"Luis:"</dt>
+      <dd>"Reads the lesson’s later rows that have no colon."</dd>
+      <dt>"// Ask Ana about this"</dt>
+      <dd>"A remark, which isn’t recorded."</dd>
+    </dl>
+  </div>
+}
