@@ -15,3 +15,4 @@ h1 { font-size: 1.9rem; }
 
 /* Whatever an actor says is set in a serif, so that it never looks like an instruction. */
 .spoken { font-family: var(--font-spoken); font-size: 1.1rem; overflow-wrap: anywhere; }
+.spoken.contrast { color: var(--contrast); }

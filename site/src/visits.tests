@@ -3,6 +3,6 @@ import test_tabs { BrowserTab, open_tab }
 
 pub fn open_with(script: Str) -> BrowserTab {
   tab = open_tab("/")
-  tab.type("Script", script)
+  tab.type("Lessons", script)
   tab
 }

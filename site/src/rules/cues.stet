@@ -8,6 +8,8 @@ pub data Cue { phrases: List<Phrase> } where phrases.size > 0
 
 pub fn Cue.first(self) -> Phrase { @phrases[0] }
 
+pub fn Cue.text(self) -> Text { @phrases.map(phrase => phrase.text).join(" | ") }
+
 pub fn Cue.is_contrast(self) -> Bool { @phrases.size > 1 }
 
 // Every phrase is in just one cue, and is there once.

@@ -37,6 +37,8 @@ pub fn Strain.forget(edit self, voice: Str) { _ = @stints.swap_remove(voice) }
 
 // The first phrase of each cue that a rest will come before, if nobody fluffs or pauses.
 pub fn forecast(order: [Group], settings: Settings) -> List<Phrase> {
+  if settings.rest_seconds == 0 { return [] }
+
   var spoken = Map<Text, Int>(), after_rests = List<Phrase>()
   for group in order {
     edit count = spoken.get_or_insert(group.part.voice, 0)

@@ -19,4 +19,5 @@ test "the forecast follows a voice across its speeds, and doesn't split a pair" 
     "Ana: mañana\nAna: pero | perro\nAna: hola\nAna (slow):\nuno\ndos\nLuis: camino\nLuis: sí"
   )
   expect forecast(order, every_four).map(phrase => phrase.text) == ["hola", "dos"]
+  expect forecast(order, Settings { ..every_four, rest_seconds: 0 }).is_empty()
 }

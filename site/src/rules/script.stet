@@ -38,6 +38,16 @@ pub fn Line.phrase(self) -> Phrase? {
 // Every spoken line's phrase, with the repeats left in.
 pub fn Script.phrases(self) -> List<Phrase> { @lines.filter_map(line => line.phrase()) }
 
+// The labels of the lines that each phrase serves.
+pub fn Script.labels(self) -> Map<Phrase, List<Text>> {
+  var labels = Map<Phrase, List<Text>>()
+  for line in @lines {
+    if line.phrase() is some(phrase) { labels.get_or_insert(phrase, []).push(line.label) }
+  }
+
+  labels
+}
+
 pub fn parse(text: Str) -> Script {
   var reader = Reader {}
   for row in text.lines() { reader.read_row(unicode.trim(row)) }

@@ -1,6 +1,7 @@
 // Where the producer pastes the lessons, and sees what merging them saves.
 import extra/code_view
 import ../course
+import ../navigation
 import ../rules/lookalikes { Spelling }
 import ../rules/script { Line }
 
@@ -39,7 +40,7 @@ view Editor() {
   }
 
   <code_view.CodeField
-    aria-label="Script"
+    aria-label="Lessons"
     placeholder="Ana (slow): Buenos días."
     value={edit @draft}
     marks={marks(course.text, course.script.lines)}
@@ -71,6 +72,7 @@ view Savings() {
         "{(@lines - @phrases).with_noun("repeat", "repeats")} merged · "
         "{@contrasts.with_noun("contrast", "contrasts")} kept together"
       </p>
+      <button class="primary" on.click={navigation.show(:order)}>"See the running order"</button>
     }
   </div>
 }

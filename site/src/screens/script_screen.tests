@@ -8,14 +8,14 @@ test "the figures count lines, phrases, repeats and contrasts" {
   expect tab.texts(css(".stats dd")) == ["7", "4"]
   expect tab.is_visible("2 repeats merged · 1 contrast kept together")
 
-  tab.type("Script", "")
+  tab.type("Lessons", "")
   expect tab.texts(css(".stats dd")) == ["0", "0"]
 }
 
 test "a row that can't be recorded says why, until it's mended" {
   tab = open_with("# One\n\nHola")
   expect tab.texts(css(".problems li > *")) == ["Row 3 Hola", "Say who reads this, as in “Ana: …”."]
-  tab.type("Script", "# One\n\nAna: Hola")
+  tab.type("Lessons", "# One\n\nAna: Hola")
   expect tab.count(css(".problems")) == 0
 }
 
@@ -28,6 +28,6 @@ test "the script outlasts a reload, and reaches another window" {
   other = open_tab("/")
   tab = open_with("Ana: Hola")
   tab.reload()
-  expect tab.value("Script") == "Ana: Hola"
-  expect other.value("Script") == "Ana: Hola"
+  expect tab.value("Lessons") == "Ana: Hola"
+  expect other.value("Lessons") == "Ana: Hola"
 }

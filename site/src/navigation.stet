@@ -1,0 +1,16 @@
+// Which screen is showing. Each window has its own, so one can prompt while another shows the cuts.
+import json { Json }
+import storage
+
+pub table Screen | label: Str {
+  script         | "Script"
+  order          | "Running order"
+}
+
+Screen is Json
+
+live saved_screen = storage.slot("prompter-screen", Screen.script, area: :tab)
+
+pub live screen = @saved_screen.value
+
+pub fn show(next: Screen) { @saved_screen.set(next) }
