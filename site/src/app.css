@@ -16,6 +16,18 @@ main :global([role="tabpanel"]) { padding: 0; outline: none; }
 .wordmark { display: flex; align-items: center; gap: 0.5rem; font: 700 1.1rem var(--font-heading); }
 .wordmark :global(svg) { color: var(--primary-text); }
 
+.on-air {
+  justify-self: end;
+  padding: 0.2rem 0.8rem;
+  border-radius: 1rem;
+  background: #b9302a;
+  color: white;
+  font-size: 0.85rem;
+  font-weight: 600;
+  font-variant-numeric: tabular-nums;
+  white-space: nowrap;
+}
+
 @media (width < 56rem) {
   header { grid-template-columns: 1fr auto; padding-top: 0.5rem; }
   header :global([role="tablist"]) { grid-area: 2 / 1 / 3 / 3; justify-content: space-between; }

@@ -1,14 +1,18 @@
 import icons { Icon }
 import site
 import widgets/tabs
+import ./booth
+import ./booth_keys
 import ./navigation { Screen }
+import ./rules/timecode
+import ./screens/booth_screen { BoothScreen }
 import ./screens/order_screen { OrderScreen }
 import ./screens/script_screen { ScriptScreen }
 
 const config = site.Config { base: "./" }
 
 view Page() {
-  <div class="app">
+  <div on.keydown={if navigation.screen == :booth { booth_keys.press(event) }}>
     <header>
       <span class="wordmark"><Icon name={icons.mic_vocal}/>"Lesson Recording Prompter"</span>
       <tabs.Tabs
@@ -20,14 +24,22 @@ view Page() {
       >
         view label(screen) { {screen.label} }
       </tabs.Tabs>
+      if booth.is_recording { <OnAir/> }
     </header>
     <main>
       <tabs.Panel id="screens">
         match navigation.screen {
           :script => <ScriptScreen/>
           :order => <OrderScreen/>
+          :booth => <BoothScreen/>
         }
       </tabs.Panel>
     </main>
   </div>
+}
+
+view OnAir() {
+  <span class="on-air" role="timer">
+    "Recording {booth.session.recordings.size} · {timecode.clock(booth.session.elapsed(booth.now))}"
+  </span>
 }

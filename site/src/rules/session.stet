@@ -10,7 +10,7 @@ import ./settings { Settings }
 import ./takes { Take, TakeLog, Verdict }
 
 // Nobody reads a phrase this fast, so a key that comes sooner is a double press.
-pub const shortest_take_ms = 300
+const shortest_take_ms = 300
 
 // A prompt that has shown for this long has been left behind.
 const longest_take_ms = 5 * 60 * 1000
@@ -48,6 +48,12 @@ pub fn Prompt.phrase(self) -> Phrase { @cue.phrases[@word] }
 // Milliseconds since the latest recording's beep.
 pub fn Session.elapsed(self, now: Int) -> Int {
   max(0, now - (@recordings.last()?.started_at else now))
+}
+
+// The time that a prompt has been showing isn't a silence, since the actor may be speaking.
+pub fn Session.syllables_since_rest(self, voice: Str, now: Int, settings: Settings) -> Int {
+  shown_for = if @phase is :reading(prompt) { @elapsed(now) - prompt.start } else { 0 }
+  @strain.syllables(voice, now - shown_for, settings)
 }
 
 pub fn Session.is_abandoned(self, now: Int) -> Bool {

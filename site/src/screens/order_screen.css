@@ -7,6 +7,9 @@ ul { margin: 0.6rem 0 0; padding: 0; }
 .cue { display: flex; align-items: baseline; gap: 0.75rem; padding-block: 0.4rem; border-top: 1px solid var(--border); }
 .cue small { max-width: 45%; margin-inline-start: auto; text-align: end; font-variant-numeric: tabular-nums; }
 
+.tick { display: flex; align-self: center; color: var(--muted-foreground); }
+.recorded .tick { color: var(--chosen); }
+
 .rest {
   display: flex;
   align-items: center;

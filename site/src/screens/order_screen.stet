@@ -1,6 +1,8 @@
 // The merged phrases, group by group, with the settings that pace the session.
 import icons { Icon }
+import ../booth
 import ../course
+import ../navigation
 import ../rules/cues { Cue }
 import ../rules/groups { Group, syllables_in }
 import ../rules/rests
@@ -45,13 +47,29 @@ view GroupHeading(group: Group) {
   <header class="row">
     <h2>{group.part.title()}</h2>
     <small class="muted">"{phrases}, about {syllables}"</small>
+    if group.cues.any(cue => booth.log.chosen_pass(cue) is none) {
+      <button class="small end" aria-label="Record {group.part.title()}" on.click={record(group)}>
+        <Icon name={icons.mic}/>"Record"
+      </button>
+    } else {
+      <span class="badge success end">"Done"</span>
+    }
   </header>
+}
+
+fn record(group: Group) {
+  booth.turn_to(group.part)
+  navigation.show(:booth)
 }
 
 view CueRow(cue: Cue) {
   live labels = cue.phrases.flat_map(phrase => course.labels_of(phrase))
+  live is_recorded = booth.log.chosen_pass(cue) is not none
 
-  <li class="cue">
+  <li class="cue" class.recorded={@is_recorded}>
+    <span class="tick" role="img" aria-label={if @is_recorded { "Recorded" } else { "To record" }}>
+      <Icon name={if @is_recorded { icons.circle_check } else { icons.circle_dashed }}/>
+    </span>
     <span><CueText cue={cue}/>" "<i class="muted">{cue.first().note}</i></span>
     <small class="muted">{@labels.join(", ")}</small>
   </li>

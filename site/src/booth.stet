@@ -1,0 +1,45 @@
+// The recording session, which is saved at every key and shared by all of the page's windows.
+import storage
+import ./beep
+import ./course
+import ./rules/cut_list { cut_list }
+import ./rules/groups { Part }
+import ./rules/session { Plan, Session, Step }
+
+live saved = storage.slot("prompter-session", Session(), area: :unsent)
+live plan = Plan { order: course.order, settings: course.settings }
+
+// The wall clock in milliseconds, for the timers on the screen.
+pub var now = Clock.now().ms()
+
+pub live session = @saved.value
+pub live log = @session.log
+pub live is_recording = @session.phase is not :stopped
+pub live upcoming = @session.upcoming(@plan)
+pub live can_redo = @session.last_kept(@plan) is not none
+pub live cuts = cut_list(course.script, @log)
+pub live missing_count = @cuts.count(cut => cut.chosen is none)
+
+pub live rest_seconds_left = match @session.phase {
+  :resting(_, until) => max(0, until - @now).ceil_div(1000)
+  else => 0
+}
+
+task keep_time {
+  run while @is_recording
+
+  loop {
+    @now = Clock.now().ms()
+    if @session.is_abandoned(@now) { perform(:pause) }
+    await sleep(250ms)
+  }
+}
+
+pub fn perform(step: Step) {
+  if step == :start { beep.play() }
+  (current_plan, time) = (@plan, Clock.now().ms())
+  @saved.change(it => it.apply(step, current_plan, time))
+  @now = time
+}
+
+pub fn turn_to(part: Part) { @saved.change(it => it.turn_to(part)) }

@@ -1,0 +1,39 @@
+// What can be done in the booth just now. The keys and the buttons both come from this list.
+import widgets/shortcuts { Command }
+import ./booth
+import ./rules/session { Step }
+
+const start = Command { id: Step.start, label: "Beep and start the clock", keys: "space" }
+const go = Command { id: Step.go, label: "Start reading", keys: "space" }
+const keep = Command { id: Step.keep, label: "Good take", keys: "space" }
+const fluff = Command { id: Step.fluff, label: "Fluff", keys: "f" }
+const skip = Command { id: Step.skip, label: "Skip", keys: "s" }
+const pause = Command { id: Step.pause, label: "Pause", keys: "p" }
+const redo_last = Command { id: Step.redo_last, label: "Retake the last", keys: "r" }
+const cut_rest_short = Command { id: Step.cut_rest_short, label: "Skip the rest", keys: "s" }
+
+var listener = shortcuts.Listener()
+
+live has_more = not booth.upcoming.is_empty()
+
+live for_phase: List<Command<Step>> = match booth.session.phase {
+  :stopped if @has_more => [start]
+  :reading(_) => [keep, fluff, skip, pause]
+  // Space does nothing yet, or someone who's in a rhythm would run straight through the rest.
+  :resting(_, _) if booth.rest_seconds_left > 0 => [cut_rest_short]
+  :standby | :resting(_, _) if @has_more => [go]
+  else => []
+}
+
+pub live commands = if booth.is_recording and booth.can_redo {
+  @for_phase + [redo_last]
+} else {
+  @for_phase
+}
+
+pub fn press(event: KeyEvent) {
+  step = @listener.press(event, @commands) else return
+
+  // A key that's held down mustn't pass phrases that nobody has read.
+  if not event.repeat { booth.perform(step) }
+}

@@ -1,0 +1,81 @@
+// The prompter's frame: what's being recorded above the stage, and the controls below it.
+import widgets/shortcuts
+import ../booth
+import ../booth_keys
+import ../course
+import ../rules/groups { part_of }
+import ./parts { NoScript }
+import ./stage { Stage }
+
+pub view BoothScreen() {
+  if course.order.is_empty() and not booth.is_recording {
+    <NoScript/>
+  } else {
+    <div class="booth dark">
+      <Meters/>
+      <Stage/>
+      <Neighbors/>
+      <Controls/>
+    </div>
+  }
+}
+
+view Meters() {
+  live covered = booth.cuts.size - booth.missing_count
+  live part = match booth.session.phase {
+    :reading(prompt) => some(part_of(prompt.cue))
+    else => booth.upcoming.first().map(cue => part_of(cue))
+  }
+
+  <div class="meters">
+    <label class="coverage">
+      "{@covered} of {booth.cuts.size.with_noun("lesson line", "lesson lines")} covered"
+      <progress max={booth.cuts.size} value={@covered}></progress>
+    </label>
+    if @part is some(part) {
+      spoken = booth.session.syllables_since_rest(part.voice, booth.now, course.settings)
+      limit = course.settings.syllables_between_rests
+      <p class="part">{part.title()}</p>
+      if course.settings.rest_seconds > 0 {
+        <label class="strain">
+          "{spoken} of {limit} syllables before a rest"
+          <progress max={limit} value={min(spoken, limit)}></progress>
+        </label>
+      }
+    }
+  </div>
+}
+
+view Neighbors() {
+  <div class="neighbors">
+    <p class="last" role="status">
+      if booth.is_recording and booth.log.takes.last() is some(latest) {
+        <small class="verdict-{latest.verdict.name}">
+          "Take {booth.log.takes.size} {latest.verdict.name}"
+        </small>
+        <bdi class="spoken">{latest.phrase.text}</bdi>
+      }
+    </p>
+    if booth.upcoming.first() is some(cue) {
+      <p class="next"><small>"Next"</small><bdi class="spoken">{cue.text()}</bdi></p>
+    }
+  </div>
+}
+
+view Controls() {
+  <div class="controls">
+    for command in booth_keys.commands key command.keys {
+      <button
+        class.primary={command.keys == "space"}
+        class.fluff={command.id == :fluff}
+        aria-label={command.label}
+        on.click={booth.perform(command.id)}
+      >
+        {command.label}<shortcuts.KeyCaps keys={command.keys}/>
+      </button>
+    }
+    if booth.is_recording {
+      <button class="ghost finish" on.click={booth.perform(:stop)}>"End recording"</button>
+    }
+  </div>
+}

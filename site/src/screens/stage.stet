@@ -1,0 +1,80 @@
+// The middle of the booth, which tells the actor the one thing to do now.
+import ../booth
+import ../course
+import ../rules/groups { part_of }
+import ../rules/queue
+import ../rules/session { Prompt }
+
+// Text that's longer than this is set smaller, so that it fits without scrolling.
+const longest_large_text = 60
+
+pub view Stage() {
+  <div class="stage" aria-live="polite">
+    match (booth.session.phase, booth.upcoming.first()) {
+      (:reading(prompt), _) => <Reading prompt={prompt}/>
+      (:resting(voice, _), _) => <Resting voice={voice}/>
+      (_, none) => <Finished/>
+      (:stopped, _) => {
+        <p class="slate">"Recording {booth.session.recordings.size + 1}"</p>
+        <h1>"Start your recorder"</h1>
+        <p class="hint">
+          "This page keeps time, and records no sound. With the recorder running on a new file, "
+          "press Space. Let the microphone hear the beep, since every take is timed from it."
+        </p>
+      }
+      (:standby, some(cue)) => {
+        part = part_of(cue)
+        <p class="slate">"Standing by"</p>
+        <h1>"{part.voice}, at a {part.speed.name} pace"</h1>
+        <p class="hint">
+          "Leave the recorder running. After each phrase, press Space if it was good, or F if it was fluffed."
+        </p>
+      }
+    }
+  </div>
+}
+
+view Reading(prompt: Prompt) {
+  cue = prompt.cue
+  uses = course.labels_of(prompt.phrase()).size
+
+  <p class="slate">
+    <span>"Take {booth.log.next_number()}"</span>
+    if queue.is_retake(cue, booth.log) { <span class="retake">"Retake"</span> }
+    if cue.is_contrast() {
+      <span class="pair">"Contrast, {prompt.word + 1} of {cue.phrases.size}"</span>
+    }
+    if uses > 1 { <span>"Used {uses} times"</span> }
+  </p>
+  <div class="words" class.long={cue.text().char_count() > longest_large_text}>
+    for i, phrase in cue.phrases key phrase {
+      <bdi aria-current={i == prompt.word}>{phrase.text}</bdi>
+    }
+  </div>
+  <p class="note">{prompt.phrase().note}</p>
+}
+
+view Resting(voice: Str) {
+  is_over = booth.rest_seconds_left == 0
+
+  <div class="breath" class.over={is_over} role="timer">"{booth.rest_seconds_left}"</div>
+  <h1>
+    if is_over { "Ready when you are" } else { "Rest your voice, {voice}" }
+  </h1>
+  <p class="hint">"Have a sip of water. Leave the recorder running."</p>
+}
+
+view Finished() {
+  if booth.missing_count == 0 {
+    <h1>"That’s a wrap"</h1>
+    <p class="hint">"Every lesson line has its take."</p>
+  } else {
+    <h1>"{booth.missing_count.with_noun("line is", "lines are")} still missing"</h1>
+    <p class="hint">"What’s left was skipped, or can’t be read from the script."</p>
+  }
+  <div class="row">
+    if not booth.session.skipped.is_empty() and booth.session.part is some(part) {
+      <button on.click={booth.turn_to(part)}>"Bring back what was skipped"</button>
+    }
+  </div>
+}
