@@ -6,6 +6,7 @@ import ./booth_keys
 import ./navigation { Screen }
 import ./rules/timecode
 import ./screens/booth_screen { BoothScreen }
+import ./screens/cuts_screen { CutsScreen }
 import ./screens/order_screen { OrderScreen }
 import ./screens/script_screen { ScriptScreen }
 
@@ -32,6 +33,7 @@ view Page() {
           :script => <ScriptScreen/>
           :order => <OrderScreen/>
           :booth => <BoothScreen/>
+          :cuts => <CutsScreen/>
         }
       </tabs.Panel>
     </main>

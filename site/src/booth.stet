@@ -4,6 +4,7 @@ import ./beep
 import ./course
 import ./rules/cut_list { cut_list }
 import ./rules/groups { Part }
+import ./rules/report
 import ./rules/session { Plan, Session, Step }
 
 live saved = storage.slot("prompter-session", Session(), area: :unsent)
@@ -18,6 +19,7 @@ pub live is_recording = @session.phase is not :stopped
 pub live upcoming = @session.upcoming(@plan)
 pub live can_redo = @session.last_kept(@plan) is not none
 pub live cuts = cut_list(course.script, @log)
+pub live rows = report.rows(@cuts, course.cues, @session)
 pub live missing_count = @cuts.count(cut => cut.chosen is none)
 
 pub live rest_seconds_left = match @session.phase {
@@ -30,9 +32,14 @@ task keep_time {
 
   loop {
     @now = Clock.now().ms()
-    if @session.is_abandoned(@now) { perform(:pause) }
     await sleep(250ms)
   }
+}
+
+task pause_if_abandoned {
+  restart on @now
+
+  if @session.is_abandoned(@now) { perform(:pause) }
 }
 
 pub fn perform(step: Step) {

@@ -7,6 +7,7 @@ pub table Screen | label: Str {
   script         | "Script"
   order          | "Running order"
   booth          | "Booth"
+  cuts           | "Cut list"
 }
 
 Screen is Json

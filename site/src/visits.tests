@@ -25,3 +25,8 @@ pub fn press_each(tab: BrowserTab, keys: Str) {
 pub fn prompted(tab: BrowserTab) -> Text {
   tab.texts(css(".words [aria-current=true]")).join(" and ")
 }
+
+// The cut list's Take column.
+pub fn take_numbers(tab: BrowserTab) -> Text {
+  tab.texts(css("tbody tr > :nth-child(6)")).join(" ")
+}

@@ -38,6 +38,11 @@ pub type Session {
   pub readonly skipped: List<Phrase> = [],
 }
   claim if @phase is :reading(prompt) { @log.can_add(prompt.pass, @recordings.size, prompt.start) }
+  claim @phase is :stopped or @recordings.size > 0
+  claim every it in @log.takes {
+    1 <= it.recording <= @recordings.size and 0 <= it.start < it.end
+  }
+  claim if @phase is :reading(prompt) { prompt.start >= 0 }
 
 pub Session is Json
 
@@ -62,6 +67,12 @@ pub fn Session.is_abandoned(self, now: Int) -> Bool {
 
 // A step that makes no sense in the current phase does nothing.
 pub fn Session.apply(edit self, step: Step, plan: Plan, now: Int) {
+  // No key loses a take, or changes its number, its words or its time.
+  claim @log.takes.size >= old @log.takes.size
+  claim every i, was in old @log.takes {
+    @log.takes[i] == Take { ..was, verdict: @log.takes[i].verdict }
+  }
+
   match (step, copy @phase) {
     (:start, :stopped) => @start(now)
     (:go, :standby) => @prompt_next(plan, now)
@@ -124,6 +135,8 @@ fn Session.redo_last(edit self, plan: Plan, now: Int) {
 
 // Goes straight to the next cue, but waits for a key wherever the voice or the speed changes.
 fn Session.move_on(edit self, plan: Plan, now: Int) {
+  proved require @phase is not :stopped
+
   @phase = :standby
   next = @upcoming(plan).first() else return
   is_tired = @strain.rest_ends(next.first().voice, now, plan.settings) is not none
@@ -131,6 +144,14 @@ fn Session.move_on(edit self, plan: Plan, now: Int) {
 }
 
 fn Session.prompt_next(edit self, plan: Plan, now: Int) {
+  proved require @phase is not :stopped
+
+  // A voice that's due a rest is never given a new cue.
+  claim if @phase is :reading(prompt) {
+    @strain.syllables(prompt.phrase().voice, now, plan.settings)
+      < plan.settings.syllables_between_rests
+  }
+
   @phase = :standby
   cue = @upcoming(plan).first() else return
   voice = cue.first().voice

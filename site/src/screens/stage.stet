@@ -1,6 +1,7 @@
 // The middle of the booth, which tells the actor the one thing to do now.
 import ../booth
 import ../course
+import ../navigation
 import ../rules/groups { part_of }
 import ../rules/queue
 import ../rules/session { Prompt }
@@ -9,8 +10,10 @@ import ../rules/session { Prompt }
 const longest_large_text = 60
 
 pub view Stage() {
+  live next_part = booth.upcoming.first().map(cue => part_of(cue))
+
   <div class="stage" aria-live="polite">
-    match (booth.session.phase, booth.upcoming.first()) {
+    match (booth.session.phase, @next_part) {
       (:reading(prompt), _) => <Reading prompt={prompt}/>
       (:resting(voice, _), _) => <Resting voice={voice}/>
       (_, none) => <Finished/>
@@ -22,8 +25,7 @@ pub view Stage() {
           "press Space. Let the microphone hear the beep, since every take is timed from it."
         </p>
       }
-      (:standby, some(cue)) => {
-        part = part_of(cue)
+      (:standby, some(part)) => {
         <p class="slate">"Standing by"</p>
         <h1>"{part.voice}, at a {part.speed.name} pace"</h1>
         <p class="hint">
@@ -76,5 +78,13 @@ view Finished() {
     if not booth.session.skipped.is_empty() and booth.session.part is some(part) {
       <button on.click={booth.turn_to(part)}>"Bring back what was skipped"</button>
     }
+    <button class="primary" on.click={wrap_up()}>
+      if booth.is_recording { "End recording and see the cuts" } else { "See the cuts" }
+    </button>
   </div>
+}
+
+fn wrap_up() {
+  booth.perform(:stop)
+  navigation.show(:cuts)
 }

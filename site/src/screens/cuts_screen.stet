@@ -1,0 +1,28 @@
+// What the editor is handed.
+import ../booth
+import ./cuts_table { CutsTable }
+import ./parts { NoScript }
+
+pub view CutsScreen() {
+  if booth.cuts.is_empty() {
+    <NoScript/>
+  } else {
+    <div class="stack cuts-screen">
+      <header class="row">
+        <hgroup>
+          <h1>"Cut list"</h1>
+          <p>"Every lesson line, with the take to use and where to find it."</p>
+        </hgroup>
+      </header>
+      <dl class="stats">
+        <div><dt>"Lesson lines"</dt><dd>"{booth.cuts.size}"</dd></div>
+        <div><dt>"With a take"</dt><dd>"{booth.cuts.size - booth.missing_count}"</dd></div>
+        <div>
+          <dt>"Missing"</dt><dd class.danger={booth.missing_count > 0}>"{booth.missing_count}"</dd>
+        </div>
+        <div><dt>"Takes read"</dt><dd>"{booth.log.takes.size}"</dd></div>
+      </dl>
+      <CutsTable/>
+    </div>
+  }
+}

@@ -1,0 +1,60 @@
+import test_tabs { BrowserTab, css }
+import ../visits { open_with, press_each, start_reading, take_numbers }
+
+with test_tabs
+
+const lessons =
+  "# One\nAna: Hola.\nAna: pero | perro\nLuis (dry): Sí.\n# Two\nAna: Hola.\nAna: perro\n¿Qué?"
+
+// "Hola." is kept, the pair is fluffed on its second word and then kept, and Luis fluffs.
+fn record_lessons() -> BrowserTab {
+  tab = open_with(lessons)
+  start_reading(tab)
+  press_each(tab, "space space f space space space f")
+  tab.click("End recording")
+  tab.click("Cut list")
+  tab
+}
+
+fn cells(tab: BrowserTab, column: Int) -> List<Text> {
+  tab.texts(css("tbody tr > :nth-child({column})"))
+}
+
+test "every line is listed with its take and time, or as missing" {
+  tab = record_lessons()
+  expect tab.texts(css(".stats dd")) == ["7", "5", "2", "6"]
+  expect cells(tab, 1) == ["1.1", "1.2a", "1.2b", "1.3", "2.1", "2.2", "2.3"]
+  expect cells(tab, 2) == ["One", "One", "One", "One", "Two", "Two", "Two"]
+  expect cells(tab, 3) == [
+    "Hola.", "pero Contrasts with perro", "perro Contrasts with pero", "Sí. Retake due", "Hola.",
+    "perro Contrasts with pero", "¿Qué? Mend row 8 of the script",
+  ]
+  expect cells(tab, 4)[2..4] == ["Ana", "Luis (dry)"]
+  expect cells(tab, 5).join(" ") == "Chosen Chosen Chosen Missing Chosen Chosen Missing"
+  expect take_numbers(tab) == "1 4 5 – 1 5 –"
+  expect cells(tab, 8)[..4] == ["0:00:01.00", "0:00:04.00", "0:00:05.00", "–"]
+  expect cells(tab, 9)[..4] == ["0:00:02.00", "0:00:05.00", "0:00:06.00", "–"]
+}
+
+test "an edited line goes missing, and is picked up in a second recording" {
+  tab = record_lessons()
+  tab.click("Script")
+  tab.type("Lessons", "Ana: pero | perro\nAna (warm): Hola.")
+  tab.click("Cut list")
+  expect take_numbers(tab) == "4 5 –" and tab.is_visible("Still to read")
+
+  start_reading(tab)
+  press_each(tab, "space")
+  tab.click("End recording and see the cuts")
+  expect take_numbers(tab) == "4 5 7" and tab.count(css(".on-air")) == 0
+  expect cells(tab, 7) == ["1", "1", "2"]
+  expect cells(tab, 8)[2] == "0:00:01.00"
+}
+
+test "a search finds a line by its number, and the missing lines by their status" {
+  tab = record_lessons()
+  tab.type(css("input[type=search]"), "missing")
+  expect cells(tab, 1) == ["1.3", "2.3"]
+  tab.type(css("input[type=search]"), "1.2b")
+  expect cells(tab, 1) == ["1.2b"]
+}
