@@ -2,6 +2,7 @@
 import storage
 import ./beep
 import ./course
+import ./rules/cues { Cue }
 import ./rules/cut_list { cut_list }
 import ./rules/groups { Part }
 import ./rules/report
@@ -50,3 +51,7 @@ pub fn perform(step: Step) {
 }
 
 pub fn turn_to(part: Part) { @saved.change(it => it.turn_to(part)) }
+
+pub fn reject(cue: Cue) { @saved.change(it => it.reject(cue)) }
+
+pub fn choose(cue: Cue, pass: Int) { @saved.change(it => it.choose(cue, pass)) }

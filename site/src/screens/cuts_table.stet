@@ -1,9 +1,14 @@
 import extra/data_table { DataTable, column }
 import ../booth
+import ../course
+import ../rules/phrase { Phrase }
 import ../rules/report { Row }
 import ../rules/timecode
+import ./takes_dialog { TakesDialog }
 
 pub view CutsTable() {
+  var opened: Phrase? = none
+
   live columns = [
     column("position", "Line", cell_class: "card-top", searchable: false),
     column("lesson", "Lesson", filter: true),
@@ -14,12 +19,28 @@ pub view CutsTable() {
     column("clip.recording", "Recording"),
     column("clip.start", "In", searchable: false),
     column("clip.end", "Out", searchable: false),
+    data_table.actions_column("Takes", width: 80),
   ]
   live table = data_table.table(booth.rows, row => row.label, @columns)
 
   <DataTable table={@table} label="Cut list">
-    view cell(row, field) { <Cell row={row} field={field}/> }
+    view cell(row, field) {
+      if field != "actions" {
+        <Cell row={row} field={field}/>
+      } else if course.cues.ids.has(row.phrase) {
+        <button
+          class="small"
+          aria-label="Takes of line {row.label}"
+          on.click={@opened = row.phrase}
+        >
+          "Takes"
+        </button>
+      }
+    }
   </DataTable>
+  if @opened is some(phrase) and course.cues.cue_of(phrase) is some(cue) {
+    <TakesDialog cue={cue} on.close={@opened = none}/>
+  }
 }
 
 view Cell(row: Row, field: Str) {

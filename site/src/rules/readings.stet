@@ -1,0 +1,36 @@
+// The history of one cue, for a producer who wants to overrule the booth.
+import ./cues { Cue }
+import ./takes { TakeLog }
+
+pub table Outcome | label: Str {
+  chosen          | "Chosen"
+  fluffed         | "Fluffed"
+  incomplete      | "Not read together"
+  set_aside       | "Set aside"
+}
+
+// One pass over the cue. `positions` are those of its takes in the log.
+pub data Reading { key pass: Int, positions: List<Size>, outcome: Outcome, can_choose: Bool }
+
+pub fn readings_of(cue: Cue, log: TakeLog) -> List<Reading> {
+  var passes = Map<Int, List<Size>>()
+  for at, it in log.takes {
+    if cue.phrases.has(it.phrase) { passes.get_or_insert(it.pass, []).push(at) }
+  }
+
+  passes.map((pass, positions) => {
+    outcome = outcome_of(cue, pass, log)
+    Reading {
+      pass,
+      positions,
+      outcome,
+      can_choose: outcome != :chosen and log.can_choose(cue, pass),
+    }
+  })
+}
+
+fn outcome_of(cue: Cue, pass: Int, log: TakeLog) -> Outcome {
+  if log.chosen_pass(cue) == pass { return :chosen }
+  if log.takes.any(it => it.pass == pass and it.verdict == :fluffed) { return :fluffed }
+  if log.can_choose(cue, pass) { :set_aside } else { :incomplete }
+}

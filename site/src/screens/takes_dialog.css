@@ -1,0 +1,4 @@
+h2 { font: 1.8rem var(--font-spoken); }
+ul { outline: none; }
+
+.take { margin: 0; font-variant-numeric: tabular-nums; }

@@ -1,0 +1,68 @@
+// Every reading of one cue, from which the producer picks one or asks for another.
+import widgets/dialog
+import ../booth
+import ../course
+import ../rules/cues { Cue }
+import ../rules/readings { Reading, readings_of }
+import ../rules/report
+import ../rules/timecode
+
+pub view TakesDialog(cue: Cue, on.close) {
+  live readings = readings_of(cue, booth.log)
+  live labels = cue.phrases.flat_map(phrase => course.labels_of(phrase))
+
+  <dialog.Dialog aria-label="Takes" on.close={on.close()}>
+    <div class="stack">
+      <hgroup>
+        <h2><bdi>{cue.text()}</bdi></h2>
+        <p>"{cue.first().speaker()}, for {@labels.join(", ")}"</p>
+      </hgroup>
+      if cue.is_contrast() {
+        <p>"These words contrast, so they’re chosen and retaken together."</p>
+      }
+      if @readings.is_empty() { <p class="muted">"This hasn’t been read yet."</p> }
+      <ul class="list" tabindex="-1">
+        for reading in @readings { <ReadingRow cue={cue} reading={reading}/> }
+      </ul>
+      <footer class="row">
+        if booth.log.chosen_pass(cue) is none {
+          <span class="muted">"It’s in the booth’s queue."</span>
+        } else {
+          <button on.click={booth.reject(cue)}>"Ask for a retake"</button>
+        }
+        <button class="primary end" autofocus on.click={on.close()}>"Done"</button>
+      </footer>
+    </div>
+  </dialog.Dialog>
+}
+
+view ReadingRow(cue: Cue, reading: Reading) {
+  <li>
+    <div>
+      for at in reading.positions {
+        clip = report.clip_of(booth.session, at)
+        <p class="take">
+          <b>"Take {clip.number} "</b>
+          if cue.is_contrast() { <bdi>"{booth.log.takes[at].phrase.text} "</bdi> }
+          <span class="muted">"at {timecode.exact(clip.start)} in recording {clip.recording}"</span>
+        </p>
+      }
+    </div>
+    <span
+      class="badge"
+      class.success={reading.outcome == :chosen}
+      class.danger={reading.outcome == :fluffed}
+    >
+      {reading.outcome.label}
+    </span>
+    if reading.can_choose {
+      <button
+        class="small"
+        aria-label="Use take {reading.positions[0] + 1}"
+        on.click={booth.choose(cue, reading.pass)}
+      >
+        "Use"
+      </button>
+    }
+  </li>
+}
