@@ -6,7 +6,7 @@ import ./rules/cues { Cue }
 import ./rules/cut_list { cut_list }
 import ./rules/groups { Part }
 import ./rules/report
-import ./rules/session { Plan, Session, Step }
+import ./rules/session { BeepOffset, Plan, Session, Step }
 
 live saved = storage.slot("prompter-session", Session(), area: :unsent)
 live plan = Plan { order: course.order, settings: course.settings }
@@ -55,3 +55,7 @@ pub fn turn_to(part: Part) { @saved.change(it => it.turn_to(part)) }
 pub fn reject(cue: Cue) { @saved.change(it => it.reject(cue)) }
 
 pub fn choose(cue: Cue, pass: Int) { @saved.change(it => it.choose(cue, pass)) }
+
+pub fn place_beep(index: Size, beep_at: BeepOffset) {
+  @saved.change(it => it.place_beep(index, beep_at))
+}

@@ -35,6 +35,11 @@ pub fn clip_of(session: Session, at: Size) -> Clip {
   }
 }
 
+pub fn clips_in(session: Session, recording: Int) -> List<Clip> {
+  clips = List.filled_by(session.log.takes.size, at => clip_of(session, at))
+  clips.filter(clip => clip.recording == recording)
+}
+
 pub fn rows(cuts: [Cut], cues: Cues, session: Session) -> List<Row> {
   claim result.size == cuts.size
   claim every i, row in result {

@@ -17,8 +17,11 @@ const longest_take_ms = 5 * 60 * 1000
 
 pub data Plan { order: List<Group>, settings: Settings }
 
-// One file on the recorder. `beep_at` is how many milliseconds into that file the beep is heard.
-pub data Recording { started_at: Int, beep_at: Int = 0 }
+// How many milliseconds into a file its beep is heard, which is within a day.
+pub type BeepOffset = Int where 0 <= it <= 86_400_000
+
+// One file on the recorder.
+pub data Recording { started_at: Int, beep_at: BeepOffset = 0 }
 
 // The take that's being read.
 pub data Prompt { cue: Cue, word: Size, pass: Int, start: Int } where word < cue.phrases.size
@@ -211,6 +214,6 @@ pub fn Session.choose(edit self, cue: Cue, pass: Int) {
   @log.choose(cue, pass)
 }
 
-pub fn Session.place_beep(edit self, index: Size, beep_at: Int) {
+pub fn Session.place_beep(edit self, index: Size, beep_at: BeepOffset) {
   @recordings[index].beep_at = beep_at
 }

@@ -2,6 +2,7 @@
 import ../booth
 import ./cuts_table { CutsTable }
 import ./parts { NoScript }
+import ./recordings { Recordings }
 
 pub view CutsScreen() {
   if booth.cuts.is_empty() {
@@ -22,6 +23,7 @@ pub view CutsScreen() {
         </div>
         <div><dt>"Takes read"</dt><dd>"{booth.log.takes.size}"</dd></div>
       </dl>
+      <Recordings/>
       <CutsTable/>
     </div>
   }

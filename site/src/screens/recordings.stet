@@ -1,0 +1,95 @@
+// A strip for each of the recorder's files, which shows where its takes lie.
+import locale
+import ../booth
+import ../rules/report { Clip }
+import ../rules/session { Recording }
+import ../rules/timecode
+
+type Seconds = Decimal(2)
+type BeepTime = Seconds where 0 <= it <= 86_400, "Enter the seconds from the start of the file."
+
+const strip_width = 1000.0
+
+table Use | label: Str {
+  chosen  | "Chosen"
+  fluffed | "Fluffed"
+  unused  | "Not used"
+}
+
+live chosen_numbers = Set.of(booth.rows.filter_map(row => row.clip?.number))
+
+pub view Recordings() {
+  if not booth.session.recordings.is_empty() {
+    <div class="card stack">
+      for index, recording in booth.session.recordings key index {
+        <RecordingRow index={index} recording={recording}/>
+      }
+      <footer class="row muted">
+        for use in Use.all { <small class="legend use-{use.name}">{use.label}</small> }
+        <small class="end">"Enter where each beep falls, and the times will match the file."</small>
+      </footer>
+    </div>
+  }
+}
+
+view RecordingRow(index: Size, recording: Recording) {
+  live number = index + 1
+  live clips = report.clips_in(booth.session, @number)
+  live beep_at: BeepTime = Seconds.units(recording.beep_at / 10)
+
+  <div class="recording">
+    <div class="row">
+      <h2>"Recording {@number}"</h2>
+      if Moment.checked_from_ms(recording.started_at) is some(started) {
+        <small class="muted">{locale.date_time(started)}</small>
+      }
+      <label class="end">
+        "Beep at"
+        <input
+          aria-label="Beep at, in recording {@number}"
+          inputmode="decimal"
+          value={@beep_at}
+          on.change={booth.place_beep(index, value.units * 10)}
+        />
+        "s"
+      </label>
+    </div>
+    if @clips.last() is some(last) {
+      <Strip clips={@clips} length={last.end}/>
+    } else {
+      <small class="muted">"It has no takes."</small>
+    }
+  </div>
+}
+
+view Strip(clips: List<Clip>, length: Int) {
+  scale = strip_width / F64(length)
+
+  <svg
+    viewBox="0 0 {strip_width} 30"
+    preserveAspectRatio="none"
+    role="img"
+    aria-label="Where the takes lie"
+  >
+    for clip in clips key clip.number {
+      <rect
+        class="use-{use_of(clip).name}"
+        x={(F64(clip.start) * scale).to_fixed(2)}
+        width={(F64(clip.end - clip.start) * scale).to_fixed(2)}
+        height="30"
+      >
+        <title>"Take {clip.number}: {booth.log.takes[clip.number - 1].phrase.text}"</title>
+      </rect>
+    }
+  </svg>
+  <small class="axis muted">
+    <span>"0:00"</span>
+    <span>{clips.size.with_noun("take", "takes")}</span>
+    <span>{timecode.clock(length)}</span>
+  </small>
+}
+
+fn use_of(clip: Clip) -> Use {
+  if @chosen_numbers.has(clip.number) { return :chosen }
+  if booth.log.takes[clip.number - 1].verdict == :fluffed { :fluffed } else { :unused }
+}

@@ -1,0 +1,37 @@
+import test_tabs { BrowserTab, css }
+import ../visits { open_with, press_each, start_reading }
+
+with test_tabs
+
+fn bar(tab: BrowserTab, selector: Str) -> List<Text?> {
+  ["x", "width"].map(name => tab.attribute(css(selector), name))
+}
+
+test "the strip draws each take where it lies, and as it was used" {
+  tab = open_with("Ana: pero | perro")
+  start_reading(tab)
+  press_each(tab, "space f space space")
+  tab.click("Cut list")
+  expect tab.texts(css(".axis span")) == ["0:00", "4 takes", "0:05"]
+  expect bar(tab, "rect.use-unused") == ["200.00", "200.00"]
+  expect bar(tab, "rect.use-fluffed") == ["400.00", "200.00"]
+  expect tab.count(css("rect.use-chosen")) == 2
+}
+
+test "placing a beep moves the times of that recording alone" {
+  tab = open_with("Ana: uno\nAna: dos")
+  for _ in 0..2 {
+    start_reading(tab)
+    press_each(tab, "space")
+    tab.click("End recording")
+  }
+
+  tab.click("Cut list")
+  for typed in ["61.5", "-3"] {
+    tab.type("Beep at, in recording 2", typed)
+    tab.press("enter")
+  }
+
+  expect tab.texts(css("tbody tr > :is(:nth-child(8), :nth-child(9))"))
+    == ["0:00:01.00", "0:00:02.00", "0:01:02.50", "0:01:03.50"]
+}
