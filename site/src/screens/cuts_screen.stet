@@ -1,8 +1,15 @@
 // What the editor is handed.
+import browser
+import icons { Icon }
 import ../booth
+import ../rules/exports
 import ./cuts_table { CutsTable }
 import ./parts { NoScript }
 import ./recordings { Recordings }
+
+fn download() {
+  Files.download(File([exports.spreadsheet(booth.rows)], "cut-list.csv"))
+}
 
 pub view CutsScreen() {
   if booth.cuts.is_empty() {
@@ -14,6 +21,9 @@ pub view CutsScreen() {
           <h1>"Cut list"</h1>
           <p>"Every lesson line, with the take to use and where to find it."</p>
         </hgroup>
+        <button class="primary" on.click={download()}>
+          <Icon name={icons.download}/>"Download CSV"
+        </button>
       </header>
       <dl class="stats">
         <div><dt>"Lesson lines"</dt><dd>"{booth.cuts.size}"</dd></div>

@@ -58,3 +58,35 @@ test "a search finds a line by its number, and the missing lines by their status
   tab.type(css("input[type=search]"), "1.2b")
   expect cells(tab, 1) == ["1.2b"]
 }
+
+test "the spreadsheet has every line, whatever the table is showing" {
+  tab = record_lessons()
+  tab.type(css("input[type=search]"), "Hola")
+  tab.click("Download CSV")
+  expect tab.downloads()[0].body.starts_with("\u{feff}")
+  expect tab.downloads()[0].text().lines() == [
+    "Line,Lesson,Voice,Note,Text,Status,Take,Recording,In,Out,Remark",
+    "L1.1,One,Ana,,Hola.,chosen,1,1,0:00:01.00,0:00:02.00,",
+    "L1.2a,One,Ana,,pero,chosen,4,1,0:00:04.00,0:00:05.00,Contrasts with perro",
+    "L1.2b,One,Ana,,perro,chosen,5,1,0:00:05.00,0:00:06.00,Contrasts with pero",
+    "L1.3,One,Luis,dry,Sí.,missing,,,,,Retake due",
+    "L2.1,Two,Ana,,Hola.,chosen,1,1,0:00:01.00,0:00:02.00,",
+    "L2.2,Two,Ana,,perro,chosen,5,1,0:00:05.00,0:00:06.00,Contrasts with pero",
+    "L2.3,Two,,,¿Qué?,missing,,,,,Mend row 8 of the script",
+  ]
+}
+
+test "a label track has each of its own recording's chosen takes once" {
+  tab = record_lessons()
+  start_reading(tab)
+  press_each(tab, "space")
+  tab.click("Cut list")
+  tab.type("Beep at, in recording 1", "2.05")
+  tab.click("Audacity labels for recording 1")
+  expect tab.downloads()[0].name == "recording-1-labels.txt"
+  expect tab.downloads()[0].text().lines() == [
+    "3.050\t4.050\tTake 1 (1.1, 2.1) Hola.",
+    "6.050\t7.050\tTake 4 (1.2a) pero",
+    "7.050\t8.050\tTake 5 (1.2b, 2.2) perro",
+  ]
+}

@@ -1,6 +1,9 @@
 // A strip for each of the recorder's files, which shows where its takes lie.
+import browser
+import icons { Icon }
 import locale
 import ../booth
+import ../rules/exports
 import ../rules/report { Clip }
 import ../rules/session { Recording }
 import ../rules/timecode
@@ -53,6 +56,13 @@ view RecordingRow(index: Size, recording: Recording) {
         />
         "s"
       </label>
+      <button
+        aria-label="Audacity labels for recording {@number}"
+        disabled={@clips.is_empty()}
+        on.click={download_labels(@number)}
+      >
+        <Icon name={icons.download}/>"Audacity labels"
+      </button>
     </div>
     if @clips.last() is some(last) {
       <Strip clips={@clips} length={last.end}/>
@@ -60,6 +70,10 @@ view RecordingRow(index: Size, recording: Recording) {
       <small class="muted">"It has no takes."</small>
     }
   </div>
+}
+
+fn download_labels(number: Int) {
+  Files.download(File([exports.label_track(booth.rows, number)], "recording-{number}-labels.txt"))
 }
 
 view Strip(clips: List<Clip>, length: Int) {

@@ -1,0 +1,64 @@
+// The files that go to the editor.
+import csv
+import ./report { Clip, Row }
+import ./timecode
+
+const headings: List<Text> = [
+  "Line", "Lesson", "Voice", "Note", "Text", "Status", "Take", "Recording", "In", "Out", "Remark",
+]
+
+// Excel only reads accents correctly if the file begins with this.
+const byte_order_mark = "\u{feff}"
+
+pub fn spreadsheet(rows: [Row]) -> Text {
+  var sheet = csv.Writer.for_people(',', [:general, :words, :words, :words, :words])
+  sheet.write_row(headings)
+  for row in rows { sheet.write_row(cells_of(row)) }
+  "{byte_order_mark}{sheet.take_text()}"
+}
+
+fn cells_of(row: Row) -> List<Text> {
+  phrase = row.phrase
+
+  // Without the "L", a spreadsheet would take line 1.10 for the number 1.1.
+  line: List<Text> = [
+    "L{row.label}",
+    row.lesson,
+    phrase.voice,
+    phrase.note,
+    phrase.text,
+    row.status.name,
+  ]
+  place: List<Text> = match row.clip {
+    some(clip) => [
+      "{clip.number}",
+      "{clip.recording}",
+      timecode.exact(clip.start),
+      timecode.exact(clip.end),
+    ]
+    none => ["", "", "", ""]
+  }
+
+  line + place + [row.remark]
+}
+
+// A label track for Audacity, with a region for each chosen take in one recording.
+pub fn label_track(rows: [Row], recording: Int) -> Text {
+  var served = Map<Clip, List<Row>>()
+  for row in rows {
+    if row.clip is some(clip) and clip.recording == recording {
+      served.get_or_insert(clip, []).push(row)
+    }
+  }
+
+  regions = served.map((clip, lines) => (clip.number, region(clip, lines)))
+  regions.sorted().map(((_, text)) => text).join("")
+}
+
+fn region(clip: Clip, lines: [Row]) -> Text {
+  labels = lines.map(row => row.label).join(", ")
+  name = "Take {clip.number} ({labels}) {lines[0].phrase.text.replace("\t", " ")}"
+  "{seconds(clip.start)}\t{seconds(clip.end)}\t{name}\n"
+}
+
+fn seconds(ms: Int) -> Text { "{ms / 1000}.{(ms % 1000).zero_pad(3)}" }
