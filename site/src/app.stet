@@ -1,6 +1,8 @@
 import icons { Icon }
 import site
+import widgets/dialog
 import widgets/tabs
+import widgets/toasts
 import ./booth
 import ./booth_keys
 import ./navigation { Screen }
@@ -37,6 +39,8 @@ view Page() {
         }
       </tabs.Panel>
     </main>
+    <dialog.ConfirmDialog/>
+    <toasts.ToastList/>
   </div>
 }
 

@@ -59,3 +59,5 @@ pub fn choose(cue: Cue, pass: Int) { @saved.change(it => it.choose(cue, pass)) }
 pub fn place_beep(index: Size, beep_at: BeepOffset) {
   @saved.change(it => it.place_beep(index, beep_at))
 }
+
+pub fn replace_session(next: Session) { @saved.set(next) }

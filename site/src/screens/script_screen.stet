@@ -1,6 +1,9 @@
 // Where the producer pastes the lessons, and sees what merging them saves.
+import icons { Icon }
+import uploads
 import extra/code_view
 import ../course
+import ../course_files
 import ../navigation
 import ../rules/lookalikes { Spelling }
 import ../rules/script { Line }
@@ -8,17 +11,8 @@ import ../rules/script { Line }
 pub view ScriptScreen() {
   <div class="script-screen">
     <div class="stack">
-      <hgroup>
-        <h1>"Lesson scripts"</h1>
-        <p>
-          if course.is_sample {
-            "This is a sample course to try. Paste your own lessons over it when you’re ready."
-          } else {
-            "Paste every lesson here. A phrase that they share is only recorded once."
-          }
-        </p>
-      </hgroup>
-      <Editor/>
+      <Heading/>
+      <uploads.DropZone on.files={open_all(value)}><Editor/></uploads.DropZone>
     </div>
     <aside class="stack">
       <Savings/>
@@ -29,10 +23,40 @@ pub view ScriptScreen() {
   </div>
 }
 
+fn open_all(files: [File]) {
+  for file in files { course_files.open(file) }
+}
+
+view Heading() {
+  <header class="row">
+    <hgroup>
+      <h1>"Lesson scripts"</h1>
+      <p>
+        if course.is_sample {
+          "Try this sample, or start a new course and paste your own."
+        } else {
+          "Paste every lesson. What they share is recorded once."
+        }
+      </p>
+    </hgroup>
+    <div class="row">
+      <uploads.FileButton class="ghost" accept=".txt,.md,.json" on.files={open_all(value)}>
+        <Icon name={icons.folder_open}/>"Open"
+      </uploads.FileButton>
+      <button class="ghost" on.click={course_files.back_up()}>
+        <Icon name={icons.download}/>"Back up"
+      </button>
+      <button class="ghost" on.click={course_files.start_over()}>
+        <Icon name={icons.file_plus}/>"New course"
+      </button>
+    </div>
+  </header>
+}
+
 view Editor() {
   var draft = course.text
 
-  // The script may also be replaced from another window.
+  // The script may also be replaced from a file or another window.
   task follow_course {
     restart on course.text
 

@@ -1,0 +1,71 @@
+// Bringing lessons in from files, backing a course up, and starting over.
+import browser
+import json { Json }
+import unicode
+import widgets/dialog
+import widgets/toasts
+import ./booth
+import ./course
+import ./rules/session { Session }
+import ./rules/settings { Settings }
+
+data Backup { script: Text, settings: Settings, session: Session }
+Backup is Json { is_saved = true }
+
+live has_work = not booth.log.takes.is_empty() or not (course.is_sample or course.text.is_blank())
+
+pub fn back_up() {
+  backup = Backup { script: course.text, settings: course.settings, session: booth.session }
+  Files.download(File([json.encode(backup)], "course-backup.json"))
+}
+
+pub action start_over() {
+  skip if running
+
+  if not await may_erase("Start a new course?", "Erase and start") { return }
+  booth.replace_session(Session())
+  course.set_text("")
+}
+
+pub action open(file: File) {
+  queue if running
+
+  name = Files.name(file)
+  text = await Files.read_text(file)
+    else return toasts.show("{name} isn’t plain UTF-8 text.", kind: :error)
+
+  if name.lower_ascii().ends_with(".json") {
+    await restore(name, text)
+  } else {
+    add_lessons(name, text)
+  }
+}
+
+// A file with no heading of its own is named as a lesson, so that it doesn't run on from the last.
+fn add_lessons(name: Str, text: Str) {
+  lessons = unicode.trim(text)
+  heading = if lessons.starts_with("#") { "" } else { "# {name.cut_last('.').0}\n" }
+  earlier = if @has_work and not course.text.is_blank() { "{course.text.trim()}\n\n" } else { "" }
+  course.set_text("{earlier}{heading}{lessons}\n")
+  toasts.show("Added {name}.", kind: :success)
+}
+
+fn restore(name: Str, text: Str) {
+  backup = json.try_decode<Backup>(text)
+    else return toasts.show("{name} isn’t a backup from this page.", kind: :error)
+
+  if not await may_erase("Open this backup?", "Erase and open") { return }
+  booth.replace_session(backup.session)
+  course.set_text(backup.script)
+  course.set_settings(backup.settings)
+
+  // Whatever recorder was running when the backup was made has stopped since.
+  booth.perform(:stop)
+}
+
+fn may_erase(question: Str, accept: Str) -> Bool {
+  if not @has_work { return true }
+  takes = booth.log.takes.size.with_noun("take", "takes")
+  detail = "This erases the current script and the log of its {takes}."
+  await dialog.confirm(question, detail: detail, accept: accept, is_destructive: true)
+}

@@ -1,0 +1,66 @@
+import test_tabs { BrowserTab, css, open_tab }
+import ./visits { open_with, press_each, start_reading, take_numbers }
+
+with test_tabs
+
+fn drop(tab: BrowserTab, name: Str, contents: [u8]) {
+  tab.add_file(name, "text/plain", contents)
+  tab.drop_files(css(".drop-zone"), [name])
+}
+
+// The first line is fluffed and the second is kept, and the recorder is left running.
+fn half_recorded() -> BrowserTab {
+  tab = open_with("Ana: uno\nAna: dos")
+  start_reading(tab)
+  press_each(tab, "f space")
+  tab.click("Script")
+  tab
+}
+
+test "lesson files replace the sample, and are then added in turn" {
+  tab = open_tab("/")
+  drop(tab, "a.txt", "\u{feff}# Food\nAna: Pan.")
+  drop(tab, "Drinks.txt", "Ana: Té.\n")
+  drop(tab, "photo.jpg", [0xff, 0xd8])
+  expect tab.value("Lessons") == "# Food\nAna: Pan.\n\n# Drinks\nAna: Té.\n"
+  expect tab.is_visible("photo.jpg isn’t plain UTF-8 text.")
+}
+
+test "a backup carries the takes to another browser, with the recording ended" {
+  tab = half_recorded()
+  tab.click("Back up")
+  other = open_tab("/", browser: "editor")
+  drop(other, "course.json", tab.downloads()[0].body)
+  other.click("Cut list")
+  expect take_numbers(other) == "– 2"
+  expect tab.count(css(".on-air")) == 1 and other.count(css(".on-air")) == 0
+}
+
+test "a damaged backup is refused, and a good one asks first" {
+  tab = half_recorded()
+  tab.click("Back up")
+  backup = tab.downloads()[0].text()
+  tab.type("Lessons", "Ana: tres")
+  drop(tab, "bad.json", backup.replace(`"recording":1`, `"recording":7`))
+  expect tab.is_visible("bad.json isn’t a backup from this page.")
+
+  drop(tab, "good.json", backup)
+  expect tab.value(css("textarea")) == "Ana: tres"
+  tab.click("Erase and open")
+  expect tab.value("Lessons") == "Ana: uno\nAna: dos"
+}
+
+test "a new course erases the takes, but only once that's confirmed" {
+  tab = half_recorded()
+  tab.click("New course")
+  expect tab.is_visible("This erases the current script and the log of its 2 takes.")
+  tab.click("Cancel")
+  expect tab.value("Lessons") == "Ana: uno\nAna: dos"
+
+  tab.click("New course")
+  tab.click("Erase and start")
+  expect tab.value("Lessons") == ""
+  tab.type("Lessons", "Ana: dos")
+  tab.click("Cut list")
+  expect take_numbers(tab) == "–"
+}
