@@ -10,7 +10,7 @@ const fluff = Command { id: Step.fluff, label: "Fluff", keys: "f" }
 const skip = Command { id: Step.skip, label: "Skip", keys: "s" }
 const pause = Command { id: Step.pause, label: "Pause", keys: "p" }
 const redo_last = Command { id: Step.redo_last, label: "Retake the last", keys: "r" }
-const cut_rest_short = Command { id: Step.cut_rest_short, label: "Skip the rest", keys: "s" }
+const cut_rest_short = Command { id: Step.cut_rest_short, label: "Stop resting", keys: "s" }
 
 var listener = shortcuts.Listener()
 

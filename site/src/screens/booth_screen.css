@@ -14,8 +14,7 @@ p { margin: 0; }
 .meters { display: grid; grid-template-columns: 15rem 1fr 15rem; gap: 0.75rem 1rem; align-items: start; }
 .meters label { color: var(--muted-foreground); font-size: 0.82rem; font-weight: 400; }
 .part { font-size: 1.15rem; font-weight: 600; text-align: center; }
-.coverage { --primary: var(--chosen); }
-.strain { --primary: var(--contrast); text-align: end; }
+.strain { text-align: end; }
 
 .neighbors { display: grid; grid-template-columns: 1fr 1fr; gap: 2rem; min-height: 3.2rem; }
 .neighbors p { display: grid; color: var(--muted-foreground); }
@@ -27,15 +26,17 @@ p { margin: 0; }
 
 .controls { display: flex; flex-wrap: wrap; gap: 0.5rem; min-height: 3rem; }
 .controls button { min-height: 3rem; padding-inline: 1.1rem; gap: 0.7rem; }
-.controls .primary { min-width: 13rem; }
-.fluff { border-color: var(--fluffed); color: var(--fluffed); }
+.controls :is(.primary, .vacant) { min-width: 17rem; min-height: 3rem; }
+.controls button:not(.primary, .ghost, :hover) { background: #ffffff14; }
+.fluff { color: var(--fluffed); }
 .finish { margin-inline-start: auto; }
 
 @media (width < 56rem) {
   .meters { grid-template-columns: 1fr 1fr; align-items: end; }
   .part { grid-area: 2 / 1 / 3 / 3; }
   .controls { align-content: start; min-height: 10rem; }
-  .controls button, .controls .primary { flex: 1 1 45%; min-width: 0; }
+  .controls button { flex: 1 1 auto; }
+  .controls :is(.primary, .vacant) { flex-basis: 100%; min-width: 0; }
 }
 
 @media (pointer: coarse) {

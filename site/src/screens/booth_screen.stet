@@ -28,7 +28,7 @@ view Meters() {
   }
 
   <div class="meters">
-    <label class="coverage">
+    <label>
       "{@covered} of {booth.cuts.size.with_noun("lesson line", "lesson lines")} covered"
       <progress max={booth.cuts.size} value={@covered}></progress>
     </label>
@@ -64,6 +64,8 @@ view Neighbors() {
 
 view Controls() {
   <div class="controls">
+    // This holds the main button's place, so that one tap too many doesn't land on another.
+    if booth_keys.commands.all(command => command.keys != "space") { <span class="vacant"></span> }
     for command in booth_keys.commands key command.keys {
       <button
         class.primary={command.keys == "space"}

@@ -136,3 +136,11 @@ test "a prompt that's left for five minutes is put away" {
   later.click("Booth")
   expect later.is_visible("Standing by")
 }
+
+test "no other button slides under a finger that has been tapping Good take" {
+  tab = open_with("Ana: uno")
+  start_reading(tab)
+  place = tab.bounding_box("Good take")
+  press_each(tab, "space")
+  expect not tab.bounding_box("Retake the last").overlaps(place)
+}
