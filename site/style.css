@@ -11,6 +11,7 @@
 }
 
 main { max-width: 78rem; margin-inline: auto; padding: 1.5rem clamp(0.75rem, 3vw, 2rem); }
+header.row { justify-content: space-between; }
 h1 { font-size: 1.9rem; }
 
 /* Whatever an actor says is set in a serif, so that it never looks like an instruction. */

@@ -15,7 +15,9 @@ import ./screens/script_screen { ScriptScreen }
 const config = site.Config { base: "./" }
 
 view Page() {
-  <div on.keydown={if navigation.screen == :booth { booth_keys.press(event) }}>
+  live is_in_booth = navigation.screen == :booth
+
+  <div class.dark={@is_in_booth} on.keydown={if @is_in_booth { booth_keys.press(event) }}>
     <header>
       <span class="wordmark"><Icon name={icons.mic_vocal}/>"Lesson Recording Prompter"</span>
       <tabs.Tabs
@@ -30,6 +32,11 @@ view Page() {
       if booth.is_recording { <OnAir/> }
     </header>
     <main>
+      if booth.is_unreadable {
+        <p class="alert danger" role="alert">
+          "The takes that were saved in this browser couldn’t be read. Open a backup if you have one."
+        </p>
+      }
       <tabs.Panel id="screens">
         match navigation.screen {
           :script => <ScriptScreen/>

@@ -15,6 +15,7 @@ live plan = Plan { order: course.order, settings: course.settings }
 pub var now = Clock.now().ms()
 
 pub live session = @saved.value
+pub live is_unreadable = @saved.is_unreadable
 pub live log = @session.log
 pub live is_recording = @session.phase is not :stopped
 pub live upcoming = @session.upcoming(@plan)

@@ -34,6 +34,9 @@ pub live commands = if booth.is_recording and booth.can_redo {
 pub fn press(event: KeyEvent) {
   step = @listener.press(event, @commands) else return
 
+  // If the focus stayed on the row of tabs, a stray arrow key would leave the booth.
+  Window.focus("booth")
+
   // A key that's held down mustn't pass phrases that nobody has read.
   if not event.repeat { booth.perform(step) }
 }

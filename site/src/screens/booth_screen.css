@@ -7,6 +7,7 @@
   border-radius: 1.25rem;
   background: radial-gradient(ellipse 70% 60% at 50% 42%, #1d2b29, #0c1110);
   color: #f6f1e7;
+  outline: none;
 }
 
 p { margin: 0; }
@@ -32,6 +33,7 @@ p { margin: 0; }
 .finish { margin-inline-start: auto; }
 
 @media (width < 56rem) {
+  .booth { min-height: calc(100dvh - 9.5rem); }
   .meters { grid-template-columns: 1fr 1fr; align-items: end; }
   .part { grid-area: 2 / 1 / 3 / 3; }
   .controls { align-content: start; min-height: 10rem; }

@@ -11,7 +11,7 @@ pub view BoothScreen() {
   if course.order.is_empty() and not booth.is_recording {
     <NoScript/>
   } else {
-    <div class="booth dark">
+    <div id="booth" class="booth" tabindex="-1">
       <Meters/>
       <Stage/>
       <Neighbors/>

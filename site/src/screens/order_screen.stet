@@ -45,8 +45,10 @@ view GroupHeading(group: Group) {
   syllables = group.cues.sum(syllables_in).with_noun("syllable", "syllables")
 
   <header class="row">
-    <h2>{group.part.title()}</h2>
-    <small class="muted">"{phrases}, about {syllables}"</small>
+    <div>
+      <h2>{group.part.title()}</h2>
+      <small class="muted">"{phrases}, about {syllables}"</small>
+    </div>
     if group.cues.any(cue => booth.log.chosen_pass(cue) is none) {
       <button class="small end" aria-label="Record {group.part.title()}" on.click={record(group)}>
         <Icon name={icons.mic}/>"Record"

@@ -35,5 +35,5 @@ test "an empty script leads back to the editor" {
   tab = open_with("")
   tab.click("Running order")
   tab.click("Go to the script")
-  expect tab.is_visible("Lesson scripts")
+  expect tab.is_visible("Record each phrase once")
 }

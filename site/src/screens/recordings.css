@@ -2,6 +2,8 @@ h2 { margin: 0; font-size: 1rem; }
 label { display: flex; align-items: center; gap: 0.4rem; font-weight: 400; }
 input { width: 5rem; text-align: end; }
 
+footer { margin: 0; }
+
 .recording { display: grid; gap: 0.4rem; }
 .axis { display: flex; justify-content: space-between; font-variant-numeric: tabular-nums; }
 

@@ -9,6 +9,8 @@
 
 h2 { margin: 0; font-size: 0.95rem; }
 
+.stats > div { padding-top: 0; border: 0; }
+
 .savings {
   height: 0.6rem;
   overflow: hidden;

@@ -30,12 +30,12 @@ fn open_all(files: [File]) {
 view Heading() {
   <header class="row">
     <hgroup>
-      <h1>"Lesson scripts"</h1>
+      <h1>"Record each phrase once"</h1>
       <p>
         if course.is_sample {
-          "Try this sample, or start a new course and paste your own."
+          "Try these sample lessons, or start a new course and paste your own."
         } else {
-          "Paste every lesson. What they share is recorded once."
+          "Paste every lesson here, and their exact repeats are merged."
         }
       </p>
     </hgroup>
@@ -63,8 +63,10 @@ view Editor() {
     @draft = course.text
   }
 
+  // A script is close enough to YAML for its colors to pick out the voices and the headings.
   <code_view.CodeField
     aria-label="Lessons"
+    language="yaml"
     placeholder="Ana (slow): Buenos días."
     value={edit @draft}
     marks={marks(course.text, course.script.lines)}

@@ -26,7 +26,7 @@ pub view TakesDialog(cue: Cue, on.close) {
       </ul>
       <footer class="row">
         if booth.log.chosen_pass(cue) is none {
-          <span class="muted">"It’s in the booth’s queue."</span>
+          <span class="muted">"The booth will ask for it."</span>
         } else {
           <button on.click={booth.reject(cue)}>"Ask for a retake"</button>
         }

@@ -1,0 +1,1 @@
+.remark { margin-inline-start: 0.4rem; }
