@@ -63,10 +63,8 @@ view Editor() {
     @draft = course.text
   }
 
-  // A script is close enough to YAML for its colors to pick out the voices and the headings.
   <code_view.CodeField
     aria-label="Lessons"
-    language="yaml"
     placeholder="Ana (slow): Buenos días."
     value={edit @draft}
     marks={marks(course.text, course.script.lines)}
