@@ -11,6 +11,7 @@ import ./phrase { Phrase }
 pub table Problem | advice: Str {
   no_voice        | "Say who reads this, as in “Ana: …”."
   broken_note     | "Put one note in brackets before the colon, as in “Ana (slow): …”."
+  no_words        | "Put the words after the colon, or on the rows below."
   empty_word      | "Put a word on each side of the “|”."
   same_word       | "A word can’t contrast with itself."
 }
@@ -49,8 +50,9 @@ pub fn Script.labels(self) -> Map<Phrase, List<Text>> {
 }
 
 pub fn parse(text: Str) -> Script {
+  rows = text.lines().map(row => unicode.trim(row))
   var reader = Reader {}
-  for row in text.lines() { reader.read_row(unicode.trim(row)) }
+  for i, row in rows { reader.read_row(row, rows[i + 1..]) }
   reader.script
 }
 
@@ -62,15 +64,22 @@ type Reader {
   usual_speaker: Speaker? = none,
 }
 
-fn Reader.read_row(edit self, text: Str) {
+fn Reader.read_row(edit self, text: Str, later_rows: [Str]) {
   @row += 1
-  if text.is_empty() or text.starts_with("//") { return }
+  if is_silent(text) { return }
   if text.starts_with("#") {
     @usual_speaker = none
     return @begin_lesson(title_of(text))
   }
 
-  @read_speech(text) catch problem { @add_lines([:unreadable(text, problem)]) }
+  @read_speech(text, later_rows) catch problem { @add_lines([:unreadable(text, problem)]) }
+}
+
+fn is_silent(row: Str) -> Bool { row.is_empty() or row.starts_with("//") }
+
+fn begins_with_bare_row(rows: [Str]) -> Bool {
+  next = rows.first_where(row => not is_silent(row)) else return false
+  not next.starts_with("#") and cut_at_colon(next) is none
 }
 
 fn title_of(heading: Str) -> Str {
@@ -84,18 +93,16 @@ fn Reader.begin_lesson(edit self, title: Str) {
   @lines_in_lesson = 0
 }
 
-fn Reader.read_speech(edit self, text: Str) {
+fn Reader.read_speech(edit self, text: Str, later_rows: [Str]) {
   (before, words) = cut_at_colon(text) else {
     speaker = @usual_speaker else fail Problem.no_voice
     return @add_phrases(read_phrases(text, speaker))
   }
 
   speaker = read_speaker(before)
-  if words.is_empty() {
-    @usual_speaker = speaker
-  } else {
-    @add_phrases(read_phrases(words, speaker))
-  }
+  if not words.is_empty() { return @add_phrases(read_phrases(words, speaker)) }
+  if not begins_with_bare_row(later_rows) { fail Problem.no_words }
+  @usual_speaker = speaker
 }
 
 fn Reader.add_phrases(edit self, phrases: [Phrase]) {

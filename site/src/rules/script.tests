@@ -24,6 +24,11 @@ test "a voice on a row of its own reads the bare rows, until the lesson ends" {
     == ["1.1 Ana/slow/uno", "1.2 Luis//dos", "1.3 Ana/slow/tres", "2.1 no_voice"]
 }
 
+test "a voice with nothing to read is a line whose words were left out" {
+  expect described("Ana:\nLuis: dos\nLuis:\n\n// Slowly?\ntres\nAna:\n# Next")
+    == ["1.1 no_words", "1.2 Luis//dos", "1.3 Luis//tres", "1.4 no_words"]
+}
+
 test "only the speaker's colon cuts a row" {
   expect described("Ana (tone: dry): Dijo: no (nunca).") == ["1.1 Ana/tone: dry/Dijo: no (nunca)."]
   expect described("Ana:\nSon las 10:30.") == ["1.1 Ana//Son las 10:30."]
