@@ -15,6 +15,9 @@ const shortest_take_ms = 300
 // A prompt that has shown for this long has been left behind.
 const longest_take_ms = 5 * 60 * 1000
 
+// After this long without a take, the recorder may well have been switched off.
+const longest_lull_ms = 15 * 60 * 1000
+
 pub data Plan { order: List<Group>, settings: Settings }
 
 // How many milliseconds into a file its beep is heard, which is within a day.
@@ -66,6 +69,10 @@ pub fn Session.syllables_since_rest(self, voice: Str, now: Int, settings: Settin
 
 pub fn Session.is_abandoned(self, now: Int) -> Bool {
   @phase is :reading(prompt) and @elapsed(now) - prompt.start >= longest_take_ms
+}
+
+pub fn Session.is_stale(self, now: Int) -> Bool {
+  @phase is :standby | :resting(_, _) and @elapsed(now) - @latest_end() >= longest_lull_ms
 }
 
 // A step that makes no sense in the current phase does nothing.
@@ -162,15 +169,18 @@ fn Session.prompt_next(edit self, plan: Plan, now: Int) {
   if @strain.rest_ends(voice, now, plan.settings) is some(until) {
     @phase = :resting(voice, until)
   } else {
-    @phase = :reading(Prompt { cue, word: 0, pass: @log.next_pass(), start: @next_start(now) })
+    // Takes mustn't overlap, even if the computer's clock has been set back.
+    start = max(@latest_end(), @elapsed(now))
+    @phase = :reading(Prompt { cue, word: 0, pass: @log.next_pass(), start })
   }
 }
 
-// Takes mustn't overlap, even if the computer's clock has been set back.
-fn Session.next_start(self, now: Int) -> Int {
-  match @log.takes.last() {
-    some(latest) if latest.recording == @recordings.size => max(latest.end, @elapsed(now))
-    else => @elapsed(now)
+// When the current recording's latest take ended, or 0 if it has none.
+fn Session.latest_end(self) -> Int {
+  if @log.takes.last() is some(latest) and latest.recording == @recordings.size {
+    latest.end
+  } else {
+    0
   }
 }
 

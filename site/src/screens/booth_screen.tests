@@ -144,3 +144,16 @@ test "no other button slides under a finger that has been tapping Good take" {
   press_each(tab, "space")
   expect not tab.bounding_box("Retake the last").overlaps(place)
 }
+
+test "a recording that was never ended is questioned the next day" {
+  tab = open_with("Ana: uno")
+  start_reading(tab)
+  tab.close()
+  wait(20h)
+  later = open_tab("/")
+  later.click("Booth")
+  expect later.is_visible("Is the recorder still running?")
+  later.click("End recording")
+  later.press("space")
+  expect later.is_visible("Standing by") and later.is_visible("Recording 2 · 0:00")
+}

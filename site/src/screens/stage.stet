@@ -11,10 +11,12 @@ const longest_large_text = 60
 
 pub view Stage() {
   live next_part = booth.upcoming.first().map(cue => part_of(cue))
+  live is_stale = booth.session.is_stale(booth.now)
 
   <div class="stage" aria-live="polite">
     match (booth.session.phase, @next_part) {
       (:reading(prompt), _) => <Reading prompt={prompt}/>
+      (_, some(_)) if @is_stale => <Stale/>
       (:resting(voice, _), _) => <Resting voice={voice}/>
       (_, none) => <Finished/>
       (:stopped, _) => {
@@ -64,6 +66,14 @@ view Resting(voice: Str) {
     if is_over { "Ready when you are" } else { "Rest your voice, {voice}" }
   </h1>
   <p class="hint">"Have a sip of water. Leave the recorder running."</p>
+}
+
+view Stale() {
+  <h1>"Is the recorder still running?"</h1>
+  <p class="hint">
+    "Nothing has been read for a while. If the recorder was stopped, end this recording and start "
+    "another, or the times won’t match its file."
+  </p>
 }
 
 view Finished() {
