@@ -78,9 +78,17 @@ pub fn Session.is_stale(self, now: Int) -> Bool {
 // A step that makes no sense in the current phase does nothing.
 pub fn Session.apply(edit self, step: Step, plan: Plan, now: Int) {
   // No key loses a take, or changes its number, its words or its time.
-  claim @log.takes.size >= old @log.takes.size
   claim every i, was in old @log.takes {
     @log.takes[i] == Take { ..was, verdict: @log.takes[i].verdict }
+  }
+
+  // A take is logged just when a prompt is answered, and it has the words that were showing.
+  spec is_answered = step is :keep | :fluff
+    and old @phase is :reading(prompt)
+    and old @elapsed(now) - prompt.start >= shortest_take_ms
+  claim @log.takes.size == old @log.takes.size + if is_answered { 1 } else { 0 }
+  claim if is_answered and old @phase is :reading(prompt) and @log.takes.last() is some(added) {
+    added.phrase == prompt.phrase() and (added.verdict == :kept) == (step == :keep)
   }
 
   match (step, copy @phase) {
