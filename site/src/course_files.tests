@@ -28,12 +28,17 @@ test "lesson files replace the sample, and are then added in turn" {
 
 test "a backup carries the takes to another browser, with the recording ended" {
   tab = half_recorded()
+  tab.click("Running order")
+  tab.type(css("#rest-seconds"), "45")
+  tab.click("Script")
   tab.click("Back up")
   other = open_tab("/", browser: "editor")
   drop(other, "course.json", tab.downloads()[0].body)
   other.click("Cut list")
   expect take_numbers(other) == "– 2"
   expect tab.count(css(".on-air")) == 1 and other.count(css(".on-air")) == 0
+  other.click("Running order")
+  expect other.value(css("#rest-seconds")) == "45"
 }
 
 test "a damaged backup is refused, and a good one asks first" {

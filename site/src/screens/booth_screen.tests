@@ -14,10 +14,12 @@ test "the booth shows the phrase, its note, its take and what's around it" {
   expect tab.texts(css(".meters > *"))
     == ["2 of 4 lesson lines covered", "Ana · Natural", "2 of 100 syllables before a rest"]
   expect tab.texts(css(".last > *")) == ["Take 1 kept", "Hola."]
+  expect tab.attribute(css(".strain progress"), "value") == "2"
   expect tab.texts(css(".on-air")) == ["Recording 1 · 0:02"]
 
   press_each(tab, "space")
   expect tab.is_visible("Luis, at a slow pace")
+  expect tab.attribute(css(".meters > :first-child progress"), "value") == "3"
   press_each(tab, "space space")
   expect tab.is_visible("That’s a wrap")
 }
@@ -104,12 +106,17 @@ test "leaving the booth pauses it, and its keys do nothing elsewhere" {
 }
 
 test "a group can be recorded out of turn, and is then ticked off" {
-  tab = open_with("Ana: uno\nLuis: dos")
+  tab = open_with("Ana: uno\nLuis: dos\nAna: tres")
   tab.click("Running order")
   tab.click("Record Luis · Natural")
   press_each(tab, "space space space")
   tab.click("Running order")
   expect tab.texts(css(".cue.recorded .spoken")) == ["dos"]
+
+  tab.click("Record Ana · Natural")
+  press_each(tab, "space space")
+  tab.click("Running order")
+  expect tab.texts(css("section header .end")) == ["Record", "Done"]
 }
 
 test "the clock runs through a reload, and a second window shows the same prompt" {

@@ -90,3 +90,13 @@ test "a label track has each of its own recording's chosen takes once" {
     "7.050\t8.050\tTake 5 (1.2b, 2.2) perro",
   ]
 }
+
+test "labels are in the order that they're heard" {
+  tab = open_with("Ana: uno\nAna: dos")
+  start_reading(tab)
+  press_each(tab, "f space space")
+  tab.click("Cut list")
+  tab.click("Audacity labels for recording 1")
+  expect tab.downloads()[0].text()
+    == "2.000\t3.000\tTake 2 (1.2) dos\n3.000\t4.000\tTake 3 (1.1) uno\n"
+}

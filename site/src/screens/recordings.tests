@@ -34,4 +34,5 @@ test "placing a beep moves the times of that recording alone" {
 
   expect tab.texts(css("tbody tr > :is(:nth-child(8), :nth-child(9))"))
     == ["0:00:01.00", "0:00:02.00", "0:01:02.50", "0:01:03.50"]
+  expect tab.texts(css(".axis span")) == ["0:00", "1 take", "0:02", "0:00", "1 take", "1:03"]
 }
