@@ -113,6 +113,12 @@ pub fn TakeLog.choose(edit self, cue: Cue, pass: Int) {
     if not cue.phrases.has(it.phrase) { continue }
     if it.pass == pass { it.verdict = :kept } else if it.verdict == :kept { it.verdict = :rejected }
   }
+
+  prove every it in @takes {
+    if cue.phrases.has(it.phrase) { (it.verdict == :kept) == (it.pass == pass) }
+  }
+
+  prove is_clean(@takes, cue, pass)
 }
 
 // No take has a new number, time or text, and only this cue's takes have new verdicts.
