@@ -29,6 +29,7 @@ p { margin: 0; }
 .controls button { min-height: 3rem; padding-inline: 1.1rem; gap: 0.7rem; }
 .controls :is(.primary, .vacant) { min-width: 17rem; min-height: 3rem; }
 .controls button:not(.primary, .ghost, :hover) { background: #ffffff14; }
+.vacant { border: 1px dashed #ffffff24; border-radius: var(--radius); }
 .fluff { color: var(--fluffed); }
 .finish { margin-inline-start: auto; }
 
