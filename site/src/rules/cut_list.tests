@@ -38,3 +38,9 @@ test "a pair is rejected and chosen as a whole" {
   log.reject(pair)
   expect numbers(text, log) == "- - 4"
 }
+
+test "the latest clean reading is chosen, when an edit to the script has left several" {
+  log = log_of("a, a b, a b c, a b!")
+  expect numbers("Ana: a | b", log) == "4 5"
+  expect numbers("Ana: a\nAna: b", log) == "7 5"
+}

@@ -38,6 +38,26 @@ pub fn can_follow(previous: Take, pass: Int, recording: Int, start: Int) -> Bool
   pass > previous.pass and (recording != previous.recording or start >= previous.end)
 }
 
+// What can_follow says of neighbors holds of any two takes.
+pub proof fn passes_are_in_order(log: TakeLog) {
+  claim every later in 0..log.takes.size {
+    every earlier in 0..later { is_in_order(log.takes[earlier], log.takes[later]) }
+  } by {
+    follows_all_before(log, later)
+  }
+}
+
+proof fn follows_all_before(log: TakeLog, later: Int) {
+  require 0 <= later < log.takes.size
+  claim every earlier in 0..later { is_in_order(log.takes[earlier], log.takes[later]) }
+
+  if later > 0 { follows_all_before(log, later - 1) }
+}
+
+pub spec fn is_in_order(earlier: Take, later: Take) -> Bool {
+  earlier.pass < later.pass or (earlier.pass == later.pass and earlier.recording == later.recording)
+}
+
 pub fn TakeLog.can_add(self, pass: Int, recording: Int, start: Int) -> Bool {
   can_follow(@takes.last() else return true, pass, recording, start)
 }
@@ -59,7 +79,8 @@ fn TakeLog.kept_take(self, pass: Int, phrase: Phrase) -> Size? {
   @takes.find_last_where(it => it.pass == pass and it.verdict == :kept and it.phrase == phrase)
 }
 
-spec fn is_clean(takes: [Take], cue: Cue, pass: Int) -> Bool {
+// Every word of the cue was read in this pass, and kept.
+pub spec fn is_clean(takes: [Take], cue: Cue, pass: Int) -> Bool {
   every word in cue.phrases {
     any it in takes {
       it.pass == pass and it.phrase == word and it.verdict == :kept
@@ -71,9 +92,10 @@ spec fn is_clean(takes: [Take], cue: Cue, pass: Int) -> Bool {
 pub fn TakeLog.chosen_pass(self, cue: Cue) -> Int? {
   claim if result is some(pass) { is_clean(@takes, cue, pass) }
   claim every pass: Int {
-    if is_clean(@takes, cue, pass) { result is not none }
+    if is_clean(@takes, cue, pass) { result is some(chosen) and chosen >= pass }
   }
 
+  proof passes_are_in_order(self)
   latest = @takes.last_where(it => {
     it.phrase == cue.first() and cue.phrases.all(word => @kept_take(it.pass, word) is not none)
   })
