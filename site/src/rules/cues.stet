@@ -30,18 +30,42 @@ spec fn is_joined(ids: Map<Phrase, Int>, pair: Pair) -> Bool {
   not ids.has(pair.first) or not ids.has(pair.second) or ids.get(pair.first) == ids.get(pair.second)
 }
 
+// None of the set's words contrasts with a word outside it.
+pub spec fn is_whole(set: Cue, pairs: [Pair]) -> Bool {
+  every pair in pairs { set.phrases.has(pair.first) == set.phrases.has(pair.second) }
+}
+
+// No cue has one word in the set and another outside it.
+pub spec fn keeps_apart(ids: Map<Phrase, Int>, set: Cue) -> Bool {
+  every inside, id in ids {
+    every other, other_id in ids {
+      if id == other_id and set.phrases.has(inside) { set.phrases.has(other) }
+    }
+  }
+}
+
 pub fn Cues.new(phrases: [Phrase], pairs: [Pair]) -> Cues {
   claim every phrase: Phrase { result.ids.has(phrase) == phrases.has(phrase) }
   claim every pair in pairs { is_joined(result.ids, pair) }
 
+  // Only pairs join phrases, so a fluff never costs the take of a word that it doesn't contrast with.
+  claim every set: Cue {
+    if is_whole(set, pairs) { keeps_apart(result.ids, set) }
+  }
+
   var ids = Map<Phrase, Int>()
   for i, phrase in phrases {
+    invariant every seen, id in ids { 0 <= id < i and phrases[id] == seen }
+
     if not ids.has(phrase) { ids[phrase] = i }
   }
 
   for at, pair in pairs {
     invariant every phrase: Phrase { ids.has(phrase) == phrases.has(phrase) }
     invariant every done in pairs[..at] { is_joined(ids, done) }
+    invariant every set: Cue {
+      if is_whole(set, pairs) { keeps_apart(ids, set) }
+    }
 
     join(edit ids, pair)
   }
@@ -55,6 +79,12 @@ fn join(edit ids: Map<Phrase, Int>, pair: Pair) {
   claim is_joined(ids, pair)
   claim every other: Pair {
     if is_joined(old ids, other) { is_joined(ids, other) }
+  }
+
+  claim every set: Cue {
+    if keeps_apart(old ids, set) and set.phrases.has(pair.first) == set.phrases.has(pair.second) {
+      keeps_apart(ids, set)
+    }
   }
 
   kept = ids.get(pair.first) else return

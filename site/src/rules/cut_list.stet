@@ -1,7 +1,7 @@
 // Maps every lesson line to its chosen take.
-import ./cues { Cues }
-import ./script { Line, Script }
-import ./takes { TakeLog }
+import ./cues { Cue, Cues, is_whole, keeps_apart }
+import ./script { Line, Pair, Script }
+import ./takes { TakeLog, is_clean }
 
 // `chosen` is a position in the log, or none if the line is missing.
 pub data Cut { line: Line, chosen: Size? }
@@ -38,13 +38,55 @@ pub fn cut_list(script: Script, log: TakeLog) -> List<Cut> {
     }
   }
 
+  // A line isn't missing if it was kept in one pass with all that it contrasts with, and its take
+  // is from the latest such pass.
+  claim every cut in result { has_latest_reading(cut.line, cut.chosen, script.pairs, log) }
+
   cues = Cues(script.phrases(), script.pairs)
+  prove every line in script.lines {
+    has_latest_reading(line, chosen_for(line, cues, log), script.pairs, log)
+  } by {
+    finds_latest_reading(line, cues, script.pairs, log)
+  }
+
   script.lines.map(line => Cut { line, chosen: chosen_for(line, cues, log) })
 }
 
 spec fn pass_of(cut: Cut, log: TakeLog) -> Int? { log.takes.get(try cut.chosen)?.pass }
 
+spec fn has_latest_reading(line: Line, chosen: Size?, pairs: [Pair], log: TakeLog) -> Bool {
+  phrase = line.phrase() else return true
+  every set: Cue {
+    every pass: Int {
+      if set.phrases.has(phrase) and is_whole(set, pairs) and is_clean(log.takes, set, pass) {
+        chosen is some(at) and log.takes.get(at) is some(it) and it.pass >= pass
+      }
+    }
+  }
+}
+
 fn chosen_for(line: Line, cues: Cues, log: TakeLog) -> Size? {
   phrase = try line.phrase()
   log.chosen_take(try cues.cue_of(phrase), phrase)
+}
+
+proof fn finds_latest_reading(line: Line, cues: Cues, pairs: [Pair], log: TakeLog) {
+  require if line.phrase() is some(phrase) { cues.ids.has(phrase) }
+  require every set: Cue {
+    if is_whole(set, pairs) { keeps_apart(cues.ids, set) }
+  }
+
+  claim has_latest_reading(line, chosen_for(line, cues, log), pairs, log)
+
+  phrase = line.phrase() else return
+  cue = cues.cue_of(phrase) else return
+
+  // The line's cue lies within any such set, so a clean reading of the set is one of the cue.
+  prove every set: Cue {
+    every pass: Int {
+      if set.phrases.has(phrase) and is_whole(set, pairs) and is_clean(log.takes, set, pass) {
+        is_clean(log.takes, cue, pass)
+      }
+    }
+  }
 }

@@ -44,3 +44,11 @@ test "the latest clean reading is chosen, when an edit to the script has left se
   expect numbers("Ana: a | b", log) == "4 5"
   expect numbers("Ana: a\nAna: b", log) == "7 5"
 }
+
+test "a fluff costs no take outside its own set" {
+  expect numbers("Ana:\na | b\nc | d\nb | e\nf", log_of("a b e, c d!, f")) == "1 2 - - 2 3 6"
+}
+
+test "takes are found at both ends of a long log" {
+  expect numbers("Ana:\na | b\nc\nd", log_of("a b, {"c!, ".repeat(3000)}d")) == "1 2 - 3003"
+}
