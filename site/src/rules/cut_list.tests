@@ -52,3 +52,9 @@ test "a fluff costs no take outside its own set" {
 test "takes are found at both ends of a long log" {
   expect numbers("Ana:\na | b\nc\nd", log_of("a b, {"c!, ".repeat(3000)}d")) == "1 2 - 3003"
 }
+
+test "a fluff on the last of four contrasting words costs all four" {
+  text = "Ana: mā | má | mǎ | mà"
+  expect numbers(text, log_of("mā má mǎ mà!, mà")) == "- - - -"
+  expect numbers(text, log_of("mā má mǎ mà!, mā má mǎ mà")) == "5 6 7 8"
+}

@@ -49,10 +49,54 @@ pub fn Script.labels(self) -> Map<Phrase, List<Text>> {
   labels
 }
 
+// Each word of a row is paired with the next, however many there are, and nothing else is paired.
+pub spec fn is_paired_by_row(lines: [Line], pairs: [Pair]) -> Bool {
+  (every i in 1..lines.size {
+    if lines[i - 1].row == lines[i].row { pair_at(lines, i) is some(pair) and pairs.has(pair) }
+  })
+    and every pair in pairs {
+      any i in 1..lines.size {
+        lines[i - 1].row == lines[i].row and pair_at(lines, i) == pair
+      }
+    }
+}
+
+pub spec fn pair_at(lines: [Line], i: Int) -> Pair? {
+  :spoken(first) = (try lines.get(i - 1)).content else return none
+  :spoken(second) = (try lines.get(i)).content else return none
+  Pair { first, second }
+}
+
+// Only blank rows, remarks and headings are passed over.
+spec fn is_listed(lines: [Line], row: Int, text: Str) -> Bool {
+  text.is_empty() or text.starts_with("//") or text.starts_with("#") or has_words(lines, row, text)
+}
+
+// Each of the row's words is a line, or else the row is listed as unreadable.
+spec fn has_words(lines: [Line], row: Int, text: Str) -> Bool {
+  words = if cut_at_colon(text) is some((_, after)) { after } else { text }
+  if words.is_empty() { return true }
+  if any line in lines { line.row == row and line.content is :unreadable(_, _) } { return true }
+  every word in words.split('|') {
+    any line in lines {
+      line.row == row and line.content is :spoken(phrase) and phrase.text == unicode.trim(word)
+    }
+  }
+}
+
 pub fn parse(text: Str) -> Script {
+  claim is_paired_by_row(result.lines, result.pairs)
+  claim every i, row in text.lines() { is_listed(result.lines, i + 1, unicode.trim(row)) }
+
   rows = text.lines().map(row => unicode.trim(row))
   var reader = Reader {}
-  for i, row in rows { reader.read_row(row, rows[i + 1..]) }
+  for i, row in rows {
+    invariant reader.row == i and reader.is_before_row(i + 1)
+    invariant every done in 0..i { is_listed(reader.script.lines, done + 1, rows[done]) }
+
+    reader.read_row(row, rows[i + 1..])
+  }
+
   reader.script
 }
 
@@ -64,7 +108,17 @@ type Reader {
   usual_speaker: Speaker? = none,
 }
 
+// All that's been read is paired, and comes from above this row.
+spec fn Reader.is_before_row(self, row: Int) -> Bool {
+  is_paired_by_row(@script.lines, @script.pairs) and every line in @script.lines { line.row < row }
+}
+
 fn Reader.read_row(edit self, text: Str, later_rows: [Str]) {
+  proved require @is_before_row(@row + 1)
+  claim @row == old @row + 1 and @is_before_row(@row + 1)
+  claim is_listed(@script.lines, @row, text)
+  claim (old @script.lines).is_prefix_of(@script.lines)
+
   @row += 1
   if is_silent(text) { return }
   if text.starts_with("#") {
@@ -94,6 +148,11 @@ fn Reader.begin_lesson(edit self, title: Str) {
 }
 
 fn Reader.read_speech(edit self, text: Str, later_rows: [Str]) {
+  proved require @is_before_row(@row)
+  claim @row == old @row and @is_before_row(@row + 1)
+  claim if fails { identical(self, old self) } else { has_words(@script.lines, @row, text) }
+  claim (old @script.lines).is_prefix_of(@script.lines)
+
   (before, words) = cut_at_colon(text) else {
     speaker = @usual_speaker else fail Problem.no_voice
     return @add_phrases(read_phrases(text, speaker))
@@ -106,13 +165,32 @@ fn Reader.read_speech(edit self, text: Str, later_rows: [Str]) {
 }
 
 fn Reader.add_phrases(edit self, phrases: [Phrase]) {
+  proved require @is_before_row(@row)
+  claim @row == old @row and @is_before_row(@row + 1)
+  claim every phrase in phrases {
+    any line in @script.lines { line.row == @row and line.content == :spoken(phrase) }
+  }
+
+  spec size = @script.lines.size
   @add_lines(phrases.map(phrase => Content.spoken(phrase)))
+  prove every i, phrase in phrases {
+    @script.lines[size + i].row == @row and @script.lines[size + i].content == :spoken(phrase)
+  }
+
   for i in 1..phrases.size {
     @script.pairs.push(Pair { first: phrases[i - 1], second: phrases[i] })
   }
 }
 
 fn Reader.add_lines(edit self, contents: [Content]) {
+  spec size = old @script.lines.size
+  claim @row == old @row and @script.pairs == old @script.pairs
+  claim @script.lines.size == size + contents.size
+  claim every i, line in old @script.lines { @script.lines[i] == line }
+  claim every i in size..@script.lines.size {
+    @script.lines[i].row == @row and @script.lines[i].content == contents[i - size]
+  }
+
   if @lesson.number == 0 { @begin_lesson("") }
   @lines_in_lesson += 1
   for i, content in contents {
@@ -151,6 +229,13 @@ fn read_speaker(text: Str) -> Speaker {
 }
 
 fn read_phrases(words: Str, speaker: Speaker) -> List<Phrase> {
+  // Every word is there just as it was written, apart from the white space around it.
+  claim if succeeds {
+    every word in words.split('|') {
+      any phrase in result { phrase.text == unicode.trim(word) }
+    }
+  }
+
   var phrases = List<Phrase>()
   for word in words.split('|') {
     phrase = Phrase { text: unicode.trim(word), voice: speaker.voice, note: speaker.note }

@@ -63,3 +63,51 @@ test "no row of speech is dropped, and no label is used twice" (picks: List<u8>)
     expect lines.any(line => line.row == index + 1)
   }
 }
+
+test "a long row's words are all paired, and all have their own labels" {
+  parsed = parse("Ana: {List.filled_by(60, i => "w{i}").join(" | ")}")
+  expect parsed.pairs.map(pair => "{pair.first.text}-{pair.second.text}")
+    == List.filled_by(59, i => "w{i}-w{i + 1}")
+  expect [0, 25, 26, 59].map(i => parsed.lines[i].label) == ["1.1a", "1.1z", "1.1aa", "1.1hhh"]
+}
+
+// These differ only in ways that a careless reader would tidy away, and so merge.
+const voices: List<Text> = ["Ana", "ana", "Ana María", "Ana  María", "美"]
+const notes: List<Text> = ["", "slow", "Slow", "slow, warm", "slow,warm", "warm, slow", "tone: dry"]
+
+const spellings: List<Text> = [
+  "sí", "si\u{301}", "Sí", "sí.", "¿sí?", "sí, no", "sí,  no", "l'eau", "l’eau", "sí (no)", "10:30",
+  "n#1", "y//o",
+]
+
+const spaces: List<Text> = ["", " ", "\t", "\u{a0}", "\u{3000} "]
+
+type Form = with_voice | under_voice | after_remark | after_heading
+data Written { form: Form, voice: u8, note: u8, first_word: u8, more_words: u8, space: u8 }
+
+fn pick(choices: [Text], number: Int) -> Text { choices[number % choices.size] }
+
+test "a script reads back just as it was written" (rows: List<Written>) {
+  var text = "", expected = List<Phrase?>(), pairs = List<Pair>()
+  for row in rows {
+    (voice, note, space) = (pick(voices, row.voice), pick(notes, row.note), pick(spaces, row.space))
+    words = List.filled_by(Int(row.more_words) % 6 + 1, i => pick(spellings, i + row.first_word))
+    speaker = if note.is_empty() { voice } else { "{voice}{space}({space}{note}{space})" }
+    speech = words.join("{space}|{space}")
+    text.add(match row.form {
+      :with_voice => "{space}{speaker}{space}:{space}{speech}{space}\r\n"
+      :under_voice => "{speaker}:{space}\n{space}\n{space}{speech}\n"
+      :after_remark => "// Luis: no | sí\n{speaker}：{speech}\n"
+      :after_heading => "# Luis: no | sí\n{speaker}: {speech}\n"
+    })
+
+    phrases = words.map(word => Phrase { text: word, voice, note })
+    for i, phrase in phrases {
+      expected.push(phrase)
+      if i > 0 { pairs.push(Pair { first: phrases[i - 1], second: phrase }) }
+    }
+  }
+
+  expect parse(text).lines.map(line => line.phrase()) == expected
+  expect parse(text).pairs == pairs
+}
