@@ -1,6 +1,6 @@
 // Maps every lesson line to its chosen take.
 import ./cues { Cue, Cues, is_whole, keeps_apart }
-import ./script { Line, Pair, Script }
+import ./script { Line, Pair, Script, is_paired_by_row, pair_at, parse }
 import ./takes { TakeLog, is_clean }
 
 // `chosen` is a position in the log, or none if the line is missing.
@@ -50,6 +50,39 @@ pub fn cut_list(script: Script, log: TakeLog) -> List<Cut> {
   }
 
   script.lines.map(line => Cut { line, chosen: chosen_for(line, cues, log) })
+}
+
+// From the pasted text to the cut list: a row's words all come from one pass, or are all missing.
+pub proof fn keeps_each_row_together(text: Str, log: TakeLog) {
+  claim if parse(text) returns script and cut_list(script, log) returns cuts {
+    every a in cuts {
+      every b in cuts {
+        if a.line.row == b.line.row { pass_of(a, log) == pass_of(b, log) }
+      }
+    }
+  }
+
+  if parse(text) returns script and cut_list(script, log) returns cuts {
+    prove every i in 1..cuts.size { is_in_step(cuts[i - 1], cuts[i], log) }
+    prove every later in 0..cuts.size {
+      every earlier in 0..later { is_in_step(cuts[earlier], cuts[later], log) }
+    } by {
+      is_in_step_with_all_before(cuts, later, log)
+    }
+  }
+}
+
+spec fn is_in_step(earlier: Cut, later: Cut, log: TakeLog) -> Bool {
+  earlier.line.row < later.line.row
+    or (earlier.line.row == later.line.row and pass_of(earlier, log) == pass_of(later, log))
+}
+
+proof fn is_in_step_with_all_before(cuts: [Cut], later: Int, log: TakeLog) {
+  require 0 <= later < cuts.size
+  require every i in 1..cuts.size { is_in_step(cuts[i - 1], cuts[i], log) }
+  claim every earlier in 0..later { is_in_step(cuts[earlier], cuts[later], log) }
+
+  if later > 0 { is_in_step_with_all_before(cuts, later - 1, log) }
 }
 
 spec fn pass_of(cut: Cut, log: TakeLog) -> Int? { log.takes.get(try cut.chosen)?.pass }
