@@ -5,16 +5,21 @@ import ./phrase { Phrase }
 import ./settings { Settings }
 import ./syllables
 
-data Stint { syllables: Int, last_spoke: Int }
+pub data Stint { syllables: Int, last_spoke: Int }
 
 // What each voice has said since it last rested.
-pub type Strain { stints: Map<Text, Stint> = Map() }
+pub type Strain { pub readonly stints: Map<Text, Stint> = Map() }
 pub Strain is Json
 
 pub fn Strain.new() -> Strain { Strain {} }
 
 // Any silence that's as long as a rest counts as one, such as a pause or another voice's turn.
 pub fn Strain.syllables(self, voice: Str, now: Int, settings: Settings) -> Int {
+  claim result == match @stints.get(voice) {
+    some(it) if now - it.last_spoke < settings.rest_seconds * 1000 => it.syllables
+    else => 0
+  }
+
   stint = @stints.get(voice) else return 0
   if now >= stint.last_spoke + settings.rest_ms() { 0 } else { stint.syllables }
 }

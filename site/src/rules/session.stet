@@ -7,6 +7,7 @@ import ./phrase { Phrase }
 import ./queue
 import ./rests { Strain }
 import ./settings { Settings }
+import ./syllables
 import ./takes { Take, TakeLog, Verdict }
 
 // Nobody reads a phrase this fast, so a key that comes sooner is a double press.
@@ -49,6 +50,8 @@ pub type Session {
     1 <= it.recording <= @recordings.size and 0 <= it.start < it.end
   }
   claim if @phase is :reading(prompt) { prompt.start >= 0 }
+  // Nothing that the producer does changes a voice's count of syllables.
+  claim every pub method except [apply] { identical(@strain, old @strain) }
 
 pub Session is Json
 
@@ -91,6 +94,46 @@ pub fn Session.apply(edit self, step: Step, plan: Plan, now: Int) {
     added.phrase == prompt.phrase() and (added.verdict == :kept) == (step == :keep)
   }
 
+  // Each take adds its syllables to its voice's count, and only ending a rest early clears that.
+  claim every voice: Text {
+    match old @phase {
+      :reading(prompt) if is_answered and prompt.phrase().voice == voice => {
+        @strain.stints.get(voice) is some(stint)
+          and stint.last_spoke == now
+          and stint.syllables
+            == old @syllables_since_rest(voice, now, plan.settings)
+              + syllables.count(prompt.phrase().text)
+      }
+      :resting(resting, _) if step == :cut_rest_short and resting == voice =>
+        not @strain.stints.has(voice)
+      else => @strain.stints.get(voice) == old @strain.stints.get(voice)
+    }
+  }
+
+  // A word that's kept leads straight to the next of its set, even if a rest is due.
+  spec goes_on = is_answered
+    and step == :keep
+    and old @phase is :reading(prompt)
+    and prompt.word + 1 < prompt.cue.phrases.size
+  claim if goes_on and old @phase is :reading(was) {
+    @phase is :reading(next)
+      and next.cue == was.cue
+      and next.pass == was.pass
+      and next.word == was.word + 1
+  }
+
+  // Any other new prompt begins a cue, and a voice that's due a rest is never given one.
+  claim if @phase != old @phase and not goes_on and @phase is :reading(prompt) {
+    prompt.word == 0 and not @is_due_a_rest(prompt.phrase().voice, now, plan.settings)
+  }
+
+  // Only such a voice is told to rest, and for the full time since it last spoke.
+  claim if @phase != old @phase and @phase is :resting(voice, until) {
+    @is_due_a_rest(voice, now, plan.settings)
+      and @strain.stints.get(voice) is some(stint)
+      and until == stint.last_spoke + plan.settings.rest_seconds * 1000
+  }
+
   match (step, copy @phase) {
     (:start, :stopped) => @start(now)
     (:go, :standby) => @prompt_next(plan, now)
@@ -113,6 +156,12 @@ pub fn Session.apply(edit self, step: Step, plan: Plan, now: Int) {
     }
     else => {}
   }
+}
+
+spec fn Session.is_due_a_rest(self, voice: Str, now: Int, settings: Settings) -> Bool {
+  @strain.stints.get(voice) is some(stint)
+    and stint.syllables >= settings.syllables_between_rests
+    and now - stint.last_spoke < settings.rest_seconds * 1000
 }
 
 fn Session.start(edit self, now: Int) {

@@ -74,6 +74,14 @@ test "fluffs tire the voice too, and the rest waits for the end of a pair" {
   expect booth.press([:fluff, :fluff, :cut_rest_short, :go]) == "hola (rest) (standby) sí"
 }
 
+test "a short break doesn't put off a rest" {
+  var booth = Booth("Ana:\nhola\npero\ncasa\nsí", settings: Settings { syllables_between_rests: 4 })
+  booth.press([:keep])
+  breaks: List<List<Step>> = [[:pause, :go], [:stop, :start, :go], [:skip], [:redo_last]]
+  booth.press(breaks[each(0..4)])
+  expect booth.press([:keep]) == "(rest)"
+}
+
 test "the booth waits between groups, and finishes a voice that was picked out of turn" {
   var booth = Booth("Ana: a\nLuis: b\nLuis (slow): c")
   booth.session.turn_to(Part { voice: "Luis", speed: :slow })
@@ -117,4 +125,44 @@ test "whatever has happened, reading on records each missing phrase just once" (
   expect cut_list(parsed, booth.session.log).all(cut => cut.chosen is not none)
   expect booth.takes().size == expected
   expect json.try_decode<Session>(json.encode(booth.session)) == booth.session
+}
+
+// A key, and the tenths of a second before it.
+data Press { step: Step, tenths: u8 }
+
+// Counts back through the log as far as a long silence. Each take in it is one syllable.
+fn spoken_by(voice: Str, session: Session, first_take: Size, now: Int, rest_ms: Int) -> Int {
+  var spoken = 0, next_sound = now
+  for it in reverse session.log.takes[first_take..] {
+    if it.phrase.voice != voice { continue }
+    beep = session.recordings[it.recording - 1].started_at
+    if next_sound - (beep + it.end) >= rest_ms { break }
+    spoken += 1
+    next_sound = beep + it.start
+  }
+
+  spoken
+}
+
+test "each voice's count is what the log says that it has spoken since it rested" (
+  presses: List<Press>,
+) {
+  settings = Settings { syllables_between_rests: 3, rest_seconds: 5 }
+  var booth = Booth("Ana:\na | b\nc\nd\ne\nf\nLuis:\na\nb | c | d\ne\nf", settings: settings)
+  var rested_at_take = Map<Text, Size>()
+  for press in presses {
+    booth.now += Int(press.tenths) * 100
+    if press.step == :cut_rest_short and booth.session.phase is :resting(voice, _) {
+      rested_at_take[voice] = booth.session.log.takes.size
+    }
+
+    booth.session.apply(press.step, booth.plan, booth.now)
+
+    // Random keys alone would seldom read enough to need a rest.
+    booth.press([:start, :go, :keep])
+    for voice in ["Ana", "Luis"] {
+      expect booth.session.strain.syllables(voice, booth.now, settings)
+        == spoken_by(voice, booth.session, rested_at_take.get(voice) else 0, booth.now, 5000)
+    }
+  }
 }
