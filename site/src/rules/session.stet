@@ -8,7 +8,7 @@ import ./queue
 import ./rests { Strain }
 import ./settings { Settings }
 import ./syllables
-import ./takes { Take, TakeLog, Verdict }
+import ./takes { Take, TakeLog, Verdict, differs_only_in_verdicts }
 
 // Nobody reads a phrase this fast, so a key that comes sooner is a double press.
 const shortest_take_ms = 300
@@ -50,12 +50,34 @@ pub type Session {
     1 <= it.recording <= @recordings.size and 0 <= it.start < it.end
   }
   claim if @phase is :reading(prompt) { prompt.start >= 0 }
+  // The actor is never led on to the rest of a set whose earlier words can't be used. A saved
+  // session isn't held to this, since one that broke it would be refused whole.
+  claim every pub method {
+    if old @is_set_unbroken() { @is_set_unbroken() }
+  }
+  // These three say what they do to the log, and nothing else touches it.
+  claim every pub method except [apply, reject, choose] { @log == old @log }
   // Nothing that the producer does changes a voice's count of syllables.
   claim every pub method except [apply] { identical(@strain, old @strain) }
 
 pub Session is Json
 
-pub fn Session.new() -> Session { Session {} }
+pub fn Session.new() -> Session {
+  claim result.is_set_unbroken()
+
+  Session {}
+}
+
+// The words before the one that's showing are the log's latest takes, and were kept in this pass.
+spec fn Session.is_set_unbroken(self) -> Bool {
+  :reading(prompt) = @phase else return true
+  first = @log.takes.size - prompt.word
+  first >= 0 and every at in first..@log.takes.size {
+    @log.takes[at].phrase == prompt.cue.phrases[at - first]
+      and @log.takes[at].pass == prompt.pass
+      and @log.takes[at].verdict == :kept
+  }
+}
 
 pub fn Prompt.phrase(self) -> Phrase { @cue.phrases[@word] }
 
@@ -196,8 +218,9 @@ fn Session.redo_last(edit self, plan: Plan, now: Int) {
   cue = @last_kept(plan) else return
   @log.reject(cue)
 
-  // If that was the first half of the pair that's showing, the second half is no use.
-  if @phase is :reading(prompt) and prompt.cue == cue { @move_on(plan, now) }
+  // If that was the first half of the pair that's showing, the second half is no use. The prompt's
+  // cue may not be this one, since the script can be edited while it shows.
+  if @phase is :reading(prompt) and (prompt.word > 0 or prompt.cue == cue) { @move_on(plan, now) }
 }
 
 // Goes straight to the next cue, but waits for a key wherever the voice or the speed changes.
@@ -272,11 +295,19 @@ pub fn Session.turn_to(edit self, part: Part) {
 
 // The producer's two ways to overrule the booth. Each pauses it, since it may be showing that cue.
 pub fn Session.reject(edit self, cue: Cue) {
+  claim @phase == if old @phase is :reading(_) { :standby } else { old @phase }
+  claim @log.chosen_pass(cue) is none
+  claim differs_only_in_verdicts(@log.takes, old @log.takes, cue)
+
   if @phase is :reading(_) { @phase = :standby }
   @log.reject(cue)
 }
 
 pub fn Session.choose(edit self, cue: Cue, pass: Int) {
+  claim @phase == if old @phase is :reading(_) { :standby } else { old @phase }
+  claim if old @log.can_choose(cue, pass) { @log.chosen_pass(cue) == pass }
+  claim differs_only_in_verdicts(@log.takes, old @log.takes, cue)
+
   if @phase is :reading(_) { @phase = :standby }
   @log.choose(cue, pass)
 }

@@ -57,6 +57,13 @@ test "the last take can be taken back, but only once" {
   expect booth.press([:keep, :redo_last, :keep, :keep, :keep, :keep]) == "d e b c d (standby)"
 }
 
+test "taking back a pair's first word drops its second, even if the script has just changed" {
+  var booth = Booth("Ana:\na | b\nd")
+  booth.press([:keep])
+  booth.plan.order = groups_of("Ana:\na | b | c\nd")
+  expect booth.press([:redo_last, :keep, :keep, :keep]) == "d a b c"
+}
+
 test "a double press doesn't pass a phrase that nobody read" {
   var booth = Booth("Ana:\na\nb\nc")
   booth.press([:keep])

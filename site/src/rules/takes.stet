@@ -144,7 +144,7 @@ pub fn TakeLog.choose(edit self, cue: Cue, pass: Int) {
 }
 
 // No take has a new number, time or text, and only this cue's takes have new verdicts.
-spec fn differs_only_in_verdicts(after: [Take], before: [Take], cue: Cue) -> Bool {
+pub spec fn differs_only_in_verdicts(after: [Take], before: [Take], cue: Cue) -> Bool {
   after.size == before.size and every i, was in before {
     after[i] == was
       or (cue.phrases.has(was.phrase) and after[i] == Take { ..was, verdict: after[i].verdict })

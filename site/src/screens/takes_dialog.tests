@@ -1,4 +1,4 @@
-import test_tabs { css }
+import test_tabs { css, open_tab }
 import ../visits { open_with, press_each, prompted, start_reading, take_numbers }
 
 with test_tabs
@@ -33,4 +33,25 @@ test "asking for one word again sends its whole pair back to the booth" {
   tab.click("Booth")
   tab.press("space")
   expect prompted(tab) == "pero"
+}
+
+test "overruling the booth from a second window stops the actor in the middle of a pair" {
+  actor = open_with("Ana: sí\nAna: pero | perro")
+  producer = open_tab("/")
+  producer.click("Cut list")
+  start_reading(actor)
+  press_each(actor, "space space f space")
+  expect prompted(actor) == "perro"
+
+  (line, button, numbers, next) =
+    each(("1.1", "Ask for a retake", "– – –", "sí"), ("1.2a", "Use take 2", "1 2 3", ""))
+  producer.click("Takes of line {line}")
+  producer.click(button)
+  producer.click("Done")
+  expect prompted(actor) == ""
+
+  // The actor's next key mustn't log the second word by itself.
+  press_each(actor, "space")
+  expect prompted(actor) == next
+  expect take_numbers(producer) == numbers and producer.texts(css(".stats dd"))[3] == "4"
 }
