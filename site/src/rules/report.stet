@@ -49,6 +49,23 @@ pub fn rows(cuts: [Cut], cues: Cues, session: Session) -> List<Row> {
     }
   }
 
+  // Each row has its own line's label and words.
+  claim every i, row in result {
+    row.label == cuts[i].line.label
+      and if cuts[i].line.content is :spoken(phrase) { row.phrase == phrase }
+  }
+
+  // Its times are those of its take, moved by the beep in that take's own file.
+  claim every row in result {
+    if row.clip is some(clip) {
+      session.log.takes.get(clip.number - 1) is some(it)
+        and session.recordings.get(it.recording - 1) is some(file)
+        and clip.recording == it.recording
+        and clip.start == file.beep_at + it.start
+        and clip.end == file.beep_at + it.end
+    }
+  }
+
   List.filled_by(cuts.size, position => row_for(position, cuts[position], cues, session))
 }
 

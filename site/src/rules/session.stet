@@ -107,6 +107,13 @@ pub fn Session.apply(edit self, step: Step, plan: Plan, now: Int) {
     @log.takes[i] == Take { ..was, verdict: @log.takes[i].verdict }
   }
 
+  // Only taking one back changes a verdict, and then just those of the latest take's cue.
+  claim if step == :redo_last and old @last_kept(plan) is some(cue) {
+    @log.chosen_pass(cue) is none and differs_only_in_verdicts(@log.takes, old @log.takes, cue)
+  } else {
+    (old @log.takes).is_prefix_of(@log.takes)
+  }
+
   // A take is logged just when a prompt is answered, and it has the words that were showing.
   spec is_answered = step is :keep | :fluff
     and old @phase is :reading(prompt)
@@ -156,6 +163,26 @@ pub fn Session.apply(edit self, step: Step, plan: Plan, now: Int) {
       and until == stint.last_spoke + plan.settings.rest_seconds * 1000
   }
 
+  // A recording's clock starts at its key and is never moved.
+  claim if step == :start and old @phase is :stopped {
+    @phase is :standby and @recordings == old @recordings + [Recording { started_at: now }]
+  } else {
+    @recordings == old @recordings
+      and (@phase is :stopped) == (step == :stop or old @phase is :stopped)
+  }
+
+  // By that clock, a take runs from its prompt to its key. Only a clock that's been set back makes
+  // it start anywhere else.
+  claim if @phase != old @phase and @phase is :reading(prompt) {
+    prompt.start == max(@since_beep(now), @latest_end())
+  }
+
+  claim if is_answered and old @phase is :reading(prompt) and @log.takes.last() is some(added) {
+    added.recording == @recordings.size
+      and added.start == prompt.start
+      and added.end == @since_beep(now)
+  }
+
   match (step, copy @phase) {
     (:start, :stopped) => @start(now)
     (:go, :standby) => @prompt_next(plan, now)
@@ -178,6 +205,10 @@ pub fn Session.apply(edit self, step: Step, plan: Plan, now: Int) {
     }
     else => {}
   }
+}
+
+spec fn Session.since_beep(self, now: Int) -> Int {
+  now - (@recordings.last()?.started_at else now)
 }
 
 spec fn Session.is_due_a_rest(self, voice: Str, now: Int, settings: Settings) -> Bool {

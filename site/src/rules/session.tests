@@ -40,6 +40,14 @@ test "a take runs from its prompt to its key, counted from its own recording's b
   expect booth.takes() == ["a kept 1:1000-2000", "b fluffed 1:4000-5000", "c kept 2:1000-2000"]
 }
 
+test "takes don't overlap when the clock is set back" {
+  var booth = Booth("Ana:\na\nb")
+  booth.press([:keep, :pause])
+  booth.now -= 4000
+  booth.press([:go, :keep, :keep, :keep])
+  expect booth.takes() == ["a kept 1:1000-2000", "b kept 1:2000-3000"]
+}
+
 test "a fluff on a pair's second word brings back both, after the gap" {
   var booth = Booth("Ana:\na | b\nc\nd\ne")
   expect booth.press([:keep, :fluff, :keep, :keep, :keep, :keep, :keep]) == "b c d a b e (standby)"
@@ -69,6 +77,18 @@ test "a double press doesn't pass a phrase that nobody read" {
   booth.press([:keep])
   booth.session.apply(each(Step.keep, Step.fluff), booth.plan, booth.now + 299)
   expect booth.takes().size == 1
+
+  // A short word that's read briskly does count.
+  booth.session.apply(:keep, booth.plan, booth.now + 300)
+  expect booth.takes().size == 2
+}
+
+test "a prompt is left up for five minutes, however long the recording has run" {
+  var booth = Booth("Ana:\na\nb")
+  booth.now += 200_000
+  booth.press([:keep])
+  expect not booth.session.is_abandoned(booth.now + 299_999)
+  expect booth.session.is_abandoned(booth.now + 300_000)
 }
 
 test "fluffs tire the voice too, and the rest waits for the end of a pair" {
