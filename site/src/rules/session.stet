@@ -163,6 +163,24 @@ pub fn Session.apply(edit self, step: Step, plan: Plan, now: Int) {
       and until == stint.last_spoke + plan.settings.rest_seconds * 1000
   }
 
+  // The booth never asks for what already has a take, and will go on until nothing else is left.
+  claim if @phase != old @phase and not goes_on and @phase is :reading(prompt) {
+    @is_wanted(prompt.cue, plan)
+  }
+
+  spec is_ready = old @phase is :standby or (old @phase is :resting(_, until) and now >= until)
+  claim if step == :go and is_ready {
+    @phase is :reading(_)
+      or (@phase is :resting(_, until) and until > now)
+      or every cue: Cue { not @is_wanted(cue, plan) }
+  }
+
+  claim @skipped == match (step, old @phase) {
+    (:skip, :reading(prompt)) => old @skipped + [prompt.cue.first()]
+    (:stop, _) => []
+    else => old @skipped
+  }
+
   // A recording's clock starts at its key and is never moved.
   claim if step == :start and old @phase is :stopped {
     @phase is :standby and @recordings == old @recordings + [Recording { started_at: now }]
@@ -209,6 +227,12 @@ pub fn Session.apply(edit self, step: Step, plan: Plan, now: Int) {
 
 spec fn Session.since_beep(self, now: Int) -> Int {
   now - (@recordings.last()?.started_at else now)
+}
+
+spec fn Session.is_wanted(self, cue: Cue, plan: Plan) -> Bool {
+  @log.chosen_pass(cue) is none
+    and not @skipped.has(cue.first())
+    and any group in plan.order { group.cues.has(cue) }
 }
 
 spec fn Session.is_due_a_rest(self, voice: Str, now: Int, settings: Settings) -> Bool {
@@ -298,6 +322,11 @@ fn Session.latest_end(self) -> Int {
 // The cues that follow the one that's showing, up to the end of a group. The current group is
 // finished first, and then the same voice's others, so that an actor only comes in once.
 pub fn Session.upcoming(self, plan: Plan) -> List<Cue> {
+  claim every cue in result { @is_wanted(cue, plan) }
+  claim if result.is_empty() and @phase is not :reading(_) {
+    every cue: Cue { not @is_wanted(cue, plan) }
+  }
+
   for group in plan.order.sorted_by(it => (@part != it.part, @part?.voice != it.part.voice)) {
     cues = @waiting_in(group, plan.settings)
     if not cues.is_empty() { return cues }
