@@ -3,6 +3,7 @@ import site
 import widgets/dialog
 import widgets/tabs
 import widgets/toasts
+import ./beep { Beep, Loudspeaker }
 import ./booth
 import ./booth_keys
 import ./navigation { Screen }
@@ -13,6 +14,11 @@ import ./screens/order_screen { OrderScreen }
 import ./screens/script_screen { ScriptScreen }
 
 const config = site.Config { base: "./" }
+
+with Beep = Loudspeaker {}
+
+// Every time in the cut list is counted from a beep, so nothing else may sound one.
+claim never uses Beep except [booth.perform]
 
 view Page() {
   live is_in_booth = navigation.screen == :booth

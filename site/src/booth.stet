@@ -1,6 +1,6 @@
 // The recording session, which is saved at every key and shared by all of the page's windows.
 import storage
-import ./beep
+import ./beep { Beep }
 import ./course
 import ./rules/cues { Cue }
 import ./rules/cut_list { cut_list }
@@ -45,7 +45,13 @@ task pause_if_abandoned {
 }
 
 pub fn perform(step: Step) {
-  if step == :start { beep.play() }
+  if step == :start {
+    // Another window may have just started the clock, and a second beep would mislead the editor.
+    @saved.read_again()
+    if @is_recording { return }
+    Beep.play()
+  }
+
   (current_plan, time) = (@plan, Clock.now().ms())
   @saved.change(it => it.apply(step, current_plan, time))
   @now = time

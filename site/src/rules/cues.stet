@@ -48,7 +48,8 @@ pub fn Cues.new(phrases: [Phrase], pairs: [Pair]) -> Cues {
   claim every phrase: Phrase { result.ids.has(phrase) == phrases.has(phrase) }
   claim every pair in pairs { is_joined(result.ids, pair) }
 
-  // Only pairs join phrases, so a fluff never costs the take of a word that it doesn't contrast with.
+  // Only pairs join phrases, so a fluff never costs the take of a word that it doesn't contrast
+  // with.
   claim every set: Cue {
     if is_whole(set, pairs) { keeps_apart(result.ids, set) }
   }

@@ -52,7 +52,11 @@ pub fn Script.labels(self) -> Map<Phrase, List<Text>> {
 // The rows are in order, each word of a row is paired with the next, and nothing else is paired.
 pub spec fn is_paired_by_row(lines: [Line], pairs: [Pair]) -> Bool {
   (every i in 1..lines.size {
-    if lines[i - 1].row == lines[i].row { pair_at(lines, i) is some(pair) and pairs.has(pair) } else { lines[i - 1].row < lines[i].row }
+    if lines[i - 1].row == lines[i].row {
+      pair_at(lines, i) is some(pair) and pairs.has(pair)
+    } else {
+      lines[i - 1].row < lines[i].row
+    }
   })
     and every pair in pairs {
       any i in 1..lines.size {
