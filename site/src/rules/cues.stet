@@ -115,7 +115,13 @@ fn gather(take ids: Map<Phrase, Int>) -> Cues {
 }
 
 // The cues, in the order that the script first needs them.
-pub fn Cues.all(self) -> List<Cue> { @by_id.values() }
+pub fn Cues.all(self) -> List<Cue> {
+  // These are just the cues that the cut list looks for.
+  claim every phrase, _ in @ids { @cue_of(phrase) is some(cue) and result.has(cue) }
+  claim every cue in result { @cue_of(cue.first()) == cue }
+
+  @by_id.values()
+}
 
 pub fn Cues.cue_of(self, phrase: Phrase) -> Cue? { @by_id.get(try @ids.get(phrase)) }
 

@@ -23,7 +23,12 @@ pub fn running_order(cues: [Cue]) -> List<Group> {
   }
 
   claim every group in result {
-    every cue in group.cues { part_of(cue) == group.part }
+    every cue in group.cues { cues.has(cue) and part_of(cue) == group.part }
+  }
+
+  // A voice has one group at each speed.
+  claim every later in 0..result.size {
+    every earlier in 0..later { result[earlier].part != result[later].part }
   }
 
   var groups = List<Group>()
