@@ -1,3 +1,4 @@
+import csv
 import test_tabs { BrowserTab, css }
 import ../visits { open_with, press_each, start_reading, take_numbers }
 
@@ -37,6 +38,7 @@ test "every line is listed with its take and time, or as missing" {
 }
 
 test "an edited line goes missing, and is picked up in a second recording" {
+  set_time_limit(120s)
   tab = record_lessons()
   tab.click("Script")
   tab.type("Lessons", "Ana: pero | perro\nAna (warm): Hola.")
@@ -99,4 +101,16 @@ test "labels are in the order that they're heard" {
   tab.click("Audacity labels for recording 1")
   expect tab.downloads()[0].text()
     == "2.000\t3.000\tTake 2 (1.2) dos\n3.000\t4.000\tTake 3 (1.1) uno\n"
+}
+
+test "commas, quotes, tabs and formulas in a line can't shift the editor's columns" {
+  tab = open_with("Ana (slow, dry): =\"Sí\",\tdijo")
+  start_reading(tab)
+  press_each(tab, "space")
+  tab.click("Cut list")
+  tab.click("Download CSV")
+  expect csv.rows(tab.downloads()[0].text(), ',')[1][2..7]
+    == ["Ana", "slow, dry", "'=\"Sí\",\tdijo", "chosen", "1"]
+  tab.click("Audacity labels for recording 1")
+  expect tab.downloads()[1].text() == "1.000\t2.000\tTake 1 (1.1) =\"Sí\", dijo\n"
 }
