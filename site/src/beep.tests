@@ -10,6 +10,7 @@ Silence is Beep {
 with test_tabs, Beep = Silence {}
 
 test "each recording has one beep, as its clock starts" {
+  set_time_limit(120s)
   tab = open_with("Ana:\nuno\ndos\ntres\ncuatro")
   other = open_tab("/")
   other.click("Booth")

@@ -18,7 +18,8 @@ pub fn log_of(passes: Str) -> TakeLog {
     for word in words.words() {
       verdict: Verdict = if word.ends_with("!") { :fluffed } else { :kept }
       phrase = by_ana(word.replace("!", ""))
-      log.add(Take { phrase, pass, recording: 1, start: 0, end: 1, verdict })
+      start = log.takes.size * 1000
+      log.add(Take { phrase, pass, recording: 1, start, end: start + 1000, verdict })
     }
   }
 

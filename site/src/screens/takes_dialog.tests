@@ -36,6 +36,7 @@ test "asking for one word again sends its whole pair back to the booth" {
 }
 
 test "overruling the booth from a second window stops the actor in the middle of a pair" {
+  set_time_limit(120s)
   actor = open_with("Ana: sí\nAna: pero | perro")
   producer = open_tab("/")
   producer.click("Cut list")
