@@ -69,3 +69,28 @@ test "a new course erases the takes, but only once that's confirmed" {
   tab.click("Cut list")
   expect take_numbers(tab) == "–"
 }
+
+test "declining a backup keeps the takes that were read since it was made" {
+  tab = half_recorded()
+  tab.click("Back up")
+  tab.click("Booth")
+  press_each(tab, "space space")
+  tab.click("Script")
+  drop(tab, "course.json", tab.downloads()[0].body)
+  tab.click("Cancel")
+  tab.click("Cut list")
+  expect take_numbers(tab) == "3 2" and tab.count(css(".on-air")) == 1
+}
+
+test "either a script or a take is enough to be asked before it's erased" {
+  unread = open_with("Ana: uno")
+  unread.click("New course")
+  expect unread.is_visible("This erases the current script and the log of its 0 takes.")
+
+  sample = open_tab("/", browser: "other")
+  start_reading(sample)
+  press_each(sample, "space")
+  sample.click("Script")
+  sample.click("New course")
+  expect sample.is_visible("This erases the current script and the log of its 1 take.")
+}
