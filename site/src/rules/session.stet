@@ -57,8 +57,11 @@ pub type Session {
   }
   // These three say what they do to the log, and nothing else touches it.
   claim every pub method except [apply, reject, choose] { @log == old @log }
-  // Nothing that the producer does changes a voice's count of syllables.
+  // Nothing that the producer does changes a voice's count of syllables, or a recording's clock.
   claim every pub method except [apply] { identical(@strain, old @strain) }
+  claim every pub method except [apply] {
+    @recordings.map(it => it.started_at) == (old @recordings).map(it => it.started_at)
+  }
 
 pub Session is Json
 
