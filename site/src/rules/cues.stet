@@ -63,7 +63,11 @@ pub fn Cues.new(phrases: [Phrase], pairs: [Pair]) -> Cues {
 
   for at, pair in pairs {
     invariant every phrase: Phrase { ids.has(phrase) == phrases.has(phrase) }
+
+    // A later pair never undoes an earlier one.
     invariant every done in pairs[..at] { is_joined(ids, done) }
+
+    // A pair lies all inside a whole set or all outside it, so joining it never crosses the edge.
     invariant every set: Cue {
       if is_whole(set, pairs) { keeps_apart(ids, set) }
     }

@@ -63,7 +63,6 @@ pub proof fn keeps_each_row_together(text: Str, log: TakeLog) {
   }
 
   if parse(text) returns script and cut_list(script, log) returns cuts {
-    prove every i in 1..cuts.size { is_in_step(cuts[i - 1], cuts[i], log) }
     prove every later in 0..cuts.size {
       every earlier in 0..later { is_in_step(cuts[earlier], cuts[later], log) }
     } by {

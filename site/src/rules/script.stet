@@ -96,7 +96,6 @@ pub fn parse(text: Str) -> Script {
   var reader = Reader {}
   for i, row in rows {
     invariant reader.row == i and reader.is_before_row(i + 1)
-    invariant every done in 0..i { is_listed(reader.script.lines, done + 1, rows[done]) }
 
     reader.read_row(row, rows[i + 1..])
   }

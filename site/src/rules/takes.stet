@@ -42,16 +42,7 @@ pub fn can_follow(previous: Take, pass: Int, recording: Int, start: Int) -> Bool
 pub proof fn passes_are_in_order(log: TakeLog) {
   claim every later in 0..log.takes.size {
     every earlier in 0..later { is_in_order(log.takes[earlier], log.takes[later]) }
-  } by {
-    follows_all_before(log, later)
   }
-}
-
-proof fn follows_all_before(log: TakeLog, later: Int) {
-  require 0 <= later < log.takes.size
-  claim every earlier in 0..later { is_in_order(log.takes[earlier], log.takes[later]) }
-
-  if later > 0 { follows_all_before(log, later - 1) }
 }
 
 pub spec fn is_in_order(earlier: Take, later: Take) -> Bool {
