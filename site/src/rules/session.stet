@@ -91,6 +91,16 @@ pub fn Session.elapsed(self, now: Int) -> Int {
 
 // The time that a prompt has been showing isn't a silence, since the actor may be speaking.
 pub fn Session.syllables_since_rest(self, voice: Str, now: Int, settings: Settings) -> Int {
+  claim if @phase is :reading(prompt)
+      and @recordings.last() is some(file)
+      and now >= file.started_at {
+    result == match @strain.stints.get(voice) {
+      some(it) if file.started_at + prompt.start - it.last_spoke < settings.rest_seconds * 1000 =>
+        it.syllables
+      else => 0
+    }
+  }
+
   shown_for = if @phase is :reading(prompt) { @elapsed(now) - prompt.start } else { 0 }
   @strain.syllables(voice, now - shown_for, settings)
 }
@@ -267,6 +277,10 @@ fn Session.end_take(edit self, verdict: Verdict, plan: Plan, now: Int) {
 
 // The cue of the latest take, if that was kept and so could still be taken back.
 pub fn Session.last_kept(self, plan: Plan) -> Cue? {
+  claim if result is some(cue) {
+    @log.takes.last() is some(it) and it.verdict == :kept and cue.phrases.has(it.phrase)
+  }
+
   latest = try @log.takes.last()
   if latest.verdict != :kept { return none }
   plan.order.flat_map(group => group.cues).first_where(cue => cue.phrases.has(latest.phrase))
@@ -315,6 +329,9 @@ fn Session.prompt_next(edit self, plan: Plan, now: Int) {
 
 // When the current recording's latest take ended, or 0 if it has none.
 fn Session.latest_end(self) -> Int {
+  claim result == 0
+    or any it in @log.takes { it.recording == @recordings.size and it.end == result }
+
   if @log.takes.last() is some(latest) and latest.recording == @recordings.size {
     latest.end
   } else {
