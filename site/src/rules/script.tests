@@ -29,6 +29,11 @@ test "a voice with nothing to read is a line whose words were left out" {
     == ["1.1 no_words", "1.2 Luis//dos", "1.3 Luis//tres", "1.4 no_words"]
 }
 
+test "the rows under a mistyped voice aren't given to the voice before it" {
+  expect described("Ana:\nHola\nLuis (slow:\nHola")
+    == ["1.1 Ana//Hola", "1.2 broken_note", "1.3 no_voice"]
+}
+
 test "only the speaker's colon cuts a row" {
   expect described("Ana (tone: dry): Dijo: no (nunca).") == ["1.1 Ana/tone: dry/Dijo: no (nunca)."]
   expect described("Ana:\nSon las 10:30.") == ["1.1 Ana//Son las 10:30."]
