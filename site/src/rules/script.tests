@@ -116,3 +116,32 @@ test "a script reads back just as it was written" (rows: List<Written>) {
   expect parse(text).lines.map(line => line.phrase()) == expected
   expect parse(text).pairs == pairs
 }
+
+type RowKind = bare | own_voice | voice_alone | mistyped_voice | remark | heading
+
+const mistyped_voices: List<Text> = ["Luis (slow:", "Luis slow):", "Luis (a) (b):", "(slow):", ":"]
+
+test "a bare row is never read by anyone but the last voice that was named for it" (
+  kinds: List<RowKind>,
+) {
+  var rows = List<Text>(), readers = List<Text?>(), named: Text? = none
+  for i, kind in kinds {
+    voice = "Voice {i}"
+    rows.push(match kind {
+      :bare => "Hola"
+      :own_voice => "{voice}: Hola"
+      :voice_alone => "{voice}:"
+      :mistyped_voice => pick(mistyped_voices, i)
+      :remark => "// {voice}:"
+      :heading => "# {voice}:"
+    })
+
+    if kind == :voice_alone { named = voice }
+    if kind is :mistyped_voice | :heading { named = none }
+    readers.push(if kind == :own_voice { voice } else { named })
+  }
+
+  for line in parse(rows.join("\n")).lines {
+    if line.phrase() is some(phrase) { expect readers[line.row - 1] == phrase.voice }
+  }
+}
