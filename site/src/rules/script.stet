@@ -129,6 +129,8 @@ fn Reader.read_row(edit self, text: Str, later_rows: [Str]) {
     return @begin_lesson(title_of(text))
   }
 
+  // A new voice ends the last one's turn, even if its row turns out to be unreadable.
+  if cut_at_colon(text) is some((_, "")) { @usual_speaker = none }
   @read_speech(text, later_rows) catch problem { @add_lines([:unreadable(text, problem)]) }
 }
 
