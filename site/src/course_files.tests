@@ -26,6 +26,12 @@ test "lesson files replace the sample, and are then added in turn" {
   expect tab.is_visible("photo.jpg isn’t plain UTF-8 text.")
 }
 
+test "a file whose rows end in carriage returns keeps its lines" {
+  tab = open_tab("/")
+  drop(tab, "a.txt", "# One\rAna: uno\rLuis: dos\r")
+  expect tab.texts(css(".stats dd")) == ["2", "2"]
+}
+
 test "a backup carries the takes to another browser, with the recording ended" {
   tab = half_recorded()
   tab.click("Running order")
