@@ -32,6 +32,36 @@ test "a file whose rows end in carriage returns keeps its lines" {
   expect tab.texts(css(".stats dd")) == ["2", "2"]
 }
 
+// All that Unicode counts as ending a line.
+const line_ends: List<Text> = [
+  "\n",
+  "\r\n",
+  "\r",
+  "\u{b}",
+  "\u{c}",
+  "\u{85}",
+  "\u{2028}",
+  "\u{2029}",
+]
+
+type Route = pasted | lesson_file | backup | already_saved
+
+test "each kind of line end ends one row, however the script arrives" {
+  set_time_limit(120s)
+  text = line_ends.map(end => "# One{end}// Two{end}Ana: tres{end}").join("") + "cuatro"
+  tab = open_with("")
+  match each(Route.all) {
+    :pasted => tab.paste("Lessons", text)
+    :lesson_file => drop(tab, "a.txt", text)
+    :backup => drop(tab, "a.json", json.fill(`{"script":?,"settings":{},"session":{}}`, text))
+    :already_saved => tab.store(:unsent, "prompter-script", json.quote(text))
+  }
+
+  expect tab.texts(css(".stats dd")) == ["9", "1"]
+  expect tab.texts(css(".problems li > span")) == ["Row 25 cuatro"]
+  expect tab.value("Lessons").lines().size == 25
+}
+
 test "a backup carries the takes to another browser, with the recording ended" {
   tab = half_recorded()
   tab.click("Running order")
