@@ -3,7 +3,7 @@ import storage
 import ./rules/cues { Cues }
 import ./rules/groups
 import ./rules/phrase { Phrase }
-import ./rules/script { parse }
+import ./rules/script { parse, with_line_feeds }
 import ./rules/settings { Settings }
 
 const sample: Str = embed "sample.txt"
@@ -12,7 +12,7 @@ const sample: Str = embed "sample.txt"
 live saved_text = storage.slot<Text>("prompter-script", sample, area: :unsent)
 live saved_settings = storage.slot("prompter-settings", Settings {}, area: :unsent)
 
-pub live text = @saved_text.value
+pub live text = with_line_feeds(@saved_text.value)
 pub live is_sample = @text == sample
 pub live script = parse(@text)
 pub live cues = Cues(@script.phrases(), @script.pairs)

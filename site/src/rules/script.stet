@@ -88,6 +88,15 @@ spec fn has_words(lines: [Line], row: Int, text: Str) -> Bool {
   }
 }
 
+// Some files and word processors end a row with one of these, where `parse` looks for a line feed.
+const other_line_ends: List<Text> = ["\r\n", "\r", "\u{b}", "\u{c}", "\u{85}", "\u{2028}", "\u{2029}"]
+
+pub fn with_line_feeds(text: Str) -> Text {
+  var plain: Text = text
+  for end in other_line_ends { plain = plain.replace(end, "\n") }
+  plain
+}
+
 pub fn parse(text: Str) -> Script {
   claim is_paired_by_row(result.lines, result.pairs)
   claim every i, row in text.lines() { is_listed(result.lines, i + 1, unicode.trim(row)) }
