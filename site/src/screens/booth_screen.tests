@@ -70,6 +70,16 @@ test "a key that's doubled or held down passes only one phrase" {
   expect prompted(tab) == "dos"
 }
 
+test "a doubled Space on a voice's last phrase doesn't prompt the next voice" {
+  tab = open_with("Ana: uno\nLuis: dos")
+  start_reading(tab)
+  press_each(tab, "space")
+  tab.press("space")
+  expect prompted(tab) == "" and tab.is_visible("Luis, at a natural pace")
+  press_each(tab, "space")
+  expect prompted(tab) == "dos"
+}
+
 test "Space keeps a take even if the Fluff button has the focus" {
   tab = open_with("Ana:\nuno\ndos\ntres")
   start_reading(tab)
