@@ -89,7 +89,15 @@ spec fn has_words(lines: [Line], row: Int, text: Str) -> Bool {
 }
 
 // Some files and word processors end a row with one of these, where `parse` looks for a line feed.
-const other_line_ends: List<Text> = ["\r\n", "\r", "\u{b}", "\u{c}", "\u{85}", "\u{2028}", "\u{2029}"]
+const other_line_ends: List<Text> = [
+  "\r\n",
+  "\r",
+  "\u{b}",
+  "\u{c}",
+  "\u{85}",
+  "\u{2028}",
+  "\u{2029}",
+]
 
 pub fn with_line_feeds(text: Str) -> Text {
   var plain: Text = text
