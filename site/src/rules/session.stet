@@ -181,6 +181,10 @@ pub fn Session.apply(edit self, step: Step, plan: Plan, now: Int) {
     @is_wanted(prompt.cue, plan)
   }
 
+  // A doubled key never prompts over the beep, or runs through the wait for a new voice or speed.
+  spec is_doubled = 0 <= old @since_beep(now) - old @latest_end() < shortest_take_ms
+  claim if is_doubled and step is :go | :keep | :fluff { identical(self, old self) }
+
   spec is_ready = old @phase is :standby or (old @phase is :resting(_, until) and now >= until)
   claim if step == :go and is_ready {
     @phase is :reading(_)
