@@ -186,7 +186,7 @@ pub fn Session.apply(edit self, step: Step, plan: Plan, now: Int) {
   claim if is_doubled and step is :go | :keep | :fluff { identical(self, old self) }
 
   spec is_ready = old @phase is :standby or (old @phase is :resting(_, until) and now >= until)
-  claim if step == :go and is_ready {
+  claim if step == :go and is_ready and not is_doubled {
     @phase is :reading(_)
       or (@phase is :resting(_, until) and until > now)
       or every cue: Cue { not @is_wanted(cue, plan) }
@@ -220,6 +220,7 @@ pub fn Session.apply(edit self, step: Step, plan: Plan, now: Int) {
 
   match (step, copy @phase) {
     (:start, :stopped) => @start(now)
+    (:go, _) if @is_double_press(now) => {}
     (:go, :standby) => @prompt_next(plan, now)
     (:go, :resting(_, until)) if now >= until => @prompt_next(plan, now)
     (:keep, :reading(_)) => @end_take(:kept, plan, now)
@@ -256,6 +257,12 @@ spec fn Session.is_due_a_rest(self, voice: Str, now: Int, settings: Settings) ->
   @strain.stints.get(voice) is some(stint)
     and stint.syllables >= settings.syllables_between_rests
     and now - stint.last_spoke < settings.rest_seconds * 1000
+}
+
+// Whether the key that sounded the beep or ended a take has only just been pressed.
+fn Session.is_double_press(self, now: Int) -> Bool {
+  file = @recordings.last() else return false
+  0 <= now - file.started_at - @latest_end() < shortest_take_ms
 }
 
 fn Session.start(edit self, now: Int) {

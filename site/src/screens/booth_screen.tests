@@ -100,7 +100,7 @@ test "a take can be taken back, and a skipped phrase can be brought back" {
   press_each(tab, "space")
   expect tab.is_visible("1 line is still missing")
   tab.click("Bring back what was skipped")
-  tab.press("space")
+  press_each(tab, "space")
   expect prompted(tab) == "dos"
 }
 

@@ -31,7 +31,7 @@ test "asking for one word again sends its whole pair back to the booth" {
   expect take_numbers(tab) == "– – 3"
 
   tab.click("Booth")
-  tab.press("space")
+  press_each(tab, "space")
   expect prompted(tab) == "pero"
 }
 
