@@ -12,8 +12,6 @@ const pause = Command { id: Step.pause, label: "Pause", keys: "p" }
 const redo_last = Command { id: Step.redo_last, label: "Retake the last", keys: "r" }
 const cut_rest_short = Command { id: Step.cut_rest_short, label: "Stop resting", keys: "s" }
 
-var listener = shortcuts.Listener()
-
 live has_more = not booth.upcoming.is_empty()
 
 live for_phase: List<Command<Step>> = match booth.session.phase {
@@ -32,11 +30,17 @@ pub live commands = if booth.is_recording and booth.can_redo {
 }
 
 pub fn press(event: KeyEvent) {
-  step = @listener.press(event, @commands) else return
+  step = step_for(event, @commands) else return
 
   // If the focus stayed on the row of tabs, a stray arrow key would leave the booth.
   Window.focus("booth")
 
   // A key that's held down mustn't pass phrases that nobody has read.
   if not event.repeat { booth.perform(step) }
+}
+
+// Each command is a single key, so the listener has nothing to remember.
+fn step_for(event: KeyEvent, offered: [Command<Step>]) -> Step? {
+  var listener = shortcuts.Listener()
+  listener.press(event, offered)
 }
