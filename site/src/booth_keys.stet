@@ -1,4 +1,5 @@
 // What can be done in the booth just now. The keys and the buttons both come from this list.
+import unicode
 import widgets/shortcuts { Command }
 import ./booth
 import ./rules/session { Step }
@@ -42,5 +43,14 @@ pub fn press(event: KeyEvent) {
 // Each command is a single key, so the listener has nothing to remember.
 fn step_for(event: KeyEvent, offered: [Command<Step>]) -> Step? {
   var listener = shortcuts.Listener()
-  listener.press(event, offered)
+  listener.press(KeyEvent { ..event, key: latin_key(event) }, offered)
+}
+
+// The keyboard may be set to the course's alphabet, and then a key goes by its place.
+fn latin_key(event: KeyEvent) -> Text {
+  is_other_alphabet = event.key.chars.any(c => unicode.script(c) is not (:latin | :common))
+  match event.code.strip_prefix("Key") {
+    some(letter) if is_other_alphabet => letter.lower_ascii()
+    else => event.key
+  }
 }
