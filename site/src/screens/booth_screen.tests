@@ -59,6 +59,19 @@ test "a rest holds the booth until it's over" {
   expect prompted(tab) == "uno" and tab.is_visible("0 of 3 syllables before a rest")
 }
 
+test "the booth wraps if the last fluff is used during a rest" {
+  tab = open_with("Ana: mañana")
+  tab.click("Running order")
+  tab.type(css("#rest-after"), "3")
+  start_reading(tab)
+  press_each(tab, "f")
+  for button in ["Cut list", "Takes of line 1.1", "Use take 1", "Done", "Booth"] {
+    tab.click(button)
+  }
+
+  expect tab.texts(css(".stage h1")) == ["That’s a wrap"]
+}
+
 test "a key that's doubled or held down passes only one phrase" {
   tab = open_with("Ana:\nuno\ndos\ntres")
   start_reading(tab)
