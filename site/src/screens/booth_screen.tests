@@ -72,6 +72,23 @@ test "the booth wraps if the last fluff is used during a rest" {
   expect tab.texts(css(".stage h1")) == ["That’s a wrap"]
 }
 
+test "whatever it was doing, the booth wraps once nothing is left to read" {
+  set_time_limit(120s)
+  (keys, pause) = each(("s", 0s), ("p", 0s), ("f", 0s), ("f", 3s), ("f s", 0s))
+  tab = open_tab("/")
+  tab.store(:unsent, "prompter-script", `"Ana:\nsí\nmañana\nLuis: no"`)
+  tab.store(:unsent, "prompter-settings", `{"syllables_between_rests":3,"rest_seconds":2}`)
+  start_reading(tab)
+  press_each(tab, "space {keys}")
+  wait(pause)
+  expect not tab.is_visible("That’s a wrap")
+
+  tab.store(:unsent, "prompter-script", `"Ana: sí"`)
+  expect tab.texts(css(".stage h1")) == ["That’s a wrap"]
+  expect tab.count(css(".controls button")) == 2
+  expect tab.is_visible("Retake the last") and tab.is_visible("End recording")
+}
+
 test "a key that's doubled or held down passes only one phrase" {
   tab = open_with("Ana:\nuno\ndos\ntres")
   start_reading(tab)
