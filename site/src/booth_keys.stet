@@ -13,15 +13,13 @@ const pause = Command { id: Step.pause, label: "Pause", keys: "p" }
 const redo_last = Command { id: Step.redo_last, label: "Retake the last", keys: "r" }
 const cut_rest_short = Command { id: Step.cut_rest_short, label: "Stop resting", keys: "s" }
 
-live has_more = not booth.upcoming.is_empty()
-
 live for_phase: List<Command<Step>> = match booth.session.phase {
-  :stopped if @has_more => [start]
   :reading(_) => [keep, fluff, skip, pause]
+  _ if booth.upcoming.is_empty() => []
+  :stopped => [start]
   // Space does nothing yet, or someone who's in a rhythm would run straight through the rest.
   :resting(_, _) if booth.rest_seconds_left > 0 => [cut_rest_short]
-  :standby | :resting(_, _) if @has_more => [go]
-  else => []
+  :standby | :resting(_, _) => [go]
 }
 
 pub live commands = if booth.is_recording and booth.can_redo {

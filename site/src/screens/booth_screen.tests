@@ -85,8 +85,11 @@ test "whatever it was doing, the booth wraps once nothing is left to read" {
 
   tab.store(:unsent, "prompter-script", `"Ana: sí"`)
   expect tab.texts(css(".stage h1")) == ["That’s a wrap"]
-  expect tab.count(css(".controls button")) == 2
-  expect tab.is_visible("Retake the last") and tab.is_visible("End recording")
+
+  // A fluff leaves nothing to take back.
+  can_redo = not keys.starts_with("f")
+  expect tab.is_visible("End recording") and tab.is_visible("Retake the last") == can_redo
+  expect tab.count(css(".controls button")) == if can_redo { 2 } else { 1 }
 }
 
 test "a key that's doubled or held down passes only one phrase" {

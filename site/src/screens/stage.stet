@@ -16,9 +16,9 @@ pub view Stage() {
   <div class="stage" aria-live="polite">
     match (booth.session.phase, @next_part) {
       (:reading(prompt), _) => <Reading prompt={prompt}/>
-      (_, some(_)) if @is_stale => <Stale/>
-      (:resting(voice, _), _) => <Resting voice={voice}/>
       (_, none) => <Finished/>
+      _ if @is_stale => <Stale/>
+      (:resting(voice, _), _) => <Resting voice={voice}/>
       (:stopped, _) => {
         <p class="slate">"Recording {booth.session.recordings.size + 1}"</p>
         <h1>"Start your recorder"</h1>
