@@ -36,3 +36,13 @@ test "placing a beep moves the times of that recording alone" {
     == ["0:00:01.00", "0:00:02.00", "0:01:02.50", "0:01:03.50"]
   expect tab.texts(css(".axis span")) == ["0:00", "1 take", "0:02", "0:00", "1 take", "1:03"]
 }
+
+test "a beep can be placed to the millisecond, as an audio editor shows it" {
+  tab = open_with("Ana: uno")
+  start_reading(tab)
+  press_each(tab, "space")
+  tab.click("Cut list")
+  tab.type("Beep at, in recording 1", "2.345")
+  tab.click("Audacity labels for recording 1")
+  expect tab.downloads()[0].text() == "3.345\t4.345\tTake 1 (1.1) uno\n"
+}
