@@ -1,4 +1,4 @@
-import test_tabs { BrowserTab, css }
+import test_tabs { BrowserTab, css, open_blank_tab }
 import ../visits { open_with, press_each, start_reading }
 
 with test_tabs
@@ -45,4 +45,24 @@ test "a beep can be placed to the millisecond, as an audio editor shows it" {
   tab.type("Beep at, in recording 1", "2.345")
   tab.click("Audacity labels for recording 1")
   expect tab.downloads()[0].text() == "3.345\t4.345\tTake 1 (1.1) uno\n"
+}
+
+test "a beep's time is read as it was meant, in any language and with either decimal mark" {
+  set_time_limit(120s)
+  tab = open_blank_tab()
+  tab.set_language(each("en-US", "de"))
+  tab.visit("/")
+  start_reading(tab)
+  press_each(tab, "space")
+  tab.click("Cut list")
+
+  // The take starts a second after the beep, and an entry that's refused leaves the one before.
+  entries = "7 1,250 1.5 1.250 0,12 61,005 1:05 1.250,5 ٣.٥".words().list()
+  for typed in entries {
+    tab.type("Beep at, in recording 1", typed)
+    tab.click("Audacity labels for recording 1")
+  }
+
+  expect tab.downloads().map(file => copy file.text().cut('\t').0).join(" ")
+    == "8.000 2.250 2.500 2.250 1.120 62.005 62.005 62.005 4.500"
 }
