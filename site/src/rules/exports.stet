@@ -58,7 +58,5 @@ pub fn label_track(rows: [Row], recording: Int) -> Text {
 fn region(clip: Clip, lines: [Row]) -> Text {
   labels = lines.map(row => row.label).join(", ")
   name = "Take {clip.number} ({labels}) {lines[0].phrase.text.replace("\t", " ")}"
-  "{seconds(clip.start)}\t{seconds(clip.end)}\t{name}\n"
+  "{timecode.in_seconds(clip.start)}\t{timecode.in_seconds(clip.end)}\t{name}\n"
 }
-
-fn seconds(ms: Int) -> Text { "{ms / 1000}.{(ms % 1000).zero_pad(3)}" }

@@ -1,4 +1,7 @@
 // Times in a recording, as people read them.
+import unicode
+
+type Seconds = Decimal(3)
 
 // Such as "4:07", or "1:04:07" after the first hour.
 pub fn clock(ms: Int) -> Text {
@@ -17,5 +20,25 @@ pub fn exact(ms: Int) -> Text {
 }
 
 expect [59_999, 3_847_050].map(exact) == ["0:00:59.99", "1:04:07.05"]
+
+// Such as "247.250".
+pub fn in_seconds(ms: Int) -> Text { "{ms / 1000}.{(ms % 1000).zero_pad(3)}" }
+
+// Returns milliseconds. A comma is a decimal mark too, and never marks thousands.
+pub fn read_seconds(typed: Str) -> Int? {
+  var plain = ""
+  for c in unicode.trim(typed).chars {
+    match unicode.digit_value(c) {
+      some(digit) => plain.add("{digit}")
+      none => plain.push_char(if c is ',' | '٫' | '．' { '.' } else { c })
+    }
+  }
+
+  Seconds.read(plain)?.units
+}
+
+test "seconds read back just as they were written" (ms: u32) {
+  expect read_seconds(in_seconds(ms).replace(".", each(".", ","))) == Int(ms)
+}
 
 fn split(ms: Int) -> (Int, Int, Int) { (ms / 3_600_000, ms / 60_000 % 60, ms / 1000 % 60) }

@@ -2,14 +2,12 @@
 import browser
 import icons { Icon }
 import locale
+import widgets/toasts
 import ../booth
 import ../rules/exports
 import ../rules/report { Clip }
-import ../rules/session { Recording }
+import ../rules/session { BeepOffset, Recording }
 import ../rules/timecode
-
-type Seconds = Decimal(2)
-type BeepTime = Seconds where 0 <= it <= 86_400, "Enter the seconds from the start of the file."
 
 const strip_width = 1000.0
 
@@ -38,7 +36,6 @@ pub view Recordings() {
 view RecordingRow(index: Size, recording: Recording) {
   live number = index + 1
   live clips = report.clips_in(booth.session, @number)
-  live beep_at: BeepTime = Seconds.units(recording.beep_at / 10)
 
   <div class="recording">
     <div class="row">
@@ -51,8 +48,8 @@ view RecordingRow(index: Size, recording: Recording) {
         <input
           aria-label="Beep at, in recording {@number}"
           inputmode="decimal"
-          value={@beep_at}
-          on.change={booth.place_beep(index, value.units * 10)}
+          value={timecode.in_seconds(recording.beep_at)}
+          on.change={place_beep(index, value)}
         />
         "s"
       </label>
@@ -70,6 +67,14 @@ view RecordingRow(index: Size, recording: Recording) {
       <small class="muted">"It has no takes."</small>
     }
   </div>
+}
+
+fn place_beep(index: Size, typed: Str) {
+  if timecode.read_seconds(typed) is some(ms) and BeepOffset.of(ms) is some(beep_at) {
+    booth.place_beep(index, beep_at)
+  } else {
+    toasts.show("Enter the seconds from the start of the file, as in 12.345.", kind: :error)
+  }
 }
 
 fn download_labels(number: Int) {
