@@ -30,6 +30,18 @@ pub fn readings_of(cue: Cue, log: TakeLog) -> List<Reading> {
 }
 
 fn outcome_of(cue: Cue, pass: Int, log: TakeLog) -> Outcome {
+  // A reading is judged by the takes of this cue's words alone.
+  spec own = log.takes.filter(it => it.pass == pass and cue.phrases.has(it.phrase))
+  claim if result != :chosen {
+    (result == :fluffed) == any it in own { it.verdict == :fluffed }
+  }
+
+  claim if result is :set_aside | :incomplete {
+    (result == :set_aside) == every word in cue.phrases {
+      any it in own { it.phrase == word }
+    }
+  }
+
   if log.chosen_pass(cue) == pass { return :chosen }
   if log.takes.any(it => it.pass == pass and it.verdict == :fluffed) { return :fluffed }
   if log.can_choose(cue, pass) { :set_aside } else { :incomplete }
