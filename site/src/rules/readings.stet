@@ -43,6 +43,7 @@ fn outcome_of(cue: Cue, pass: Int, log: TakeLog) -> Outcome {
   }
 
   if log.chosen_pass(cue) == pass { return :chosen }
-  if log.takes.any(it => it.pass == pass and it.verdict == :fluffed) { return :fluffed }
+  fluffs = log.takes.filter(it => it.pass == pass and it.verdict == :fluffed)
+  if fluffs.any(it => cue.phrases.has(it.phrase)) { return :fluffed }
   if log.can_choose(cue, pass) { :set_aside } else { :incomplete }
 }
