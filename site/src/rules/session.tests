@@ -193,3 +193,27 @@ test "each voice's count is what the log says that it has spoken since it rested
     }
   }
 }
+
+data SavedTake { recording: Int, start: Int, end: Int }
+
+fn can_be_read(saved: [SavedTake]) -> Bool {
+  entries = List.filled_by(
+    saved.size,
+    pass => json.fill(
+      `{"phrase":{"text":"a","voice":"Ana"},"pass":?,"recording":?,"start":?,"end":?,"verdict":"kept"}`,
+      pass,
+      saved[pass].recording,
+      saved[pass].start,
+      saved[pass].end,
+    ),
+  )
+
+  files = `"recordings":[{"started_at":0},{"started_at":9000}]`
+  json.try_decode<Session>(`{` + files + `,"log":{"takes":[` + entries.join(",") + `]}}`)
+    is not none
+}
+
+test "a saved session can't go back to an earlier recording" {
+  saved = [1, 2, 1].map(recording => SavedTake { recording, start: 1000, end: 2000 })
+  expect can_be_read(saved[..2]) and not can_be_read(saved)
+}
