@@ -82,6 +82,18 @@ spec fn Session.is_set_unbroken(self) -> Bool {
   }
 }
 
+// No stretch of a recording belongs to two takes, even in a session that was read from a file.
+pub proof fn takes_never_overlap(session: Session) {
+  claim every later, it in session.log.takes {
+    every earlier in 0..later { is_heard_before(session.log.takes[earlier], it) }
+  }
+}
+
+spec fn is_heard_before(earlier: Take, later: Take) -> Bool {
+  earlier.recording < later.recording
+    or (earlier.recording == later.recording and earlier.end <= later.start)
+}
+
 pub fn Prompt.phrase(self) -> Phrase { @cue.phrases[@word] }
 
 // Milliseconds since the latest recording's beep.
