@@ -29,13 +29,15 @@ pub type TakeLog { pub readonly takes: List<Take> = [] }
 
 pub TakeLog is Json
 
-// A pass runs on without a break in one file, and once it's over it's never taken up again.
+// A pass runs on without a break in one file, and neither is taken up again once it's over.
 pub fn can_follow(previous: Take, pass: Int, recording: Int, start: Int) -> Bool {
   if pass == previous.pass {
     return recording == previous.recording and start == previous.end
   }
 
-  pass > previous.pass and (recording != previous.recording or start >= previous.end)
+  pass > previous.pass
+    and (recording > previous.recording
+      or (recording == previous.recording and start >= previous.end))
 }
 
 // What can_follow says of neighbors holds of any two takes.
