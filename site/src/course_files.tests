@@ -26,6 +26,14 @@ test "lesson files replace the sample, and are then added in turn" {
   expect tab.is_visible("photo.jpg isn’t plain UTF-8 text.")
 }
 
+test "a remark above a file's heading doesn't use up a lesson's number" {
+  tab = open_tab("/")
+  drop(tab, "a.txt", "// Draft\n# Food\nAna: Pan.")
+  drop(tab, "b.txt", "// Draft\n# Drinks\nAna: Té.")
+  tab.click("Cut list")
+  expect tab.texts(css("tbody tr > :first-child")) == ["1.1", "2.1"]
+}
+
 test "a file whose rows end in carriage returns keeps its lines" {
   tab = open_tab("/")
   drop(tab, "a.txt", "# One\rAna: uno\rLuis: dos\r")
