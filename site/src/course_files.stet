@@ -1,11 +1,11 @@
 // Bringing lessons in from files, backing a course up, and starting over.
 import browser
 import json { Json }
-import unicode
 import widgets/dialog
 import widgets/toasts
 import ./booth
 import ./course
+import ./rules/script { with_heading }
 import ./rules/session { Session }
 import ./rules/settings { Settings }
 
@@ -41,12 +41,10 @@ pub action open(file: File) {
   }
 }
 
-// A file with no heading of its own is named as a lesson, so that it doesn't run on from the last.
 fn add_lessons(name: Str, text: Str) {
-  lessons = unicode.trim(text)
-  heading = if lessons.starts_with("#") { "" } else { "# {name.cut_last('.').0}\n" }
+  lessons = with_heading(text, name.cut_last('.').0)
   earlier = if @has_work and not course.text.is_blank() { "{course.text.trim()}\n\n" } else { "" }
-  course.set_text("{earlier}{heading}{lessons}\n")
+  course.set_text("{earlier}{lessons}\n")
   toasts.show("Added {name}.", kind: :success)
 }
 

@@ -105,6 +105,12 @@ pub fn with_line_feeds(text: Str) -> Text {
   plain
 }
 
+// A file with no heading of its own is named as a lesson, so that it doesn't run on from the last.
+pub fn with_heading(file: Str, title: Str) -> Text {
+  lessons = unicode.trim(file)
+  if lessons.starts_with("#") { lessons } else { "# {title}\n{lessons}" }
+}
+
 pub fn parse(text: Str) -> Script {
   claim is_paired_by_row(result.lines, result.pairs)
   claim every i, row in text.lines() { is_listed(result.lines, i + 1, unicode.trim(row)) }

@@ -145,3 +145,16 @@ test "a bare row is never read by anyone but the last voice that was named for i
     if line.phrase() is some(phrase) { expect readers[line.row - 1] == phrase.voice }
   }
 }
+
+const file_rows: List<Text> = ["", "// Draft", " # Food", "Ana: Pan.", "Luis:", "Sal."]
+
+test "a file that's added reads as it would alone, and its lessons are numbered on" (
+  picks: List<u8>,
+) {
+  rows = picks.map(number => pick(file_rows, number))
+  added = with_heading(rows.join(each("\n", "\r")), "File")
+  joined = parse(with_line_feeds("Mei:\nhǎo\n{added}")).lines[1..]
+  alone = parse(rows.join("\n")).lines
+  expect joined.map(line => (line.lesson.number, line.content))
+    == alone.map(line => (line.lesson.number + 1, line.content))
+}
