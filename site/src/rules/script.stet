@@ -107,8 +107,9 @@ pub fn with_line_feeds(text: Str) -> Text {
 
 // A file with no heading of its own is named as a lesson, so that it doesn't run on from the last.
 pub fn with_heading(file: Str, title: Str) -> Text {
-  lessons = unicode.trim(file)
-  if lessons.starts_with("#") { lessons } else { "# {title}\n{lessons}" }
+  lessons = with_line_feeds(unicode.trim(file))
+  first = lessons.lines().map(row => unicode.trim(row)).first_where(row => not is_silent(row))
+  if first is some(row) and row.starts_with("#") { lessons } else { "# {title}\n{lessons}" }
 }
 
 pub fn parse(text: Str) -> Script {
