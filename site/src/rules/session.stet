@@ -193,6 +193,11 @@ pub fn Session.apply(edit self, step: Step, plan: Plan, now: Int) {
     @is_wanted(prompt.cue, plan)
   }
 
+  // Only Start reading changes the voice or the speed, so nobody runs on into another's lines.
+  claim if @phase != old @phase and not goes_on and @phase is :reading(prompt) {
+    @part == part_of(prompt.cue) and (step == :go or @part == old @part)
+  }
+
   // A doubled key never prompts over the beep, or runs through the wait for a new voice or speed.
   spec is_doubled = 0 <= old @since_beep(now) - old @latest_end() < shortest_take_ms
   claim if is_doubled and step is :go | :keep | :fluff { identical(self, old self) }

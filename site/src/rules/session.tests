@@ -53,6 +53,28 @@ test "a fluff on a pair's second word brings back both, after the gap" {
   expect booth.press([:keep, :fluff, :keep, :keep, :keep, :keep, :keep]) == "b c d a b e (standby)"
 }
 
+test "every fluff comes back after just its gap, unless nothing new is left to fill it" (
+  fluffs: List<Bool>,
+  any_gap: u8,
+) {
+  gap = any_gap % 5
+  var booth =
+    Booth("Ana:\na\nb\nc\nd\ne\nf\ng\nh", settings: Settings { rest_seconds: 0, retake_gap: gap })
+  var due = Map<Text, Int>(), seen = Set<Text>()
+  for turn, is_fluff in fluffs {
+    :reading(prompt) = copy booth.session.phase else break
+    text = prompt.phrase().text
+    if due.swap_remove(text) is some(expected) { expect turn == expected or seen.size == 8 }
+    expect due.all((_, expected) => expected > turn)
+
+    seen.add(text)
+    if is_fluff { due[text] = turn + Int(gap) + 1 }
+    booth.press([if is_fluff { :fluff } else { :keep }])
+  }
+
+  expect booth.session.phase is :reading(_) or (due.is_empty() and seen.size == 8)
+}
+
 test "a pair that's interrupted starts again" {
   var booth = Booth("Ana:\na | b\nc")
   expect booth.press([:keep, :pause, :go, :keep, :stop, :start, :go])
