@@ -10,9 +10,11 @@ const sample: Str = embed "sample.txt"
 
 // The area `:unsent` outlasts a crash of the browser.
 live saved_text = storage.slot<Text>("prompter-script", sample, area: :unsent)
+live saved_cast = storage.slot<Text>("prompter-cast", "", area: :unsent)
 live saved_settings = storage.slot("prompter-settings", Settings {}, area: :unsent)
 
 pub live text = with_line_feeds(@saved_text.value)
+pub live cast_text = @saved_cast.value
 pub live is_sample = @text == sample
 pub live script = parse(@text)
 pub live cues = Cues(@script.phrases(), @script.pairs)
@@ -26,3 +28,5 @@ pub fn labels_of(phrase: Phrase) -> List<Text> { @labels.get(phrase) else [] }
 pub fn set_settings(new_settings: Settings) { @saved_settings.set(new_settings) }
 
 pub fn set_text(new_text: Str) { @saved_text.set(new_text) }
+
+pub fn set_cast(typed: Str) { @saved_cast.set(typed) }

@@ -9,13 +9,19 @@ import ./rules/script { with_heading }
 import ./rules/session { Session }
 import ./rules/settings { Settings }
 
-data Backup { script: Text, settings: Settings, session: Session }
+data Backup { script: Text, cast: Text = "", settings: Settings, session: Session }
 Backup is Json { is_saved = true }
 
 live has_work = not booth.log.takes.is_empty() or not (course.is_sample or course.text.is_blank())
 
 pub fn back_up() {
-  backup = Backup { script: course.text, settings: course.settings, session: booth.session }
+  backup = Backup {
+    script: course.text,
+    cast: course.cast_text,
+    settings: course.settings,
+    session: booth.session,
+  }
+
   Files.download(File([json.encode(backup)], "course-backup.json"))
 }
 
@@ -25,6 +31,7 @@ pub action start_over() {
   if not await may_erase("Start a new course?", "Erase and start") { return }
   booth.replace_session(Session())
   course.set_text("")
+  course.set_cast("")
 }
 
 pub action open(file: File) {
@@ -55,6 +62,7 @@ fn restore(name: Str, text: Str) {
   if not await may_erase("Open this backup?", "Erase and open") { return }
   booth.replace_session(backup.session)
   course.set_text(backup.script)
+  course.set_cast(backup.cast)
   course.set_settings(backup.settings)
 
   // Whatever recorder was running when the backup was made has stopped since.
@@ -62,7 +70,7 @@ fn restore(name: Str, text: Str) {
 }
 
 fn may_erase(question: Str, accept: Str) -> Bool {
-  if not @has_work { return true }
+  if not @has_work and course.cast_text.is_blank() { return true }
   takes = booth.log.takes.size.with_noun("take", "takes")
   detail = "This erases the current script and the log of its {takes}."
   await dialog.confirm(question, detail: detail, accept: accept, is_destructive: true)

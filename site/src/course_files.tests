@@ -138,3 +138,28 @@ test "either a script or a take is enough to be asked before it's erased" {
   sample.click("New course")
   expect sample.is_visible("This erases the current script and the log of its 1 take.")
 }
+
+test "the cast is saved, backed up and cleared with the script" {
+  tab = half_recorded()
+  tab.type("Cast", " Ana ，Luis")
+  tab.reload()
+  expect tab.value("Cast") == " Ana ，Luis"
+
+  for button in ["Back up", "New course", "Erase and start"] { tab.click(button) }
+  expect tab.value("Cast") == ""
+  drop(tab, "course.json", tab.downloads()[0].body)
+  expect tab.value("Cast") == " Ana ，Luis"
+}
+
+// The page wrote this before it had a cast, or knew full-width brackets and bars.
+const old_backup: Str = embed "old_backup.json"
+
+test "an old backup opens with no cast, once the cast may be erased" {
+  tab = open_tab("/")
+  tab.type("Cast", "Luis")
+  drop(tab, "course.json", old_backup)
+  tab.click("Erase and open")
+  expect tab.value("Cast") == ""
+  tab.click("Cut list")
+  expect tab.texts(css(".stats dd"))[3] == "3"
+}

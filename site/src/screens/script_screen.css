@@ -3,11 +3,14 @@
   grid-template-columns: minmax(0, 1fr) 23rem;
   gap: 2rem;
   align-items: start;
-  --code-min-height: max(20rem, 100dvh - 14rem);
-  --code-max-height: max(20rem, 100dvh - 14rem);
+  --code-min-height: max(20rem, 100dvh - 19rem);
+  --code-max-height: max(20rem, 100dvh - 19rem);
 }
 
 h2 { margin: 0; font-size: 0.95rem; }
+
+.cast { display: grid; grid-template-columns: auto minmax(0, 1fr); gap: 0.25rem 0.75rem; align-items: center; }
+.cast small { grid-column: 2; }
 
 .stats > div { padding-top: 0; border: 0; }
 

@@ -12,6 +12,7 @@ pub view ScriptScreen() {
   <div class="script-screen">
     <div class="stack">
       <Heading/>
+      <CastField/>
       <uploads.DropZone on.files={open_all(value)}><Editor/></uploads.DropZone>
     </div>
     <aside class="stack">
@@ -51,6 +52,22 @@ view Heading() {
       </button>
     </div>
   </header>
+}
+
+view CastField() {
+  <div class="cast">
+    <label for="cast">"Cast"</label>
+    <input
+      id="cast"
+      aria-describedby="cast-hint"
+      autocomplete="off"
+      value={course.cast_text}
+      on.input={course.set_cast(value)}
+    />
+    <small id="cast-hint" class="muted">
+      "Names, separated by commas. With none, whatever comes before a colon is taken for a voice."
+    </small>
+  </div>
 }
 
 view Editor() {
