@@ -1,4 +1,4 @@
-import test_tabs { css, open_tab }
+import test_tabs { BrowserTab, css, open_tab }
 import ../visits { open_with }
 
 with test_tabs
@@ -30,4 +30,40 @@ test "the script outlasts a reload, and reaches another window" {
   tab.reload()
   expect tab.value("Lessons") == "Ana: Hola"
   expect other.value("Lessons") == "Ana: Hola"
+}
+
+const narrated = "Narrator:\nWelcome.\nListen and repeat:\nGood morning.\nNow say: thank you"
+
+// The cut list's Line, Text and Voice.
+fn cut_lines(tab: BrowserTab) -> List<Text> {
+  tab.click("Cut list")
+  cells = tab.texts(css("tbody tr > :is(:nth-child(1), :nth-child(3), :nth-child(4))"))
+  cells.chunks(3).map(row => row.join("/"))
+}
+
+test "with a cast, a row that names another voice is missing until it's mended" {
+  tab = open_with(narrated)
+  tab.type("Cast", "Narrator")
+  expect tab.texts(css(".problems li > span"))
+    == ["Row 3 Listen and repeat:", "Row 4 Good morning.", "Row 5 Now say: thank you"]
+  advice = "Add this name to the cast, or put the real voice in front, as in “Ana: …”."
+  expect tab.texts(css(".problems li > small"))
+    == [advice, "Say who reads this, as in “Ana: …”.", advice]
+
+  expect cut_lines(tab) == [
+    "1.1/Welcome. Still to read/Narrator",
+    "1.2/Listen and repeat: Mend row 3 of the script/",
+    "1.3/Good morning. Mend row 4 of the script/",
+    "1.4/Now say: thank you Mend row 5 of the script/",
+  ]
+
+  mended = narrated.replace("Listen", "Narrator: Listen").replace("Now", "Narrator: Now")
+  tab.click("Script")
+  tab.type("Lessons", mended)
+  expect cut_lines(tab) == [
+    "1.1/Welcome. Still to read/Narrator",
+    "1.2/Listen and repeat: Still to read/Narrator",
+    "1.3/Good morning. Still to read/Narrator",
+    "1.4/Now say: thank you Still to read/Narrator",
+  ]
 }
