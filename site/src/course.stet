@@ -1,5 +1,6 @@
 // The course that's being recorded, which is saved in the browser, and all that follows from it.
 import storage
+import ./rules/cast { Cast }
 import ./rules/cues { Cues }
 import ./rules/groups
 import ./rules/phrase { Phrase }
@@ -16,7 +17,7 @@ live saved_settings = storage.slot("prompter-settings", Settings {}, area: :unse
 pub live text = with_line_feeds(@saved_text.value)
 pub live cast_text = @saved_cast.value
 pub live is_sample = @text == sample
-pub live script = parse(@text)
+pub live script = parse(@text, cast: Cast(@cast_text))
 pub live cues = Cues(@script.phrases(), @script.pairs)
 pub live order = groups.running_order(@cues.all())
 pub live settings = @saved_settings.value

@@ -1,4 +1,5 @@
 // Maps every lesson line to its chosen take.
+import ./cast { Cast }
 import ./cues { Cue, Cues, is_whole, keeps_apart }
 import ./script { Line, Pair, Script, is_paired_by_row, pair_at, parse }
 import ./takes { TakeLog, is_clean }
@@ -53,8 +54,8 @@ pub fn cut_list(script: Script, log: TakeLog) -> List<Cut> {
 }
 
 // From the pasted text to the cut list: a row's words all come from one pass, or are all missing.
-pub proof fn keeps_each_row_together(text: Str, log: TakeLog) {
-  claim if parse(text) returns script and cut_list(script, log) returns cuts {
+pub proof fn keeps_each_row_together(text: Str, cast: Cast, log: TakeLog) {
+  claim if parse(text, cast: cast) returns script and cut_list(script, log) returns cuts {
     every a in cuts {
       every b in cuts {
         if a.line.row == b.line.row { pass_of(a, log) == pass_of(b, log) }
@@ -62,7 +63,7 @@ pub proof fn keeps_each_row_together(text: Str, log: TakeLog) {
     }
   }
 
-  if parse(text) returns script and cut_list(script, log) returns cuts {
+  if parse(text, cast: cast) returns script and cut_list(script, log) returns cuts {
     prove every later in 0..cuts.size {
       every earlier in 0..later { is_in_step(cuts[earlier], cuts[later], log) }
     } by {

@@ -6,6 +6,7 @@
 //     Luis (slow):                the voice and note for the bare rows below, up to the next lesson
 //     // Check this with Ana.     a remark, which nobody reads aloud
 import unicode
+import ./cast { Cast }
 import ./phrase { Phrase }
 
 pub table Problem | advice: Str {
@@ -72,14 +73,15 @@ pub spec fn pair_at(lines: [Line], i: Int) -> Pair? {
 }
 
 // Only blank rows, remarks and headings are passed over.
-spec fn is_listed(lines: [Line], row: Int, text: Str) -> Bool {
-  text.is_empty() or text.starts_with("//") or text.starts_with("#") or has_words(lines, row, text)
+spec fn is_listed(lines: [Line], row: Int, text: Str, cast: Cast) -> Bool {
+  text.is_empty() or text.starts_with("//") or text.starts_with("#") or has_words(lines, row, text, cast)
 }
 
-// Each of the row's words is a line, or else the row is listed as unreadable.
-spec fn has_words(lines: [Line], row: Int, text: Str) -> Bool {
-  words = if cut_at_colon(text) is some((_, after)) { after } else { text }
-  if words.is_empty() { return true }
+// Each of the row's words is a line, or else the row is listed as unreadable. Only a row that just
+// names a member of the cast needs neither.
+spec fn has_words(lines: [Line], row: Int, text: Str, cast: Cast) -> Bool {
+  (speaker, words) = cut_at_colon(text) else ("", text)
+  if words.is_empty() and cast.allows(unicode.trim(speaker.cut('(').0)) { return true }
   if any line in lines { line.row == row and line.content is :unreadable(_, _) } { return true }
   every word in words.split('|') {
     any line in lines {
@@ -112,16 +114,21 @@ pub fn with_heading(file: Str, title: Str) -> Text {
   if first is some(row) and row.starts_with("#") { lessons } else { "# {title}\n{lessons}" }
 }
 
-pub fn parse(text: Str) -> Script {
+pub fn parse(text: Str, cast: Cast = Cast {}) -> Script {
   claim is_paired_by_row(result.lines, result.pairs)
-  claim every i, row in text.lines() { is_listed(result.lines, i + 1, unicode.trim(row)) }
+  claim every i, row in text.lines() { is_listed(result.lines, i + 1, unicode.trim(row), cast) }
+
+  // With a cast, nobody outside it is given a line.
+  claim cast.names.is_empty() or every line in result.lines {
+    if line.content is :spoken(phrase) { cast.names.has(phrase.voice) }
+  }
 
   rows = text.lines().map(row => unicode.trim(row))
   var reader = Reader {}
   for i, row in rows {
     invariant reader.row == i and reader.is_before_row(i + 1)
 
-    reader.read_row(row, rows[i + 1..])
+    reader.read_row(row, rows[i + 1..], cast)
   }
 
   reader.script
@@ -140,10 +147,10 @@ spec fn Reader.is_before_row(self, row: Int) -> Bool {
   is_paired_by_row(@script.lines, @script.pairs) and every line in @script.lines { line.row < row }
 }
 
-fn Reader.read_row(edit self, text: Str, later_rows: [Str]) {
+fn Reader.read_row(edit self, text: Str, later_rows: [Str], cast: Cast) {
   proved require @is_before_row(@row + 1)
   claim @row == old @row + 1 and @is_before_row(@row + 1)
-  claim is_listed(@script.lines, @row, text)
+  claim is_listed(@script.lines, @row, text, cast)
   claim (old @script.lines).is_prefix_of(@script.lines)
 
   @row += 1
@@ -155,7 +162,7 @@ fn Reader.read_row(edit self, text: Str, later_rows: [Str]) {
 
   // A new voice ends the last one's turn, even if its row turns out to be unreadable.
   if cut_at_colon(text) is some((_, "")) { @usual_speaker = none }
-  @read_speech(text, later_rows) catch problem { @add_lines([:unreadable(text, problem)]) }
+  @read_speech(text, later_rows, cast) catch problem { @add_lines([:unreadable(text, problem)]) }
 }
 
 fn is_silent(row: Str) -> Bool { row.is_empty() or row.starts_with("//") }
@@ -176,10 +183,10 @@ fn Reader.begin_lesson(edit self, title: Str) {
   @lines_in_lesson = 0
 }
 
-fn Reader.read_speech(edit self, text: Str, later_rows: [Str]) {
+fn Reader.read_speech(edit self, text: Str, later_rows: [Str], cast: Cast) {
   proved require @is_before_row(@row)
   claim @row == old @row and @is_before_row(@row + 1)
-  claim if fails { identical(self, old self) } else { has_words(@script.lines, @row, text) }
+  claim if fails { identical(self, old self) } else { has_words(@script.lines, @row, text, cast) }
   claim (old @script.lines).is_prefix_of(@script.lines)
 
   (before, words) = cut_at_colon(text) else {
