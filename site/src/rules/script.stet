@@ -11,6 +11,7 @@ import ./phrase { Phrase }
 
 pub table Problem | advice: Str {
   no_voice        | "Say who reads this, as in “Ana: …”."
+  not_in_cast     | "Add this name to the cast, or put the real voice in front, as in “Ana: …”."
   broken_note     | "Put one note in brackets before the colon, as in “Ana (slow): …”."
   no_words        | "Put the words after the colon, or on the rows below."
   empty_word      | "Put a word on each side of the “|”."
@@ -74,7 +75,10 @@ pub spec fn pair_at(lines: [Line], i: Int) -> Pair? {
 
 // Only blank rows, remarks and headings are passed over.
 spec fn is_listed(lines: [Line], row: Int, text: Str, cast: Cast) -> Bool {
-  text.is_empty() or text.starts_with("//") or text.starts_with("#") or has_words(lines, row, text, cast)
+  text.is_empty()
+    or text.starts_with("//")
+    or text.starts_with("#")
+    or has_words(lines, row, text, cast)
 }
 
 // Each of the row's words is a line, or else the row is listed as unreadable. Only a row that just
@@ -126,7 +130,7 @@ pub fn parse(text: Str, cast: Cast = Cast {}) -> Script {
   rows = text.lines().map(row => unicode.trim(row))
   var reader = Reader {}
   for i, row in rows {
-    invariant reader.row == i and reader.is_before_row(i + 1)
+    invariant reader.row == i and reader.is_before_row(i + 1) and reader.keeps_to(cast)
 
     reader.read_row(row, rows[i + 1..], cast)
   }
@@ -147,11 +151,19 @@ spec fn Reader.is_before_row(self, row: Int) -> Bool {
   is_paired_by_row(@script.lines, @script.pairs) and every line in @script.lines { line.row < row }
 }
 
+spec fn Reader.keeps_to(self, cast: Cast) -> Bool {
+  (if @usual_speaker is some(speaker) { cast.allows(speaker.voice) })
+    and every line in @script.lines {
+      if line.content is :spoken(phrase) { cast.allows(phrase.voice) }
+    }
+}
+
 fn Reader.read_row(edit self, text: Str, later_rows: [Str], cast: Cast) {
   proved require @is_before_row(@row + 1)
   claim @row == old @row + 1 and @is_before_row(@row + 1)
   claim is_listed(@script.lines, @row, text, cast)
   claim (old @script.lines).is_prefix_of(@script.lines)
+  claim if old @keeps_to(cast) { @keeps_to(cast) }
 
   @row += 1
   if is_silent(text) { return }
@@ -188,13 +200,14 @@ fn Reader.read_speech(edit self, text: Str, later_rows: [Str], cast: Cast) {
   claim @row == old @row and @is_before_row(@row + 1)
   claim if fails { identical(self, old self) } else { has_words(@script.lines, @row, text, cast) }
   claim (old @script.lines).is_prefix_of(@script.lines)
+  claim if old @keeps_to(cast) { @keeps_to(cast) }
 
   (before, words) = cut_at_colon(text) else {
     speaker = @usual_speaker else fail Problem.no_voice
     return @add_phrases(read_phrases(text, speaker))
   }
 
-  speaker = read_speaker(before)
+  speaker = read_speaker(before, cast)
   if not words.is_empty() { return @add_phrases(read_phrases(words, speaker)) }
   if not begins_with_bare_row(later_rows) { fail Problem.no_words }
   @usual_speaker = speaker
@@ -205,6 +218,10 @@ fn Reader.add_phrases(edit self, phrases: [Phrase]) {
   claim @row == old @row and @is_before_row(@row + 1)
   claim every phrase in phrases {
     any line in @script.lines { line.row == @row and line.content == :spoken(phrase) }
+  }
+
+  claim every cast: Cast {
+    if old @keeps_to(cast) and phrases.all(it => cast.allows(it.voice)) { @keeps_to(cast) }
   }
 
   spec size = @script.lines.size
@@ -221,6 +238,7 @@ fn Reader.add_phrases(edit self, phrases: [Phrase]) {
 fn Reader.add_lines(edit self, contents: [Content]) {
   spec size = old @script.lines.size
   claim @row == old @row and @script.pairs == old @script.pairs
+  claim @usual_speaker == old @usual_speaker
   claim @script.lines.size == size + contents.size
   claim every i, line in old @script.lines { @script.lines[i] == line }
   claim every i in size..@script.lines.size {
@@ -252,11 +270,12 @@ fn cut_at_colon(text: Str) -> (Str, Str)? {
   none
 }
 
-fn read_speaker(text: Str) -> Speaker {
+fn read_speaker(text: Str, cast: Cast) -> Speaker {
   (name, rest) = text.cut('(')
   voice = unicode.trim(name)
   if voice.is_empty() { fail Problem.no_voice }
   if voice.has(')') { fail Problem.broken_note }
+  if not cast.allows(voice) { fail Problem.not_in_cast }
 
   bracketed = rest else return Speaker { voice }
   note = bracketed.strip_suffix(")") else fail Problem.broken_note
@@ -270,6 +289,10 @@ fn read_phrases(words: Str, speaker: Speaker) -> List<Phrase> {
     every word in words.split('|') {
       any phrase in result { phrase.text == unicode.trim(word) }
     }
+  }
+
+  claim if succeeds {
+    every phrase in result { phrase.voice == speaker.voice }
   }
 
   var phrases = List<Phrase>()

@@ -146,6 +146,46 @@ test "a bare row is never read by anyone but the last voice that was named for i
   }
 }
 
+test "a cast makes the rows of other voices unreadable, and changes no others" (
+  rows: List<(RowKind, Bool)>,
+) {
+  var texts = List<Text>(), expected = List<(Size, Text)>(), has_voice = false
+  for i, (kind, is_member) in rows {
+    speaker = "{if is_member { "Ana" } else { "ana" }}{pick(["", " (slow)"], i)}"
+    texts.push(match kind {
+      :bare => "Hola"
+      :own_voice => "{speaker}: Hola"
+      :voice_alone => "{speaker}:"
+      :mistyped_voice => "Ana (slow:"
+      :remark => "// {speaker}:"
+      :heading => "# {speaker}:"
+    })
+
+    next = rows[i + 1..].map(row => row.0).first_where(later => later != :remark)
+    if kind is :voice_alone | :mistyped_voice | :heading {
+      has_voice = kind == :voice_alone and is_member and next == :bare
+    }
+
+    outcome = match kind {
+      :bare => if has_voice { "Ana" } else { "no_voice" }
+      :own_voice | :voice_alone if not is_member => "not_in_cast"
+      :own_voice => "Ana"
+      :voice_alone if not has_voice => "no_words"
+      :mistyped_voice => "broken_note"
+      else => continue
+    }
+
+    expected.push((i + 1, outcome))
+  }
+
+  found = parse(texts.join("\n"), cast: Cast("Luis, Ana")).lines.map(line => match line.content {
+    :spoken(phrase) => (line.row, phrase.voice)
+    :unreadable(_, problem) => (line.row, "{problem.name}")
+  })
+
+  expect found == expected
+}
+
 const file_rows: List<Text> = ["", "// Draft", " # Food", "Ana: Pan.", "Luis:", "Sal."]
 
 test "a file that's added reads as it would alone, and its lessons are numbered on" (

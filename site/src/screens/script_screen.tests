@@ -1,5 +1,5 @@
 import test_tabs { BrowserTab, css, open_tab }
-import ../visits { open_with }
+import ../visits { open_with, press_each, start_reading, take_numbers }
 
 with test_tabs
 
@@ -66,4 +66,16 @@ test "with a cast, a row that names another voice is missing until it's mended" 
     "1.3/Good morning. Still to read/Narrator",
     "1.4/Now say: thank you Still to read/Narrator",
   ]
+}
+
+test "a voice that's left out of the cast has its takes again once it's put back" {
+  tab = open_with("Ana: uno\nLuis: dos")
+  start_reading(tab)
+  press_each(tab, "space space space")
+  for (cast, numbers) in [("Ana, luis,", "1 –"), (" Ana ，Luis", "1 2")] {
+    tab.click("Script")
+    tab.type("Cast", cast)
+    tab.click("Cut list")
+    expect take_numbers(tab) == numbers
+  }
 }
