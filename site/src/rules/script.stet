@@ -51,6 +51,13 @@ pub fn Script.labels(self) -> Map<Phrase, List<Text>> {
   labels
 }
 
+// How many lesson lines each voice has, in the order that they first speak.
+pub fn Script.voices(self) -> Map<Text, Int> {
+  var counts = Map<Text, Int>()
+  for phrase in @phrases() { counts.get_or_insert(phrase.voice, 0) += 1 }
+  counts
+}
+
 // The rows are in order, each word of a row is paired with the next, and nothing else is paired.
 pub spec fn is_paired_by_row(lines: [Line], pairs: [Pair]) -> Bool {
   (every i in 1..lines.size {

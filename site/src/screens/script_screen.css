@@ -31,10 +31,12 @@ h2 { margin: 0; font-size: 0.95rem; }
   background: color-mix(in oklab, var(--tone) 11%, var(--background));
 }
 
+.voices { --tone: var(--muted-foreground); }
 .problems { --tone: var(--fluffed); }
 .lookalikes { --tone: var(--contrast); }
 .notice ul { max-height: 13rem; margin: 0; padding: 0; overflow: auto; }
 .notice li { display: grid; padding-block: 0.3rem; overflow-wrap: anywhere; }
+.voices li { grid-template-columns: minmax(0, 1fr) auto; gap: 1rem; justify-items: start; padding-block: 0.1rem; }
 .notice b { color: var(--tone); font-weight: 600; }
 
 .format dl { display: block; margin: 0; }

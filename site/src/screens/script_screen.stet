@@ -17,6 +17,7 @@ pub view ScriptScreen() {
     </div>
     <aside class="stack">
       <Savings/>
+      <Voices/>
       <Problems/>
       <Lookalikes/>
       <Format/>
@@ -116,6 +117,21 @@ view Savings() {
       <button class="primary" on.click={navigation.show(:order)}>"See the running order"</button>
     }
   </div>
+}
+
+view Voices() {
+  live voices = course.script.voices()
+
+  if @voices.size > 0 {
+    <div class="notice voices">
+      <h2>"Voices found"</h2>
+      <ul>
+        for voice, lines in @voices {
+          <li><bdi>{voice}</bdi>" "<small>{lines.with_noun("line", "lines")}</small></li>
+        }
+      </ul>
+    </div>
+  }
 }
 
 view Problems() {

@@ -79,3 +79,15 @@ test "a voice that's left out of the cast has its takes again once it's put back
     expect take_numbers(tab) == numbers
   }
 }
+
+test "each voice is listed with its lesson lines, so an odd one shows" {
+  tab = open_with(narrated)
+  expect tab.texts(css(".stats dd"))[0] == "3"
+  expect tab.texts(css(".voices li"))
+    == ["Narrator 1 line", "Listen and repeat 1 line", "Now say 1 line"]
+
+  tab.type("Cast", "Ana, Luis")
+  expect tab.count(css(".voices")) == 0
+  tab.type("Lessons", "Luis: a | b\nAna: a\nLuis: a\nLuis (slow): a\nAna: a |\nMei: a")
+  expect tab.texts(css(".voices li")) == ["Luis 4 lines", "Ana 1 line"]
+}
