@@ -1,11 +1,5 @@
 import test_tabs { css, open_tab }
-import ./visits { open_with, press_each }
-
-shared type Silence {}
-
-Silence is Beep {
-  fn play(self) {}
-}
+import ./visits { Silence, open_with, press_each }
 
 with test_tabs, Beep = Silence {}
 

@@ -11,6 +11,11 @@ import ./rules/session { BeepOffset, Plan, Session, Step }
 live saved = storage.slot("prompter-session", Session(), area: :unsent)
 live plan = Plan { order: course.order, settings: course.settings }
 
+// The booth's keys and buttons are counted across windows, and each window keeps the number of its
+// own last one. A name for each window wouldn't do, since a duplicated tab would go on sharing it.
+live latest_press = storage.slot("prompter-latest-press", 0)
+live own_press = storage.slot("prompter-own-press", 0, area: :tab)
+
 // The wall clock in milliseconds, for the timers on the screen.
 pub var now = Clock.now().ms()
 
@@ -42,6 +47,18 @@ task pause_if_abandoned {
   restart on @now
 
   if @session.is_abandoned(@now) { perform(:pause) }
+}
+
+// A key or a button of the booth was used in this window.
+pub fn press(step: Step) {
+  perform(step)
+  @latest_press.change(it => it += 1)
+  @own_press.set(@latest_press.value)
+}
+
+pub fn leave() {
+  @latest_press.read_again()
+  if @own_press.value == @latest_press.value { perform(:pause) }
 }
 
 pub fn perform(step: Step) {

@@ -17,6 +17,6 @@ live saved_screen = storage.slot("prompter-screen", Screen.script, area: :tab)
 pub live screen = @saved_screen.value
 
 pub fn show(next: Screen) {
-  if @screen == :booth and next != :booth { booth.perform(:pause) }
+  if @screen == :booth and next != :booth { booth.leave() }
   @saved_screen.set(next)
 }

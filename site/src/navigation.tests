@@ -1,7 +1,10 @@
-import test_tabs { css, open_tab, wait }
-import ./visits { open_with, press_each, prompted, start_reading, take_numbers }
+import test_tabs { open_tab, wait }
+import ./beep { Beep }
+import ./visits {
+  Silence, open_booth, open_with, press_each, prompted, start_reading, take_numbers,
+}
 
-with test_tabs
+with test_tabs, Beep = Silence {}
 
 test "the producer can leave the booth while the actor reads in another window" {
   actor = open_with("Ana: uno\nAna: dos")
@@ -19,31 +22,38 @@ test "the producer can leave the booth while the actor reads in another window" 
   expect producer.is_visible("Standing by") and take_numbers(actor) == "1 –"
 }
 
-type Act = booth_key | booth_button | other_key | reload | leave(Screen)
-type Turns = List<(Bool, Act)> where it.size <= 6
+type Act = booth_key | booth_button | other_key | reload | leave
 
-test "leaving pauses the booth just from the window whose key or button was last used" (
-  turns: Turns,
-) {
-  set_time_limit(120s)
-  windows = [open_tab("/"), open_tab("/")]
-  windows[0].store(:unsent, "prompter-script", `"Ana: a"`)
-  windows[1].click("Booth")
+// Every two acts, by either window. The booth is started before them, and both leave after them.
+fn all_turns() -> List<(Int, Act)> {
+  acts: List<(Int, Act)> = Act.all.flat_map(act => [(0, act), (1, act)])
+  var turns = List<(Int, Act)>()
+  for first in acts {
+    for second in acts {
+      turns.extend([(0, :booth_key), first, second, (1, :leave), (0, :leave)])
+    }
+  }
+
+  turns
+}
+
+test "leaving pauses the booth just from the window whose key or button was last used" {
+  set_time_limit(240s)
+  windows = [open_booth("Ana: a"), open_booth("Ana: a")]
+  windows[0].store(:unsent, "prompter-settings", `{"rest_seconds":0}`)
   start_reading(windows[0])
 
-  // Both windows leave at the end, so that each run shows which one was last used.
   var last_used = 0, is_reading = true
-  for (is_second, act) in turns + [(true, Act.leave(:cuts)), (false, Act.leave(:cuts))] {
-    at = if is_second { 1 } else { 0 }
+  for (at, act) in all_turns() {
     wait(1s)
     match act {
       :booth_key => windows[at].press(if is_reading { "f" } else { "space" })
       :booth_button => windows[at].click(if is_reading { "Fluff" } else { "Start reading" })
       :other_key => windows[at].press("x")
       :reload => windows[at].reload()
-      :leave(to) => {
-        for label in [to.label, "Booth"] { windows[at].click(css("[role=tab]", text: label)) }
-        if at == last_used and to != :booth { is_reading = false }
+      :leave => {
+        for label in ["Running order", "Booth"] { windows[at].click(label) }
+        if at == last_used { is_reading = false }
       }
     }
 

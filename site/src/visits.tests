@@ -1,9 +1,27 @@
 // Steps that the page tests share.
-import test_tabs { BrowserTab, css, open_tab, wait }
+import json
+import test_tabs { BrowserTab, css, open_blank_tab, open_tab, wait }
+import ./beep { Beep }
+
+// The real tone needs Chromium.
+pub shared data Silence {}
+
+pub Silence is Beep {
+  fn play(self) {}
+}
 
 pub fn open_with(script: Str) -> BrowserTab {
   tab = open_tab("/")
   tab.type("Lessons", script)
+  tab
+}
+
+// This never draws the script's editor, which needs Chromium, so it suits a test with many runs.
+pub fn open_booth(script: Str) -> BrowserTab {
+  tab = open_blank_tab()
+  tab.store(:tab, "prompter-screen", `"booth"`)
+  tab.visit("/")
+  tab.store(:unsent, "prompter-script", json.quote(script))
   tab
 }
 

@@ -71,13 +71,13 @@ view Controls() {
         class.primary={command.keys == "space"}
         class.fluff={command.id == :fluff}
         aria-label={command.label}
-        on.click={booth.perform(command.id)}
+        on.click={booth.press(command.id)}
       >
         {command.label}<shortcuts.KeyCaps keys={command.keys}/>
       </button>
     }
     if booth.is_recording {
-      <button class="ghost finish" on.click={booth.perform(:stop)}>"End recording"</button>
+      <button class="ghost finish" on.click={booth.press(:stop)}>"End recording"</button>
     }
   </div>
 }
