@@ -12,10 +12,11 @@ import ./screens/booth_screen { BoothScreen }
 import ./screens/cuts_screen { CutsScreen }
 import ./screens/order_screen { OrderScreen }
 import ./screens/script_screen { ScriptScreen }
+import ./wall_clock { ComputerClock, WallClock }
 
 const config = site.Config { base: "./" }
 
-with Beep = Loudspeaker {}
+with Beep = Loudspeaker {}, WallClock = ComputerClock {}
 
 // Every time in the cut list is counted from a beep, so nothing else may sound one.
 claim never uses Beep except [booth.perform]

@@ -7,6 +7,7 @@ import ./rules/cut_list { cut_list }
 import ./rules/groups { Part }
 import ./rules/report
 import ./rules/session { BeepOffset, Plan, Session, Step }
+import ./wall_clock { WallClock }
 
 live saved = storage.slot("prompter-session", Session(), area: :unsent)
 live plan = Plan { order: course.order, settings: course.settings }
@@ -17,7 +18,7 @@ live latest_press = storage.slot("prompter-latest-press", 0)
 live own_press = storage.slot("prompter-own-press", 0, area: :tab)
 
 // The wall clock in milliseconds, for the timers on the screen.
-pub var now = Clock.now().ms()
+pub var now = WallClock.now()
 
 pub live session = @saved.value
 pub live is_unreadable = @saved.is_unreadable
@@ -38,7 +39,7 @@ task keep_time {
   run while @is_recording
 
   loop {
-    @now = Clock.now().ms()
+    @now = WallClock.now()
     await sleep(250ms)
   }
 }
@@ -69,7 +70,7 @@ pub fn perform(step: Step) {
     Beep.play()
   }
 
-  (current_plan, time) = (@plan, Clock.now().ms())
+  (current_plan, time) = (@plan, WallClock.now())
   @saved.change(it => it.apply(step, current_plan, time))
   @now = time
 }
