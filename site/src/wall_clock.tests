@@ -1,6 +1,8 @@
 import clock { FakeClock }
-import test_tabs { BrowserTab, css, wait }
+import json
+import test_tabs { BrowserTab, css, open_blank_tab, wait }
 import ./beep { Beep }
+import ./rules/session { Session }
 import ./visits { Silence, open_booth, press_each, prompted, start_reading }
 
 // Provided here, ComputerClock reads the test's Clock, whose jumps the page's own doesn't follow.
@@ -33,4 +35,70 @@ test "a jump of the clock ends the recording, and reading goes on after a new be
   start_reading(tab)
   press_each(tab, "space")
   expect places(tab) == ["1 1 0:00:01.00 0:00:02.00", "2 2 0:00:01.00 0:00:02.00"]
+}
+
+fn saved_session(tab: BrowserTab) -> Session {
+  json.decode<Session>(tab.stored(:unsent, "prompter-session") else panic("nothing is saved"))
+}
+
+// These leave the booth standing by, on a pair's first word, on its second, and resting.
+const lead_ins: List<Text> = ["", "space", "space space", "space space f"]
+
+test "in any phase, no key logs a take after a jump of over a second, however soon it comes" {
+  set_time_limit(120s)
+  jump = each(1001ms, -1001ms, 24h, -24h)
+  tab = open_booth("Ana: a | b")
+  tab.store(:unsent, "prompter-settings", `{"syllables_between_rests":2}`)
+  for lead_in in lead_ins {
+    for key in ["space", "f", "s", "x"] {
+      tab.store(:unsent, "prompter-session", none)
+      press_each(tab, "space {lead_in}")
+      wait(2s)
+      log = saved_session(tab).log
+
+      Clock.jump_after(0s, jump)
+      tab.press(key)
+      wait(250ms)
+      expect saved_session(tab).log == log and saved_session(tab).phase == :stopped
+      expect has_notice(tab)
+      tab.click("Dismiss")
+    }
+  }
+}
+
+test "a page that opens on a beep, a take or a prompt in the future ends that recording" {
+  (keys, jump) = each(("", -1ms), ("space space", -1ms), ("x space", -1001ms))
+  tab = open_booth("Ana: uno\nAna: dos")
+  press_each(tab, "space {keys}")
+  log = saved_session(tab).log
+  tab.close()
+
+  Clock.jump_after(0s, jump)
+  later = open_booth("Ana: uno\nAna: dos")
+  expect later.is_visible("Start your recorder") and has_notice(later)
+  expect saved_session(later).log == log
+}
+
+test "a reload, a hidden window, or a jump of just a second ends no recording" {
+  tab = reading_dos()
+  tab.reload()
+  tab.hide()
+  for jump in [-1s, 1s, 1s, 1s] {
+    Clock.jump_after(0s, jump)
+    wait(2s)
+  }
+
+  tab.show()
+  expect prompted(tab) == "dos" and not has_notice(tab)
+}
+
+test "a change of time zone ends no recording" {
+  set_time_limit(120s)
+  reading_dos().close()
+  tab = open_blank_tab()
+  tab.set_time_zone(each("Asia/Tokyo", "America/Lima"))
+  tab.visit("/")
+  tab.click("Booth")
+  press_each(tab, "space")
+  expect not has_notice(tab) and places(tab)[1] == "2 1 0:00:02.00 0:00:03.00"
 }
