@@ -28,6 +28,9 @@ main :global([role="tabpanel"]) { padding: 0; outline: none; }
   white-space: nowrap;
 }
 
+.clock-notice { display: flex; align-items: center; gap: 1rem; margin-bottom: 1rem; }
+.clock-notice p { flex: 1; margin: 0; }
+
 @media (width < 56rem) {
   header { grid-template-columns: 1fr auto; padding-top: 0.5rem; }
   header :global([role="tablist"]) { grid-area: 2 / 1 / 3 / 3; justify-content: space-between; }

@@ -21,6 +21,10 @@ with Beep = Loudspeaker {}, WallClock = ComputerClock {}
 // Every time in the cut list is counted from a beep, so nothing else may sound one.
 claim never uses Beep except [booth.perform]
 
+// Nothing can log a time that hasn't been checked for a jump.
+claim never uses WallClock except [booth.read_clocks]
+claim never uses Clock.now except [ComputerClock.now]
+
 view Page() {
   live is_in_booth = navigation.screen == :booth
 
@@ -44,6 +48,7 @@ view Page() {
           "The takes that were saved in this browser couldn’t be read. Open a backup if you have one."
         </p>
       }
+      if booth.cut_short is some(recording) { <ClockNotice recording={recording}/> }
       <tabs.Panel id="screens">
         match navigation.screen {
           :script => <ScriptScreen/>
@@ -55,6 +60,16 @@ view Page() {
     </main>
     <dialog.ConfirmDialog/>
     <toasts.ToastList/>
+  </div>
+}
+
+view ClockNotice(recording: Int) {
+  <div class="alert warning clock-notice" role="alert">
+    <p>
+      "Recording {recording} was ended because the computer’s clock jumped, so later times would "
+      "have been wrong. Its takes are kept. Start a new file on the recorder, and sound a new beep."
+    </p>
+    <button on.click={booth.dismiss_notice()}>"Dismiss"</button>
   </div>
 }
 

@@ -2,6 +2,7 @@
 import storage
 import ./beep { Beep }
 import ./course
+import ./rules/clock_jumps { Clocks, Look, has_jumped }
 import ./rules/cues { Cue }
 import ./rules/cut_list { cut_list }
 import ./rules/groups { Part }
@@ -17,8 +18,13 @@ live plan = Plan { order: course.order, settings: course.settings }
 live latest_press = storage.slot("prompter-latest-press", 0)
 live own_press = storage.slot("prompter-own-press", 0, area: :tab)
 
-// The wall clock in milliseconds, for the timers on the screen.
-pub var now = WallClock.now()
+// This is saved so that the notice shows in every window, and outlasts a reload.
+live saved_cut_short = storage.slot<Int?>("prompter-cut-short", none)
+
+var last_look: Look? = none
+
+// The wall clock in milliseconds, for the timers on the screen. It's set as the page starts.
+pub var now = 0
 
 pub live session = @saved.value
 pub live is_unreadable = @saved.is_unreadable
@@ -30,16 +36,21 @@ pub live cuts = cut_list(course.script, @log)
 pub live rows = report.rows(@cuts, course.cues, @session)
 pub live missing_count = @cuts.count(cut => cut.chosen is none)
 
+// The recording that a jump of the clock ended, until its notice is dismissed.
+pub live cut_short = @saved_cut_short.value
+
 pub live rest_seconds_left = match @session.phase {
   :resting(_, until) => max(0, until - @now).ceil_div(1000)
   else => 0
 }
 
+// A hidden window's timers may run a minute late, but it hears at once of a key in another.
 task keep_time {
-  run while @is_recording
+  restart on @session
 
   loop {
-    @now = WallClock.now()
+    @now = read_clocks().wall
+    if not @is_recording { return }
     await sleep(250ms)
   }
 }
@@ -49,6 +60,23 @@ task pause_if_abandoned {
 
   if @session.is_abandoned(@now) { perform(:pause) }
 }
+
+// If the wall clock has jumped, the recording is ended before anyone is told the time.
+pub fn read_clocks() -> Clocks {
+  clocks = WallClock.now()
+
+  // This window may not have heard that another has already dealt with the jump.
+  if has_jumped(@session, @last_look, clocks) { @saved.read_again() }
+  if has_jumped(@session, @last_look, clocks) {
+    apply(:stop, clocks)
+    @saved_cut_short.set(@session.recordings.size)
+  }
+
+  @last_look = Look(clocks, @session)
+  clocks
+}
+
+pub fn dismiss_notice() { @saved_cut_short.set(none) }
 
 // A key or a button of the booth was used in this window.
 pub fn press(step: Step) {
@@ -70,9 +98,14 @@ pub fn perform(step: Step) {
     Beep.play()
   }
 
-  (current_plan, time) = (@plan, WallClock.now())
-  @saved.change(it => it.apply(step, current_plan, time))
-  @now = time
+  apply(step, read_clocks())
+}
+
+fn apply(step: Step, clocks: Clocks) {
+  current_plan = @plan
+  @saved.change(it => it.apply(step, current_plan, clocks.wall))
+  @last_look = Look(clocks, @session)
+  @now = clocks.wall
 }
 
 pub fn turn_to(part: Part) { @saved.change(it => it.turn_to(part)) }
@@ -85,4 +118,8 @@ pub fn place_beep(index: Size, beep_at: BeepOffset) {
   @saved.change(it => it.place_beep(index, beep_at))
 }
 
-pub fn replace_session(next: Session) { @saved.set(next) }
+pub fn replace_session(take next: Session) {
+  // Whatever recorder was running when a backup was made has stopped since.
+  next.apply(:stop, @plan, @now)
+  @saved.set(next)
+}

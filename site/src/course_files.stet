@@ -64,9 +64,6 @@ fn restore(name: Str, text: Str) {
   course.set_text(backup.script)
   course.set_cast(backup.cast)
   course.set_settings(backup.settings)
-
-  // Whatever recorder was running when the backup was made has stopped since.
-  booth.perform(:stop)
 }
 
 fn may_erase(question: Str, accept: Str) -> Bool {

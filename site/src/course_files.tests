@@ -163,3 +163,9 @@ test "an old backup opens with no cast, once the cast may be erased" {
   tab.click("Cut list")
   expect tab.texts(css(".stats dd"))[3] == "3"
 }
+
+test "a backup from a computer whose clock is ahead opens with no notice of a jump" {
+  tab = open_tab("/")
+  drop(tab, "course.json", old_backup.replace("18038916", "19038916"))
+  expect tab.texts(css(".voices li")).has("Ana 1 line") and tab.count(css(".alert, .on-air")) == 0
+}

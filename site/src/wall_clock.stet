@@ -1,10 +1,15 @@
-// The computer's date and time in milliseconds. This is a port so that a test can change it.
+// The computer's date and time, with a steady clock to check it by.
+import ./rules/clock_jumps { Clocks }
+
+// This is a port so that a test can make it jump.
 pub port WallClock {
-  now() -> Int
+  now() -> Clocks
 }
 
 pub data ComputerClock {}
 
 pub ComputerClock is WallClock {
-  fn now(self) -> Int { Clock.now().ms() }
+  fn now(self) -> Clocks {
+    Clocks { wall: Clock.now().ms(), steady: Clock.monotonic_micros() / 1000 }
+  }
 }

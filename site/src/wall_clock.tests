@@ -2,10 +2,12 @@ import clock { FakeClock }
 import json
 import test_tabs { BrowserTab, css, open_blank_tab, wait }
 import ./beep { Beep }
-import ./rules/session { Session }
+import ./rules/session { Plan, Session, Step }
+import ./rules/settings { Settings }
 import ./visits { Silence, open_booth, press_each, prompted, start_reading }
 
 // Provided here, ComputerClock reads the test's Clock, whose jumps the page's own doesn't follow.
+// That only moves at the end of each wait.
 with test_tabs, Beep = Silence {}, Clock = FakeClock(), WallClock = ComputerClock {}
 
 // "uno" was prompted a second after the beep and kept at two seconds, and "dos" is showing.
@@ -101,4 +103,45 @@ test "a change of time zone ends no recording" {
   tab.click("Booth")
   press_each(tab, "space")
   expect not has_notice(tab) and places(tab)[1] == "2 1 0:00:02.00 0:00:03.00"
+}
+
+test "the notice says why, and stays in every window until it's dismissed" {
+  tab = reading_dos()
+  other = open_booth("Ana: uno\nAna: dos")
+  Clock.jump_after(0s, -10s)
+  press_each(tab, "space")
+  wait(1m)
+  tab.reload()
+  wait(250ms)
+  for window in [tab, other] {
+    expect window.has_text(css(".alert"), "Recording 1 was ended because the computer’s clock")
+    expect window.has_text(css(".alert"), "sound a new beep")
+    expect window.texts(css(".on-air")) == ["Recording 2 · 1:00"]
+  }
+
+  other.click("Dismiss")
+  expect not has_notice(tab) and not has_notice(other)
+}
+
+test "a window that looks late doesn't end the next recording for the same jump" {
+  tab = reading_dos()
+  Clock.jump_after(0s, each(10s, -10s))
+  var session = saved_session(tab)
+  for step in [Step.stop, :start] {
+    session.apply(step, Plan { order: [], settings: Settings {} }, Clock.now().ms())
+  }
+
+  tab.store(:unsent, "prompter-session", json.encode(session), is_heard: each(true, false))
+  wait(1s)
+  expect saved_session(tab) == session and not has_notice(tab)
+}
+
+test "a session from the future is ended even if it comes back after the page has opened" {
+  tab = reading_dos()
+  lost = tab.stored(:unsent, "prompter-session")
+  tab.store(:unsent, "prompter-session", none)
+  Clock.jump_after(0s, -10s)
+  tab.reload()
+  tab.store(:unsent, "prompter-session", lost)
+  expect has_notice(tab) and tab.is_visible("Start your recorder")
 }

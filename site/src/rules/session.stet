@@ -356,7 +356,7 @@ fn Session.prompt_next(edit self, plan: Plan, now: Int) {
 }
 
 // When the current recording's latest take ended, or 0 if it has none.
-fn Session.latest_end(self) -> Int {
+pub fn Session.latest_end(self) -> Int {
   claim result == 0
     or any it in @log.takes { it.recording == @recordings.size and it.end == result }
 
