@@ -123,6 +123,14 @@ test "fluffs tire the voice too, and the rest waits for the end of a pair" {
   expect booth.press([:fluff, :fluff, :cut_rest_short, :go]) == "hola (rest) (standby) sí"
 }
 
+test "a rest is no longer for the clock having been set back before the beep" {
+  settings = Settings { syllables_between_rests: 2, rest_seconds: 3 }
+  var booth = Booth("Ana:\nhola\nsí", settings: settings)
+  expect booth.press([:keep, :stop]) == "(rest) (stopped)"
+  booth.now -= 3_600_000
+  expect booth.press([:start, :go, :go, :go]) == "(standby) (rest) (rest) sí"
+}
+
 test "a short break doesn't put off a rest" {
   var booth = Booth("Ana:\nhola\npero\ncasa\nsí", settings: Settings { syllables_between_rests: 4 })
   booth.press([:keep])
