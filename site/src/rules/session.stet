@@ -223,6 +223,13 @@ pub fn Session.apply(edit self, step: Step, plan: Plan, now: Int) {
       and (@phase is :stopped) == (step == :stop or old @phase is :stopped)
   }
 
+  // However the clock has been set, no voice's rest runs on for more than its length after a beep.
+  claim if step == :start and old @phase is :stopped {
+    every voice: Text {
+      not @is_due_a_rest(voice, now + plan.settings.rest_seconds * 1000, plan.settings)
+    }
+  }
+
   // By that clock, a take runs from its prompt to its key. Only a clock that's been set back makes
   // it start anywhere else.
   claim if @phase != old @phase and @phase is :reading(prompt) {
