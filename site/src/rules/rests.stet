@@ -38,6 +38,16 @@ pub fn Strain.add(edit self, phrase: Phrase, start: Int, end: Int, settings: Set
   @stints[phrase.voice] = Stint { syllables: spoken, last_spoke: end }
 }
 
+// Once the clock has been set back, a voice may seem to have spoken in the future.
+pub fn Strain.bring_back_to(edit self, now: Int) {
+  claim every voice: Text {
+    @stints.get(voice)
+      == (old @stints.get(voice)).map(was => Stint { ..was, last_spoke: min(was.last_spoke, now) })
+  }
+
+  for _, edit stint in @stints { stint.last_spoke = min(stint.last_spoke, now) }
+}
+
 pub fn Strain.forget(edit self, voice: Str) { _ = @stints.swap_remove(voice) }
 
 // The first phrase of each cue that a rest will come before, if nobody fluffs or pauses.
