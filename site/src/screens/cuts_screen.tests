@@ -114,3 +114,15 @@ test "commas, quotes, tabs and formulas in a line can't shift the editor's colum
   tab.click("Audacity labels for recording 1")
   expect tab.downloads()[1].text() == "1.000\t2.000\tTake 1 (1.1) =\"Sí\", dijo\n"
 }
+
+test "a pair that's written with full-width marks is merged and retaken as any other" {
+  tab = open_with("美（slow）：妈｜马\n美 (slow): 妈 | 马")
+  expect tab.texts(css(".stats dd")) == ["4", "2"]
+  tab.click("Running order")
+  expect tab.texts(css("section h2, .cue .spoken")) == ["美 · Slow", "妈 | 马"]
+
+  start_reading(tab)
+  press_each(tab, "space f space space")
+  tab.click("Cut list")
+  expect cells(tab, 1) == ["1.1a", "1.1b", "1.2a", "1.2b"] and take_numbers(tab) == "3 4 3 4"
+}
