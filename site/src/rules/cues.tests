@@ -25,6 +25,10 @@ test "any difference in text, voice or note keeps two lines apart" {
   expect cue_texts("Ana (warm): Sí, no\n{other}").size == 2
 }
 
+test "lines that differ in the width of their brackets don't merge" {
+  expect cue_texts("美：好（吗）\n美：好(吗)") == ["好（吗）", "好(吗)"]
+}
+
 test "a word that's also read by itself stays with its pair" {
   expect cue_texts("Ana: perro\nAna: gato\nAna: pero | perro\nLuis: pero")
     == ["perro|pero", "gato", "pero"]

@@ -53,7 +53,7 @@ test "a row that can't be understood keeps its place" {
 }
 
 const pieces: List<Text> = [
-  "Ana", "é", "1", ":", "：", "(", ")", "|", " ", "\n", "\nAna: ", "#", "//",
+  "Ana", "é", "1", ":", "：", "(", ")", "|", "（", "）", "｜", " ", "\n", "\nAna: ", "#", "//",
 ]
 
 test "no row of speech is dropped, and no label is used twice" (picks: List<u8>) {
@@ -69,6 +69,31 @@ test "no row of speech is dropped, and no label is used twice" (picks: List<u8>)
   }
 }
 
+fn with_ordinary_marks(text: Str) -> Text {
+  text.replace("：", ":").replace("（", "(").replace("）", ")").replace("｜", "|")
+}
+
+// Random pieces would seldom make a whole note.
+const marked_pieces: List<Text> = pieces + ["\n美（", "\n美(", "）：", "):"]
+
+test "any mix of full-width and ordinary marks reads as ordinary ones would" (picks: List<u8>) {
+  // The numbers keep two words of a row from differing only in the width of a mark.
+  text = List
+    .filled_by(picks.size, i => {
+      piece = pick(marked_pieces, picks[i])
+      if piece is "|" | "｜" { "{piece}w{i}w" } else { piece }
+    })
+    .join("")
+  expect described(text).map(line => with_ordinary_marks(line))
+    == described(with_ordinary_marks(text))
+}
+
+test "a note's brackets can be of either width, and those in the words stay as they are" {
+  note = "{each("(", "（")}tone：dry{each(")", "）")}"
+  expect described("美{note}：好（吗）｜好(吗)|好")
+    == ["1.1a 美/tone：dry/好（吗）", "1.1b 美/tone：dry/好(吗)", "1.1c 美/tone：dry/好"]
+}
+
 test "a long row's words are all paired, and all have their own labels" {
   parsed = parse("Ana: {List.filled_by(60, i => "w{i}").join(" | ")}")
   expect parsed.pairs.map(pair => "{pair.first.text}-{pair.second.text}")
@@ -82,7 +107,7 @@ const notes: List<Text> = ["", "slow", "Slow", "slow, warm", "slow,warm", "warm,
 
 const spellings: List<Text> = [
   "sí", "si\u{301}", "Sí", "sí.", "¿sí?", "sí, no", "sí,  no", "l'eau", "l’eau", "sí (no)", "10:30",
-  "n#1", "y//o",
+  "n#1", "y//o", "好（吗）", "好(吗)", "好（吗)",
 ]
 
 const spaces: List<Text> = ["", " ", "\t", "\u{a0}", "\u{3000} "]
