@@ -5,6 +5,8 @@
 //     Ana: pero | perro           a contrasting pair
 //     Luis (slow):                the voice and note for the bare rows below, up to the next lesson
 //     // Check this with Ana.     a remark, which nobody reads aloud
+//
+// Any colon, bracket or bar may be full-width.
 import unicode
 import ./cast { Cast }
 import ./phrase { Phrase }
@@ -92,9 +94,12 @@ spec fn is_listed(lines: [Line], row: Int, text: Str, cast: Cast) -> Bool {
 // names a member of the cast needs neither.
 spec fn has_words(lines: [Line], row: Int, text: Str, cast: Cast) -> Bool {
   (speaker, words) = cut_at_colon(text) else ("", text)
-  if words.is_empty() and cast.allows(unicode.trim(speaker.cut('(').0)) { return true }
+  if words.is_empty() and cast.allows(unicode.trim(with_ordinary_brackets(speaker).cut('(').0)) {
+    return true
+  }
+
   if any line in lines { line.row == row and line.content is :unreadable(_, _) } { return true }
-  every word in words.split('|') {
+  every word in words.replace("｜", "|").split('|') {
     any line in lines {
       line.row == row and line.content is :spoken(phrase) and phrase.text == unicode.trim(word)
     }
@@ -269,7 +274,9 @@ fn cut_at_colon(text: Str) -> (Str, Str)? {
   for (at, c) in unicode.char_indices(text) {
     if c is not (':' | '：') { continue }
     (before, after) = (text[..at], text[at + "{c}".size..])
-    is_in_note = before.has('(') and not before.has(')') and after.has(')')
+    speaker = with_ordinary_brackets(before)
+    is_in_note =
+      speaker.has('(') and not speaker.has(')') and with_ordinary_brackets(after).has(')')
     is_in_time = before.bytes.last() is some('0'..='9') and after.bytes.first() is some('0'..='9')
     if not is_in_note and not is_in_time { return (unicode.trim(before), unicode.trim(after)) }
   }
@@ -277,8 +284,12 @@ fn cut_at_colon(text: Str) -> (Str, Str)? {
   none
 }
 
+// This is only for finding a note, since the spoken words keep the brackets that were typed.
+fn with_ordinary_brackets(text: Str) -> Text { text.replace("（", "(").replace("）", ")") }
+
 fn read_speaker(text: Str, cast: Cast) -> Speaker {
-  (name, rest) = text.cut('(')
+  plain = with_ordinary_brackets(text)
+  (name, rest) = plain.cut('(')
   voice = unicode.trim(name)
   if voice.is_empty() { fail Problem.no_voice }
   if voice.has(')') { fail Problem.broken_note }
@@ -293,7 +304,7 @@ fn read_speaker(text: Str, cast: Cast) -> Speaker {
 fn read_phrases(words: Str, speaker: Speaker) -> List<Phrase> {
   // Every word is there just as it was written, apart from the white space around it.
   claim if succeeds {
-    every word in words.split('|') {
+    every word in words.replace("｜", "|").split('|') {
       any phrase in result { phrase.text == unicode.trim(word) }
     }
   }
@@ -303,7 +314,7 @@ fn read_phrases(words: Str, speaker: Speaker) -> List<Phrase> {
   }
 
   var phrases = List<Phrase>()
-  for word in words.split('|') {
+  for word in words.replace("｜", "|").split('|') {
     phrase = Phrase { text: unicode.trim(word), voice: speaker.voice, note: speaker.note }
     if phrase.text.is_empty() { fail Problem.empty_word }
     if phrases.has(phrase) { fail Problem.same_word }
