@@ -1,4 +1,5 @@
 // The recording session, which is saved at every key and shared by all of the page's windows.
+import json
 import storage
 import ./beep { Beep }
 import ./course
@@ -7,10 +8,12 @@ import ./rules/cues { Cue }
 import ./rules/cut_list { cut_list }
 import ./rules/groups { Part }
 import ./rules/report
-import ./rules/session { BeepOffset, Plan, Session, Step }
+import ./rules/session { BeepOffset, Plan, Session, Step, upgraded }
 import ./wall_clock { WallClock }
 
-live saved = storage.slot("prompter-session", Session(), area: :unsent)
+fn read_session(text: Str) -> Session? { upgraded(try json.try_decode<Session>(text)) }
+
+live saved = storage.slot("prompter-session", Session(), from_text: read_session, area: :unsent)
 live plan = Plan { order: course.order, settings: course.settings }
 
 // The booth's keys and buttons are counted across windows, and each window keeps the number of its

@@ -6,7 +6,7 @@ import widgets/toasts
 import ./booth
 import ./course
 import ./rules/script { with_heading }
-import ./rules/session { Session }
+import ./rules/session { Session, upgraded }
 import ./rules/settings { Settings }
 
 data Backup { script: Text, cast: Text = "", settings: Settings, session: Session }
@@ -60,7 +60,7 @@ fn restore(name: Str, text: Str) {
     else return toasts.show("{name} isn’t a backup from this page.", kind: :error)
 
   if not await may_erase("Open this backup?", "Erase and open") { return }
-  booth.replace_session(backup.session)
+  booth.replace_session(upgraded(backup.session))
   course.set_text(backup.script)
   course.set_cast(backup.cast)
   course.set_settings(backup.settings)

@@ -169,3 +169,22 @@ test "a backup from a computer whose clock is ahead opens with no notice of a ju
   drop(tab, "course.json", old_backup.replace("18038916", "19038916"))
   expect tab.texts(css(".voices li")).has("Ana 1 line") and tab.count(css(".alert, .on-air")) == 0
 }
+
+test "a line keeps the take from when its full-width note was part of its voice" {
+  tab = open_tab("/")
+  if each(true, false) {
+    drop(tab, "course.json", old_backup)
+  } else {
+    saved = json.parse(old_backup)
+    for key in ["script", "session"] { tab.store(:unsent, "prompter-{key}", saved.at(key).json()) }
+  }
+
+  // The pair was read as one phrase, and each of its words now needs a take of its own.
+  tab.click("Cut list")
+  expect take_numbers(tab) == "1 – – 3" and tab.texts(css(".stats dd"))[3] == "3"
+  start_reading(tab)
+  press_each(tab, "space space")
+  tab.reload()
+  tab.click("Cut list")
+  expect take_numbers(tab) == "1 4 5 3"
+}

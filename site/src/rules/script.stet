@@ -301,6 +301,17 @@ fn read_speaker(text: Str, cast: Cast) -> Speaker {
   Speaker { voice, note: unicode.trim(note) }
 }
 
+// The page used to take a note in full-width brackets for part of the voice. This gives a phrase
+// that was saved then as its row reads now.
+pub fn with_note_split(saved: Phrase) -> Phrase {
+  claim result.text == saved.text
+  claim saved.voice.contains("（") or result == saved
+
+  if not saved.voice.contains("（") or not saved.note.is_empty() { return saved }
+  speaker = read_speaker(saved.voice, Cast {}) catch _ { return saved }
+  Phrase { ..saved, voice: speaker.voice, note: speaker.note }
+}
+
 fn read_phrases(words: Str, speaker: Speaker) -> List<Phrase> {
   // Every word is there just as it was written, apart from the white space around it.
   claim if succeeds {

@@ -71,6 +71,18 @@ pub fn Session.new() -> Session {
   Session {}
 }
 
+// A session goes through this as it's read, so that an earlier page's takes still find their lines.
+// It isn't a new version of the type, since a window that had that page open couldn't read one.
+pub fn upgraded(saved: Session) -> Session {
+  claim result.log.takes.size == saved.log.takes.size
+  claim every i, was in saved.log.takes {
+    Take { ..result.log.takes[i], phrase: was.phrase } == was
+      and result.log.takes[i].phrase.text == was.phrase.text
+  }
+
+  Session { ..saved, log: saved.log.with_notes_split() }
+}
+
 // The words before the one that's showing are the log's latest takes, and were kept in this pass.
 spec fn Session.is_set_unbroken(self) -> Bool {
   :reading(prompt) = @phase else return true
