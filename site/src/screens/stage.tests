@@ -33,3 +33,28 @@ test "each of a set's 81 words is in view when it's prompted, and so is its butt
 
   expect tab.is_visible("That’s a wrap")
 }
+
+test "whatever a set's words are, the one to read is in view, even in a window that only watches" {
+  set_time_limit(120s)
+  (count, stem) = each(
+    (6, "请问火车站在哪"),
+    (10, "请问火车站在哪里？".repeat(8)),
+    (10, "¿Dónde está la estación de tren? ".repeat(8)),
+  )
+  words = List.filled_by(count, i => "{stem}{i}")
+  (producer, actor) = (open_booth(chain(words)), open_booth(chain(words)))
+
+  // A notice about the clock leaves the booth less room.
+  actor.store(:local, "prompter-cut-short", "1")
+  start_reading(producer)
+  for i, word in words {
+    sizes = [(1280, 800), (390, 844)]
+    (width, height) = sizes[i % 2]
+    expect prompted(actor) == word and is_in_view(actor, css(word_to_read), width, height)
+
+    (new_width, new_height) = sizes[(i + 1) % 2]
+    actor.resize(new_width, new_height)
+    expect is_in_view(actor, css(word_to_read), new_width, new_height)
+    press_each(producer, "space")
+  }
+}
