@@ -30,7 +30,7 @@ p { margin: 0; }
 }
 
 .words.long { font-size: clamp(1.5rem, 3.5vw, 2.7rem); }
-.words bdi { opacity: 0.4; }
+.words bdi { opacity: 0.4; scroll-margin: 0.5em; }
 .words bdi[aria-current="true"] { opacity: 1; animation: arrive 0.15s ease-out; }
 .words bdi[aria-current="true"]:not(:only-child) { box-shadow: 0 0.05em var(--contrast); }
 

@@ -1,4 +1,5 @@
 // The middle of the booth, which tells the actor the one thing to do now.
+import viewport
 import ../booth
 import ../course
 import ../navigation
@@ -8,6 +9,9 @@ import ../rules/session { Prompt }
 
 // Text that's longer than this is set smaller, so that it fits without scrolling.
 const longest_large_text = 60
+
+// A larger set is shown a page at a time, which leaves room for the buttons.
+const words_on_a_page = 8
 
 pub view Stage() {
   live next_part = booth.upcoming.first().map(cue => part_of(cue))
@@ -39,8 +43,18 @@ pub view Stage() {
 }
 
 view Reading(prompt: Prompt) {
+  // Even a few words can be too long for the window.
+  task keep_in_view {
+    restart on prompt, viewport.width, viewport.height
+
+    await next_draw()
+    Window.scroll_into_view("word-{prompt.word}")
+  }
+
   cue = prompt.cue
   uses = course.labels_of(prompt.phrase()).size
+  first = prompt.word - prompt.word % words_on_a_page
+  shown = cue.phrases[first..min(first + words_on_a_page, cue.phrases.size)]
 
   <p class="slate">
     <span>"Take {booth.log.next_number()}"</span>
@@ -51,8 +65,8 @@ view Reading(prompt: Prompt) {
     if uses > 1 { <span>"Used {uses} times"</span> }
   </p>
   <div class="words" class.long={cue.text().char_count() > longest_large_text}>
-    for i, phrase in cue.phrases key phrase {
-      <bdi aria-current={i == prompt.word}>{phrase.text}</bdi>
+    for i, phrase in shown key phrase {
+      <bdi id="word-{first + i}" aria-current={first + i == prompt.word}>{phrase.text}</bdi>
     }
   </div>
   <p class="note">{prompt.phrase().note}</p>
