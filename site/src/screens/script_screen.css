@@ -33,7 +33,7 @@ h2 { margin: 0; font-size: 0.95rem; }
 
 .voices { --tone: var(--muted-foreground); }
 .problems { --tone: var(--fluffed); }
-.lookalikes { --tone: var(--contrast); }
+.large-sets, .lookalikes { --tone: var(--contrast); }
 .notice ul { max-height: 13rem; margin: 0; padding: 0; overflow: auto; }
 .notice li { display: grid; padding-block: 0.3rem; overflow-wrap: anywhere; }
 .voices li { grid-template-columns: minmax(0, 1fr) auto; gap: 1rem; justify-items: start; padding-block: 0.1rem; }

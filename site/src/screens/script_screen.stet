@@ -5,6 +5,7 @@ import extra/code_view
 import ../course
 import ../course_files
 import ../navigation
+import ../rules/large_sets
 import ../rules/lookalikes { Spelling }
 import ../rules/script { Line }
 
@@ -19,6 +20,7 @@ pub view ScriptScreen() {
       <Savings/>
       <Voices/>
       <Problems/>
+      <LargeSets/>
       <Lookalikes/>
       <Format/>
     </aside>
@@ -146,6 +148,25 @@ view Problems() {
           </li>
         }
       </ul>
+    </div>
+  }
+}
+
+view LargeSets() {
+  live found = large_sets.find(course.script, course.cues)
+
+  if not @found.is_empty() {
+    <div class="notice large-sets">
+      <h2>"Long contrasting sets"</h2>
+      <ul>
+        for i, set in @found key i {
+          <li><span><b>"{set.words} words "</b>"in {set.place()}"</span></li>
+        }
+      </ul>
+      <small>
+        "Pairs that share a word make one set, and one fluff retakes it all. To split a set, write "
+        "shorter rows that share no word, or give some of its rows a different delivery note."
+      </small>
     </div>
   }
 }

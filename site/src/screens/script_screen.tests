@@ -91,3 +91,14 @@ test "each voice is listed with its lesson lines, so an odd one shows" {
   tab.type("Lessons", "Luis: a | b\nAna: a\nLuis: a\nLuis (slow): a\nAna: a |\nMei: a")
   expect tab.texts(css(".voices li")) == ["Luis 4 lines", "Ana 1 line"]
 }
+
+test "a set of over eight words gets a warning, until it's split" {
+  seven = List.filled_by(7, i => "Ana: word{i + 1} | word{i + 2}").join("\n")
+  tab = open_with(seven)
+  expect tab.count(css(".large-sets")) == 0
+  tab.type("Lessons", "{seven}\nAna: word8 | word9")
+  expect tab.texts(css(".large-sets li")) == ["9 words in rows 1 to 8"]
+  expect tab.has_text(css(".large-sets"), "give some of its rows a different delivery note")
+  tab.type("Lessons", "{seven}\nAna (part 2): word8 | word9")
+  expect tab.count(css(".large-sets")) == 0
+}
