@@ -188,3 +188,17 @@ test "a line keeps the take from when its full-width note was part of its voice"
   tab.click("Cut list")
   expect take_numbers(tab) == "1 4 5 3"
 }
+
+test "a backup with a 19-digit pass is refused, and the open course is untouched" {
+  tab = open_with("Ana: uno\nAna: dos")
+  start_reading(tab)
+  press_each(tab, "space")
+  for button in ["Script", "Back up"] { tab.click(button) }
+  tab.type("Lessons", "Ana: uno\nAna: tres")
+  session = tab.stored(:unsent, "prompter-session")
+
+  drop(tab, "big.json", tab.downloads()[0].text().replace(`"pass":1`, `"pass":9223372036854775807`))
+  expect tab.is_visible("big.json isn’t a backup from this page.")
+  expect tab.value("Lessons") == "Ana: uno\nAna: tres"
+  expect tab.stored(:unsent, "prompter-session") == session
+}
