@@ -55,9 +55,11 @@ fn add_lessons(name: Str, text: Str) {
   toasts.show("Added {name}.", kind: :success)
 }
 
+fn read_backup(text: Str) -> Backup? { json.try_decode<Backup>(text) }
+
 fn restore(name: Str, text: Str) {
-  backup = json.try_decode<Backup>(text)
-    else return toasts.show("{name} isn’t a backup from this page.", kind: :error)
+  backup =
+    read_backup(text) else return toasts.show("{name} isn’t a backup from this page.", kind: :error)
 
   if not await may_erase("Open this backup?", "Erase and open") { return }
   booth.replace_session(upgraded(backup.session))

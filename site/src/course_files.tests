@@ -1,4 +1,12 @@
 import test_tabs { BrowserTab, css, open_tab }
+import unicode
+import ./rules/cut_list { cut_list }
+import ./rules/cues { Cues }
+import ./rules/exports
+import ./rules/fixtures { groups_of }
+import ./rules/report
+import ./rules/script { parse }
+import ./rules/session { Plan, Step }
 import ./visits { open_with, press_each, start_reading, take_numbers }
 
 with test_tabs
@@ -201,4 +209,50 @@ test "a backup with a 19-digit pass is refused, and the open course is untouched
   expect tab.is_visible("big.json isn’t a backup from this page.")
   expect tab.value("Lessons") == "Ana: uno\nAna: tres"
   expect tab.stored(:unsent, "prompter-session") == session
+}
+
+// Takes a step each second from `time` on, and writes the editor's spreadsheet.
+fn Backup.work(edit self, steps: [Step], time: Int) {
+  plan = Plan { order: groups_of(@script), settings: @settings }
+  for i, step in steps { @session.apply(step, plan, time + i * 1000) }
+  @session.place_beep(0, 86_400_000)
+
+  parsed = parse(@script)
+  cuts = cut_list(parsed, @session.log)
+  _ = exports.spreadsheet(report.rows(cuts, Cues(parsed.phrases(), parsed.pairs), @session))
+}
+
+// Copies of some JSON, each with another one of its numbers replaced.
+fn with_each_number(text: Str, number: Int) -> List<Text> {
+  parts = text.split(':').list()
+  var copies = List<Text>()
+  for i, part in parts {
+    (digits, rest) = unicode.split_prefix_where(part, unicode.is_digit)
+    if digits.is_empty() { continue }
+    copies.push(
+      List
+        .filled_by(parts.size, at => if at == i { "{number}{rest}" } else { "{parts[at]}" })
+        .join(":")
+    )
+  }
+
+  copies
+}
+
+test "whichever number is changed, a backup is refused, or can be worked on and backed up again" {
+  var saved = Backup {
+    script: "Ana:\nuno\ndos\ntres\ncuatro",
+    settings: Settings { syllables_between_rests: each(3, Int.max_value()) },
+    session: Session(),
+  }
+
+  saved.work([:start, :go, :fluff, :keep], 50_000)
+  expect read_backup(json.encode(saved)) == saved
+
+  number = each(Int.max_value(), -Int.max_value(), 999_999_999_999_999, -999_999_999_999_999)
+  for text in with_each_number(json.encode(saved), number) {
+    var backup = read_backup(text) else continue
+    backup.work([:stop, :start, :go, :cut_rest_short, :go, :fluff, :keep], 55_000)
+    expect read_backup(json.encode(backup)) == backup
+  }
 }
