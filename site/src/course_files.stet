@@ -55,7 +55,11 @@ fn add_lessons(name: Str, text: Str) {
   toasts.show("Added {name}.", kind: :success)
 }
 
-fn read_backup(text: Str) -> Backup? { json.try_decode<Backup>(text) }
+// The settings need no check, since any that fit their types can be typed in, and work.
+fn read_backup(text: Str) -> Backup? {
+  backup = try json.try_decode<Backup>(text)
+  if backup.session.is_workable() { backup } else { none }
+}
 
 fn restore(name: Str, text: Str) {
   backup =

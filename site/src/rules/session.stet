@@ -19,6 +19,9 @@ const longest_take_ms = 5 * 60 * 1000
 // After this long without a take, the recorder may well have been switched off.
 const longest_lull_ms = 15 * 60 * 1000
 
+// Sums of numbers this size can't overflow, and no real time or count comes near it.
+const largest_number = 1_000_000_000_000_000
+
 pub data Plan { order: List<Group>, settings: Settings }
 
 // How many milliseconds into a file its beep is heard, which is within a day.
@@ -104,6 +107,22 @@ pub proof fn takes_never_overlap(session: Session) {
 spec fn is_heard_before(earlier: Take, later: Take) -> Bool {
   earlier.recording < later.recording
     or (earlier.recording == later.recording and earlier.end <= later.start)
+}
+
+// Whether the numbers that have no limit of their own are small enough to work with.
+pub fn Session.is_workable(self) -> Bool {
+  var numbers = @recordings.map(it => it.started_at)
+  for it in @log.takes { numbers.extend([it.pass, it.start, it.end]) }
+  for _, it in @strain.stints { numbers.extend([it.syllables, it.last_spoke]) }
+  match @phase {
+    :reading(prompt) => numbers.extend([prompt.pass, prompt.start])
+    :resting(_, until) => numbers.push(until)
+    :stopped | :standby => {}
+  }
+
+  // Passes and counts grow with what's read, so the limit does too, and the next backup opens.
+  limit = largest_number + @log.takes.sum(it => syllables.count(it.phrase.text))
+  numbers.all(number => -limit <= number <= limit)
 }
 
 pub fn Prompt.phrase(self) -> Phrase { @cue.phrases[@word] }
