@@ -63,9 +63,10 @@ test "the editor's files have every line of a course with 1,800 takes" with test
   expect lines_of(tab.downloads()[0])[1..] == List.filled_by(1500, line => {
     phrase = line % 1000
     place = if phrase < 900 {
-      "chosen,{phrase * 2 + 2},1,{time_of(phrase * 6 + 3)},{time_of(phrase * 6 + 6)},"
+      (start, end) = (phrase * 6 + 3, phrase * 6 + 6)
+      "chosen,{phrase * 2 + 2},1,{time_of(start)},{time_of(end)},,{start}.000,{end}.000"
     } else {
-      "missing,,,,,Still to read"
+      "missing,,,,,Still to read,,"
     }
 
     "L{label_of(line)},Lesson {line / 30 + 1},Ana,,{phrase_text(phrase)},{place}"

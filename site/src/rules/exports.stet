@@ -5,6 +5,7 @@ import ./timecode
 
 const headings: List<Text> = [
   "Line", "Lesson", "Voice", "Note", "Text", "Status", "Take", "Recording", "In", "Out", "Remark",
+  "In seconds", "Out seconds",
 ]
 
 // Excel only reads accents correctly if the file begins with this.
@@ -39,7 +40,13 @@ fn cells_of(row: Row) -> List<Text> {
     none => ["", "", "", ""]
   }
 
-  line + place + [row.remark]
+  // A spreadsheet may hide the hour of a time, but it shows a plain number whole.
+  seconds: List<Text> = match row.clip {
+    some(clip) => [timecode.in_seconds(clip.start), timecode.in_seconds(clip.end)]
+    none => ["", ""]
+  }
+
+  line + place + [row.remark] + seconds
 }
 
 // A label track for Audacity, with a region for each chosen take in one recording.

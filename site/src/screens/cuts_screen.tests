@@ -67,15 +67,26 @@ test "the spreadsheet has every line, whatever the table is showing" {
   tab.click("Download CSV")
   expect tab.downloads()[0].body.starts_with("\u{feff}")
   expect tab.downloads()[0].text().lines() == [
-    "Line,Lesson,Voice,Note,Text,Status,Take,Recording,In,Out,Remark",
-    "L1.1,One,Ana,,Hola.,chosen,1,1,0:00:01.00,0:00:02.00,",
-    "L1.2a,One,Ana,,pero,chosen,4,1,0:00:04.00,0:00:05.00,Contrasts with perro",
-    "L1.2b,One,Ana,,perro,chosen,5,1,0:00:05.00,0:00:06.00,Contrasts with pero",
-    "L1.3,One,Luis,dry,Sí.,missing,,,,,Retake due",
-    "L2.1,Two,Ana,,Hola.,chosen,1,1,0:00:01.00,0:00:02.00,",
-    "L2.2,Two,Ana,,perro,chosen,5,1,0:00:05.00,0:00:06.00,Contrasts with pero",
-    "L2.3,Two,,,¿Qué?,missing,,,,,Mend row 8 of the script",
+    "Line,Lesson,Voice,Note,Text,Status,Take,Recording,In,Out,Remark,In seconds,Out seconds",
+    "L1.1,One,Ana,,Hola.,chosen,1,1,0:00:01.00,0:00:02.00,,1.000,2.000",
+    "L1.2a,One,Ana,,pero,chosen,4,1,0:00:04.00,0:00:05.00,Contrasts with perro,4.000,5.000",
+    "L1.2b,One,Ana,,perro,chosen,5,1,0:00:05.00,0:00:06.00,Contrasts with pero,5.000,6.000",
+    "L1.3,One,Luis,dry,Sí.,missing,,,,,Retake due,,",
+    "L2.1,Two,Ana,,Hola.,chosen,1,1,0:00:01.00,0:00:02.00,,1.000,2.000",
+    "L2.2,Two,Ana,,perro,chosen,5,1,0:00:05.00,0:00:06.00,Contrasts with pero,5.000,6.000",
+    "L2.3,Two,,,¿Qué?,missing,,,,,Mend row 8 of the script,,",
   ]
+}
+
+test "the spreadsheet has a time that's past the hour in seconds too" {
+  tab = open_with("Ana: uno")
+  start_reading(tab)
+  press_each(tab, "space")
+  tab.click("Cut list")
+  tab.type("Beep at, in recording 1", "3846.05")
+  tab.click("Download CSV")
+  expect tab.downloads()[0].text().lines()[1]
+    == "L1.1,Lesson 1,Ana,,uno,chosen,1,1,1:04:07.05,1:04:08.05,,3847.050,3848.050"
 }
 
 test "a label track has each of its own recording's chosen takes once" {
