@@ -5,14 +5,14 @@ import ./rules/cues { Cues }
 import ./rules/groups
 import ./rules/phrase { Phrase }
 import ./rules/script { parse, with_line_feeds }
-import ./rules/settings { Settings }
+import ./rules/settings { Settings, default_settings }
 
 const sample: Str = embed "sample.txt"
 
 // The area `:unsent` outlasts a crash of the browser.
 live saved_text = storage.slot<Text>("prompter-script", sample, area: :unsent)
 live saved_cast = storage.slot<Text>("prompter-cast", "", area: :unsent)
-live saved_settings = storage.slot("prompter-settings", Settings {}, area: :unsent)
+live saved_settings = storage.slot("prompter-settings", default_settings, area: :unsent)
 
 pub live text = with_line_feeds(@saved_text.value)
 pub live cast_text = @saved_cast.value

@@ -2,6 +2,7 @@ import json { Json }
 
 pub type AtLeastOne = Int where it >= 1
 
+// These defaults are what a field that's missing from saved settings means, so they can't change.
 pub data Settings {
   syllables_between_rests: AtLeastOne = 100,
   rest_seconds: u16 = 20,
@@ -10,5 +11,8 @@ pub data Settings {
 }
 
 pub Settings is Json
+
+// For a browser that has saved none.
+pub const default_settings = Settings { syllables_between_rests: 600, rest_seconds: 30 }
 
 pub fn Settings.rest_ms(self) -> Int { Int(@rest_seconds) * 1000 }

@@ -12,7 +12,7 @@ test "the booth shows the phrase, its note, its take and what's around it" {
 
   press_each(tab, "space")
   expect tab.texts(css(".meters > *"))
-    == ["2 of 4 lesson lines covered", "Ana · Natural", "2 of 100 syllables before a rest"]
+    == ["2 of 4 lesson lines covered", "Ana · Natural", "2 of 600 syllables before a rest"]
   expect tab.texts(css(".last > *")) == ["Take 1 kept", "Hola."]
   expect tab.attribute(css(".strain progress"), "value") == "2"
   expect tab.texts(css(".on-air")) == ["Recording 1 · 0:02"]

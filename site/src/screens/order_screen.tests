@@ -1,4 +1,4 @@
-import test_tabs { css }
+import test_tabs { css, open_tab }
 import ../visits { open_with }
 
 with test_tabs
@@ -36,4 +36,17 @@ test "an empty script leads back to the editor" {
   tab.click("Running order")
   tab.click("Go to the script")
   expect tab.is_visible("Record each phrase once")
+}
+
+test "a rest is 30 seconds after 600 syllables, unless other settings were saved" {
+  tab = open_tab("/")
+  tab.click("Running order")
+  fields = [css("#rest-seconds"), css("#rest-after")]
+  expect fields.map(field => tab.value(field)) == ["30", "600"]
+
+  // The page saved this when only the gap was changed, and those were its defaults.
+  saved = `{"syllables_between_rests":100,"rest_seconds":20,"retake_gap":3}`
+  tab.store(:unsent, "prompter-settings", saved)
+  tab.reload()
+  expect fields.map(field => tab.value(field)) == ["20", "100"]
 }
