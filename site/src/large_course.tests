@@ -34,6 +34,8 @@ test "a course of 1,500 lines goes on from where it was left" with test_tabs {
   tab.add_file("course.json", "application/json", large_backup())
   tab.drop_files(css(".drop-zone"), ["course.json"])
   tab.press_in("Lessons", "space")
+  tab.type("Cast", "Ana")
+  expect tab.texts(css(".voices li")) == ["Ana 1,500 lines"]
   tab.click("Running order")
   tab.click("Cut list")
   expect tab.texts(css(".stats dd")) == ["1500", "1400", "100", "900"]

@@ -56,5 +56,8 @@ test "whatever a set's words are, the one to read is in view, even in a window t
     actor.resize(new_width, new_height)
     expect is_in_view(actor, css(word_to_read), new_width, new_height)
     press_each(producer, "space")
+
+    // This is ignored as a double press, but it does move the focus.
+    if i > count / 2 { actor.press("space") }
   }
 }
