@@ -5,7 +5,7 @@ import ./cues { Cue }
 import ./groups { Group, Part, part_of }
 import ./phrase { Phrase }
 import ./queue
-import ./rests { Stint, Strain }
+import ./rests { Strain }
 import ./settings { Settings }
 import ./syllables
 import ./takes { Take, TakeLog, Verdict, differs_only_in_verdicts }
@@ -191,10 +191,11 @@ pub fn Session.apply(edit self, step: Step, plan: Plan, now: Int) {
       }
       :resting(resting, _) if step == :cut_rest_short and resting == voice =>
         not @strain.stints.has(voice)
-      :stopped
-        if step == :start and old @strain.stints.get(voice) is some(was) => @strain.stints.get(
-          voice
-        ) == Stint { ..was, last_spoke: min(was.last_spoke, now) }
+      :stopped if step == :start and old @strain.stints.get(voice) is some(was) => {
+        @strain.stints.get(voice) is some(stint)
+          and stint.syllables == was.syllables
+          and stint.last_spoke == min(was.last_spoke, now)
+      }
       else => @strain.stints.get(voice) == old @strain.stints.get(voice)
     }
   }
@@ -325,6 +326,8 @@ fn Session.is_double_press(self, now: Int) -> Bool {
 }
 
 fn Session.start(edit self, now: Int) {
+  claim @recordings == old @recordings + [Recording { started_at: now }]
+
   @phase = :standby
   @recordings.push(Recording { started_at: now })
   @strain.bring_back_to(now)
