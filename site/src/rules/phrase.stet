@@ -27,7 +27,7 @@ table speed_named(words: Str) -> Speed? {
 // The speed is one part of the delivery note, as in "slow, warm", so a slow line can never merge
 // with a natural one. Only a whole part counts, which keeps "not too slow" from being read as slow.
 pub fn Phrase.speed(self) -> Speed {
-  for part in @note.split(',') {
+  for part in unicode.split_where(@note, c => c is ',' | '，') {
     if speed_named(unicode.trim(part).lower_ascii()) is some(speed) { return speed }
   }
 
@@ -38,4 +38,10 @@ test "the speed comes from a whole part of the note" {
   notes = ["", "slow", "warm, Very Slow", "quickly, annoyed", "not too slow"]
   speeds = notes.map(note => Phrase { text: "Hola", voice: "Ana", note }.speed())
   expect speeds == [:natural, :slow, :slow, :fast, :natural]
+}
+
+test "a full-width comma separates a note's parts too" {
+  notes = ["slow，warm", "warm，\u{3000}fast, dry", "warm，not too slow"]
+  speeds = notes.map(note => Phrase { text: "好", voice: "美", note }.speed())
+  expect speeds == [:slow, :fast, :natural]
 }

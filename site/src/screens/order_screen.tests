@@ -50,3 +50,10 @@ test "a rest is 30 seconds after 600 syllables, unless other settings were saved
   tab.reload()
   expect fields.map(field => tab.value(field)) == ["20", "100"]
 }
+
+test "notes that differ only in their comma are two phrases, at one speed" {
+  tab = open_with("美（slow，warm）：好\n美（slow, warm）：好")
+  expect tab.texts(css(".stats dd")) == ["2", "2"]
+  tab.click("Running order")
+  expect tab.texts(css("section h2, .cue .spoken")) == ["美 · Slow", "好", "好"]
+}
