@@ -1,0 +1,108 @@
+// The recorder's files. A sample is one moment of sound, in all of a file's channels.
+
+// `tag` is what a header calls the encoding, and `width` is its bytes for one channel.
+pub table Encoding | tag: u16 | width: u16 {
+  int16            | 1        | 2
+  int24            | 1        | 3
+  float32          | 3        | 4
+}
+
+pub type Channels = Int where 1 <= it <= 2
+pub type Rate = Int where 8000 <= it <= 192_000
+
+pub data Format { encoding: Encoding, channels: Channels, rate: Rate }
+
+// The sound begins `start` bytes into the file, which really has this many whole samples of it.
+pub data Wav { format: Format, start: Size, samples: Size }
+
+pub type Refusal =
+  | empty
+  | not_wav
+  | damaged
+  | compressed
+  | bits(Int, is_float: Bool)
+  | channels(Int)
+  | rate(Int)
+
+pub fn Refusal.reason(self) -> Text {
+  depths = "Use 16-bit, 24-bit or 32-bit floating-point sound."
+  match self {
+    :empty => "It’s empty."
+    :not_wav => "It isn’t a standard WAV file."
+    :damaged => "Its header is damaged or incomplete."
+    :compressed => "Its sound is compressed or encoded. {depths}"
+    :bits(bits, true) => "Its sound is {bits}-bit floating-point. {depths}"
+    :bits(bits, false) => "Its sound is {bits}-bit integer. {depths}"
+    :channels(count) => "It has {count} channels. Use mono or stereo."
+    :rate(rate) => "Its sample rate is {rate.with_commas()} Hz. Use 8 to 192 kHz."
+  }
+}
+
+pub fn Format.sample_size(self) -> Int { @channels * @encoding.width }
+
+// Where a sample begins in the file.
+pub fn Wav.offset_of(self, sample: Int) -> Int { @start + sample * @format.sample_size() }
+
+pub fn Wav.length_ms(self) -> Int { @samples * 1000 / @format.rate }
+
+const block_size = 65_536
+const longest_format = 40
+
+// An extensible header has this for its tag. The real one comes later, followed by `guid_ending`.
+const extensible = 0xfffe
+const guid_ending: [u8] = [0, 0, 0, 0, 0x10, 0, 0x80, 0, 0, 0xaa, 0, 0x38, 0x9b, 0x71]
+
+// Reads the header of a file of `size` bytes, which `bytes_between` fetches a block at a time.
+pub fn read<E>(size: Size, bytes_between: fn(Int, Int) -> List<u8> fails E) -> Wav
+    fails Refusal | E {
+  if size == 0 { fail Refusal.empty }
+  var block = bytes_between(0, min(size, block_size)), block_start = 0
+  if not block.starts_with("RIFF") or block.slice(8, 12) != "WAVE".bytes { fail Refusal.not_wav }
+
+  var found_format: Format? = none, found_sound: (Size, Size)? = none
+  var at = 12
+  while at + 8 <= size {
+    if min(size, at + 8 + longest_format) > block_start + block.size {
+      (block, block_start) = (bytes_between(at, min(size, at + block_size)), at)
+    }
+
+    chunk = block[at - block_start..]
+    length: Int = chunk.load_le32(4)
+    if chunk.starts_with("fmt ") {
+      found_format = read_format(chunk[8..min(chunk.size, 8 + length)])
+    }
+
+    if chunk.starts_with("data") { found_sound = (at + 8, min(length, size - at - 8)) }
+    if found_format is some(format) and found_sound is some((start, bytes)) {
+      return Wav { format, start, samples: bytes / format.sample_size() }
+    }
+
+    // A chunk of odd length is followed by a spare byte.
+    at += 8 + length + length % 2
+  }
+
+  fail Refusal.damaged
+}
+
+fn read_format(chunk: [u8]) -> Format {
+  if chunk.size < 16 { fail Refusal.damaged }
+  var tag = chunk.load_le16(0)
+  if tag == extensible {
+    if chunk.size < longest_format { fail Refusal.damaged }
+    if chunk[26..40] != guid_ending { fail Refusal.compressed }
+    tag = chunk.load_le16(24)
+  }
+
+  if not Encoding.all.any(it => it.tag == tag) { fail Refusal.compressed }
+  (count, rate, bits) = (chunk.load_le16(2), chunk.load_le32(4), chunk.load_le16(14))
+  encoding = Encoding.all.first_where(it => it.tag == tag and it.width * 8 == bits)
+    else fail Refusal.bits(bits, tag == Encoding.float32.tag)
+  format = Format {
+    encoding,
+    channels: Channels.of(count) else fail Refusal.channels(count),
+    rate: Rate.of(rate) else fail Refusal.rate(rate),
+  }
+
+  if chunk.load_le16(12) != format.sample_size() { fail Refusal.damaged }
+  format
+}
