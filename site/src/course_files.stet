@@ -8,6 +8,7 @@ import ./course
 import ./rules/script { with_heading }
 import ./rules/session { Session, upgraded }
 import ./rules/settings { Settings }
+import ./sound_files
 
 data Backup { script: Text, cast: Text = "", settings: Settings, session: Session }
 Backup is Json { is_saved = true }
@@ -29,6 +30,7 @@ pub action start_over() {
   skip if running
 
   if not await may_erase("Start a new course?", "Erase and start") { return }
+  sound_files.drop_all()
   booth.replace_session(Session())
   course.set_text("")
   course.set_cast("")
@@ -66,6 +68,7 @@ fn restore(name: Str, text: Str) {
     read_backup(text) else return toasts.show("{name} isn’t a backup from this page.", kind: :error)
 
   if not await may_erase("Open this backup?", "Erase and open") { return }
+  sound_files.drop_all()
   booth.replace_session(upgraded(backup.session))
   course.set_text(backup.script)
   course.set_cast(backup.cast)

@@ -5,6 +5,7 @@ input { width: 5rem; text-align: end; }
 footer { margin: 0; }
 
 .recording { display: grid; gap: 0.4rem; }
+.sound-file { overflow-wrap: anywhere; }
 .axis { display: flex; justify-content: space-between; font-variant-numeric: tabular-nums; }
 
 svg { width: 100%; height: 2rem; border-radius: 0.3rem; background: var(--muted); }

@@ -2,12 +2,14 @@
 import browser
 import icons { Icon }
 import locale
+import uploads
 import widgets/toasts
 import ../booth
 import ../rules/exports
 import ../rules/report { Clip }
 import ../rules/session { BeepOffset, Recording }
 import ../rules/timecode
+import ../sound_files
 
 const strip_width = 1000.0
 
@@ -61,10 +63,34 @@ view RecordingRow(index: Size, recording: Recording) {
         <Icon name={icons.download}/>"Audacity labels"
       </button>
     </div>
+    if booth.is_recording and @number == booth.session.recordings.size {
+      <small class="muted">"End this recording to attach its file."</small>
+    } else {
+      <FileRow index={index}/>
+    }
     if @clips.last() is some(last) {
       <Strip clips={@clips} length={last.end}/>
     } else {
       <small class="muted">"It has no takes."</small>
+    }
+  </div>
+}
+
+view FileRow(index: Size) {
+  <div class="row">
+    <uploads.FileButton
+      class="small"
+      aria-label="Attach WAV to recording {index + 1}"
+      accept=".wav,.bwf"
+      multiple={false}
+      on.files={for file in value { sound_files.attach(index, file) }}
+    >
+      <Icon name={icons.paperclip}/>"Attach WAV"
+    </uploads.FileButton>
+    if sound_files.file_of(index) is some(it) {
+      <span class="sound-file"><bdi>{it.name}</bdi>" · {timecode.exact(it.wav.length_ms())}"</span>
+    } else {
+      <span class="sound-file muted">"No file attached"</span>
     }
   </div>
 }

@@ -1,0 +1,43 @@
+// The session that the tests of files, listening and clips start from.
+import test_tabs { BrowserTab, css }
+import ./rules/wav_files { Kind, noise, wav_file }
+import ./visits { open_booth, press_each, start_reading }
+
+const script = "# One\nAna: Hola.\nAna: pero | perro\n# Two\nAna: Hola.\nAna: pero\nLuis: Sí."
+
+// Take 1 is "Hola.", from 1 s to 2 s. The pair is fluffed in takes 2 and 3, and kept in 4 and 5.
+pub fn recorded() -> BrowserTab {
+  tab = open_booth(script)
+  start_reading(tab)
+  press_each(tab, "space space f space space")
+  tab.click("End recording")
+  tab.click("Cut list")
+  tab
+}
+
+// Ten seconds of 16-bit mono at 8,000 Hz.
+pub fn sound_a() -> List<u8> { noise(Kind {}, 80_000) }
+
+pub fn file_a() -> List<u8> { wav_file(Kind {}, sound_a()) }
+
+pub fn attach_file(tab: BrowserTab, name: Str, contents: [u8], recording: Int = 1) {
+  tab.add_file(name, "audio/wav", contents)
+  tab.type(css(".recording:nth-child({recording}) input[type=file]"), name)
+}
+
+pub fn type_beep(tab: BrowserTab, seconds: Str, recording: Int = 1) {
+  tab.type("Beep at, in recording {recording}", seconds)
+  tab.press("enter")
+}
+
+// The session with file A attached, and its beep at two seconds.
+pub fn with_file_a() -> BrowserTab {
+  tab = recorded()
+  type_beep(tab, "2")
+  attach_file(tab, "A.wav", file_a())
+  tab
+}
+
+pub fn file_labels(tab: BrowserTab) -> List<Text> { tab.texts(css(".sound-file")) }
+
+pub fn last_toast(tab: BrowserTab) -> Text { tab.texts(css(".toast")).last() else "" }

@@ -1,0 +1,66 @@
+// The recorder's files that have been attached in this window. None is saved, or read all at once.
+import page
+import storage
+import widgets/toasts
+import ./booth
+import ./rules/wav { Refusal, Wav }
+
+pub data SoundFile { file: File, name: Text, wav: Wav }
+
+// The file has been moved, changed or removed since it was attached.
+pub data Unreadable { name: Text }
+
+pub fn Unreadable.advice(self) -> Text { "{@name} can no longer be read. Attach it again." }
+
+// This is replaced whenever the course is, even by its own backup, so that every window hears.
+live course_id = storage.slot<Text>("prompter-course-id", "")
+
+// A file is kept under the recording that it was chosen for, so it can't turn up in another course.
+data Place { course_id: Text, index: Size, started_at: Int }
+
+var attached = Map<Place, SoundFile>()
+
+live places = List.filled_by(booth.session.recordings.size, index => {
+  Place {
+    course_id: @course_id.value,
+    index,
+    started_at: booth.session.recordings[index].started_at,
+  }
+})
+
+// Each recording's file, in order.
+pub live files: List<SoundFile?> = @places.map(place => copy @attached.get(place))
+
+pub fn file_of(index: Size) -> SoundFile? { try @files.get(index) }
+
+pub fn drop_all() {
+  @attached.clear()
+  @course_id.set(page.uuid())
+}
+
+pub fn read_between(file: File, from: Int, to: Int) -> List<u8> {
+  bytes = await Files.read_bytes(Files.slice(file, from, to))
+  if bytes is some(all) and all.size == to - from { return all }
+  fail Unreadable { name: Files.name(file) }
+}
+
+pub fn attach(index: Size, file: File) { read_header(@places[index], file) }
+
+action read_header(place: Place, file: File) {
+  queue if running for place
+
+  name = Files.name(file)
+  found = await wav.read(
+    Files.size(file),
+    (from, to) => await read_between(file, from, to),
+  ) catch e {
+    reason = match e {
+      Refusal(refusal) => refusal.reason()
+      Unreadable(_) => "It couldn’t be read."
+    }
+
+    return toasts.show("{name} wasn’t attached. {reason}", kind: :error, duration: 10s)
+  }
+
+  @attached[place] = SoundFile { file, name, wav: found }
+}
