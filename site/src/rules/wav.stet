@@ -45,6 +45,19 @@ pub fn Wav.offset_of(self, sample: Int) -> Int { @start + sample * @format.sampl
 
 pub fn Wav.length_ms(self) -> Int { @samples * 1000 / @format.rate }
 
+// One channel of some whole samples, where full scale is 1.
+pub fn Format.levels(self, sound: [u8], channel: Int) -> List<F64> {
+  (step, first) = (@sample_size(), channel * @encoding.width)
+  List.filled_by(sound.size / step, i => {
+    at = first + i * step
+    match @encoding {
+      :int16 => F64(i16.wrap(sound.load_le16(at))) / 32_768.0
+      :int24 => F64(Int(i16.wrap(sound.load_le16(at + 1))) * 256 + sound[at]) / 8_388_608.0
+      :float32 => F64(F32.from_bits(sound.load_le32(at)))
+    }
+  })
+}
+
 const block_size = 65_536
 const longest_format = 40
 

@@ -1,4 +1,5 @@
 // WAV files as a recorder might write them. This shares no code with the page's own reader.
+import math { tau }
 
 pub data Kind {
   tag: u16 = 1,
@@ -54,4 +55,34 @@ pub fn noise(kind: Kind, samples: Int) -> List<u8> {
     state = state *% 1_664_525 +% 1_013_904_223
     u8.wrap(state >> 24)
   })
+}
+
+// A sine wave between two times in seconds. With a `channel`, it's in that one alone.
+pub data Tone { from: F64, to: F64, hertz: F64 = 1000.0, level: F64 = 0.1, channel: Int? = none }
+
+// Tones over a hiss, whose levels are fractions of full scale.
+pub fn tones_file(kind: Kind, seconds: Int, tones: [Tone], hiss: F64 = 0.01) -> List<u8> {
+  var sound = List<u8>(), state: u32 = 1
+  for i in 0..seconds * kind.rate {
+    time = F64(i) / F64(kind.rate)
+    for channel in 0..Int(kind.channels) {
+      state = state *% 1_664_525 +% 1_013_904_223
+      var level = hiss * (F64(state) / 2_147_483_648.0 - 1.0)
+      for it in tones {
+        if it.from <= time < it.to and (it.channel is none or it.channel == channel) {
+          level += it.level * (tau * it.hertz * (time - it.from)).sin()
+        }
+      }
+
+      put_level(edit sound, kind, level)
+    }
+  }
+
+  wav_file(kind, sound)
+}
+
+fn put_level(edit sound: List<u8>, kind: Kind, level: F64) {
+  if kind.tag == 3 { return sound.put_le32(F32(level).bits()) }
+  whole = (level * F64(1 << (Int(kind.bits) - 1))).round().to_int() else panic("a level is finite")
+  for shift in 0..Int(kind.bits) by 8 { sound.push(u8.wrap(whole >> shift)) }
 }
