@@ -40,4 +40,7 @@ pub fn with_file_a() -> BrowserTab {
 
 pub fn file_labels(tab: BrowserTab) -> List<Text> { tab.texts(css(".sound-file")) }
 
-pub fn last_toast(tab: BrowserTab) -> Text { tab.texts(css(".toast")).last() else "" }
+// Without its button's cross.
+pub fn last_toast(tab: BrowserTab) -> Text {
+  (tab.texts(css(".toast")).first() else "").replace(" ×", "")
+}

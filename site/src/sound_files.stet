@@ -3,6 +3,9 @@ import page
 import storage
 import widgets/toasts
 import ./booth
+import ./rules/beep_finder
+import ./rules/session { Recording }
+import ./rules/timecode
 import ./rules/wav { Refusal, Wav }
 
 pub data SoundFile { file: File, name: Text, wav: Wav }
@@ -63,4 +66,44 @@ action read_header(place: Place, file: File) {
   }
 
   @attached[place] = SoundFile { file, name, wav: found }
+
+  // A search of the earlier file says nothing about this one.
+  search.stop_for(place)
+  if recording_at(place)?.beep_at == 0 { search(place) }
+}
+
+fn recording_at(place: Place) -> Recording? {
+  if @places.has(place) { booth.session.recordings[place.index] } else { none }
+}
+
+pub fn find_beep(index: Size) { search(@places[index]) }
+
+pub fn is_finding_beep(index: Size) -> Bool {
+  @places.get(index) is some(place) and search.running_for(place)
+}
+
+action search(place: Place) {
+  restart if running for place
+
+  SoundFile { file, name, wav: header } = copy @attached.get(place) else return
+  near = recording_at(place)?.beep_at else return
+  found = await beep_finder.find(
+    header,
+    near,
+    (from, to) => await read_between(file, from, to),
+  ) catch e {
+    return toasts.show(e.advice(), kind: :error, duration: 10s)
+  }
+
+  // The course may have been replaced meanwhile, or someone may have typed a time.
+  now_at = recording_at(place)?.beep_at else return
+  if now_at != near {
+    toasts.show("“Beep at” was changed during the search of {name}, so it stays as it is.")
+  } else if found is some(beep_at) {
+    booth.place_beep(place.index, beep_at)
+    toasts.show("Found a beep at {timecode.in_seconds(beep_at)} s in {name}.", kind: :success)
+  } else {
+    message = "Found no beep in {name} within two minutes of {timecode.in_seconds(near)} s."
+    toasts.show(message, kind: :warning, duration: 10s)
+  }
 }

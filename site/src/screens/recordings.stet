@@ -77,6 +77,8 @@ view RecordingRow(index: Size, recording: Recording) {
 }
 
 view FileRow(index: Size) {
+  live is_finding = sound_files.is_finding_beep(index)
+
   <div class="row">
     <uploads.FileButton
       class="small"
@@ -92,6 +94,15 @@ view FileRow(index: Size) {
     } else {
       <span class="sound-file muted">"No file attached"</span>
     }
+    <button
+      class="small end"
+      aria-label="Find the beep in recording {index + 1}"
+      aria-busy={@is_finding}
+      disabled={sound_files.file_of(index) is none}
+      on.click={sound_files.find_beep(index)}
+    >
+      <Icon name={icons.audio_lines}/>"Find the beep"
+    </button>
   </div>
 }
 
