@@ -3,7 +3,9 @@ import page
 import storage
 import widgets/toasts
 import ./booth
+import ./course
 import ./rules/beep_finder
+import ./rules/clips
 import ./rules/session { Recording }
 import ./rules/timecode
 import ./rules/wav { Refusal, Wav }
@@ -33,6 +35,11 @@ live places = List.filled_by(booth.session.recordings.size, index => {
 
 // Each recording's file, in order.
 pub live files: List<SoundFile?> = @places.map(place => copy @attached.get(place))
+
+live wavs: List<Wav?> = @files.map(it => it?.wav)
+
+// What each line of the cut list gets as its clip.
+pub live line_sounds = clips.clips_for(booth.cuts, course.cues, booth.session, @wavs)
 
 pub fn file_of(index: Size) -> SoundFile? { try @files.get(index) }
 

@@ -3,6 +3,7 @@ import browser
 import icons { Icon }
 import ../booth
 import ../rules/exports
+import ./clips_card { ClipsCard }
 import ./cuts_table { CutsTable }
 import ./parts { NoScript }
 import ./recordings { Recordings }
@@ -34,6 +35,7 @@ pub view CutsScreen() {
         <div><dt>"Takes read"</dt><dd>"{booth.log.takes.size}"</dd></div>
       </dl>
       <Recordings/>
+      <ClipsCard/>
       <CutsTable/>
     </div>
   }

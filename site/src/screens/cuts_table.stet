@@ -1,31 +1,49 @@
+import fields
 import extra/data_table { DataTable, column }
 import ../booth
 import ../course
 import ../rules/phrase { Phrase }
 import ../rules/report { Row }
 import ../rules/timecode
+import ../sound_files
 import ./takes_dialog { TakesDialog }
+
+// `clip_state` is "Ready", or the reason why the line gets no clip.
+data Entry { row: Row, clip_state: Text }
+Entry is fields.Fields
+
+live entries = booth.rows.map(row => Entry {
+  row,
+  clip_state: match sound_files.line_sounds[row.position] {
+    :ready(_) => "Ready"
+    :lacking(reason) => reason.label
+  },
+})
 
 pub view CutsTable() {
   var opened: Phrase? = none
 
   live columns = [
-    column("position", "Line", cell_class: "card-top", searchable: false),
-    column("lesson", "Lesson", filter: true),
-    column("phrase.text", "Text", cell_class: "wrap", also_shows: ["label", "remark"]),
-    column("phrase.voice", "Voice", filter: true, also_shows: ["phrase.note"]),
-    column("status", "Status", filter: true, cell_class: "card-top"),
-    column("clip.number", "Take"),
-    column("clip.recording", "Recording"),
-    column("clip.start", "In", searchable: false),
-    column("clip.end", "Out", searchable: false),
+    column("row.position", "Line", cell_class: "card-top", searchable: false),
+    column("row.lesson", "Lesson", filter: true),
+    column("row.phrase.text", "Text", cell_class: "wrap", also_shows: ["row.label", "row.remark"]),
+    column("row.phrase.voice", "Voice", filter: true, also_shows: ["row.phrase.note"]),
+    column("row.status", "Status", filter: true, cell_class: "card-top"),
+    column("row.clip.number", "Take"),
+    column("row.clip.recording", "Recording"),
+    column("row.clip.start", "In", searchable: false),
+    column("row.clip.end", "Out", searchable: false),
+    column("clip_state", "Clip", filter: true, searchable: false),
     data_table.actions_column("Takes", width: 80),
   ]
-  live table = data_table.table(booth.rows, row => row.label, @columns)
+  live table = data_table.table(@entries, entry => entry.row.label, @columns)
 
   <DataTable table={@table} label="Cut list">
-    view cell(row, field) {
-      if field != "actions" {
+    view cell(entry, field) {
+      row = entry.row
+      if field == "clip_state" {
+        <span class="clip-state">{entry.clip_state}</span>
+      } else if field != "actions" {
         <Cell row={row} field={field}/>
       } else if course.cues.ids.has(row.phrase) {
         <button
@@ -45,19 +63,19 @@ pub view CutsTable() {
 
 view Cell(row: Row, field: Str) {
   match (field, row.clip) {
-    ("position", _) => "{row.label}"
-    ("lesson", _) => "{row.lesson}"
-    ("phrase.text", _) => {
+    ("row.position", _) => "{row.label}"
+    ("row.lesson", _) => "{row.lesson}"
+    ("row.phrase.text", _) => {
       <bdi class="spoken">{row.phrase.text}</bdi>
       if not row.remark.is_empty() { " "<small class="muted remark">{row.remark}</small> }
     }
-    ("phrase.voice", _) => "{row.phrase.speaker()}"
-    ("status", some(_)) => <span class="badge success">"Chosen"</span>
-    ("status", none) => <span class="badge danger">"Missing"</span>
-    ("clip.number", some(clip)) => <b>"{clip.number}"</b>
-    ("clip.recording", some(clip)) => "{clip.recording}"
-    ("clip.start", some(clip)) => "{timecode.exact(clip.start)}"
-    ("clip.end", some(clip)) => "{timecode.exact(clip.end)}"
+    ("row.phrase.voice", _) => "{row.phrase.speaker()}"
+    ("row.status", some(_)) => <span class="badge success">"Chosen"</span>
+    ("row.status", none) => <span class="badge danger">"Missing"</span>
+    ("row.clip.number", some(clip)) => <b>"{clip.number}"</b>
+    ("row.clip.recording", some(clip)) => "{clip.recording}"
+    ("row.clip.start", some(clip)) => "{timecode.exact(clip.start)}"
+    ("row.clip.end", some(clip)) => "{timecode.exact(clip.end)}"
     else => "–"
   }
 }

@@ -1,0 +1,34 @@
+import test_tabs { BrowserTab, css }
+import ../beep { Beep }
+import ../clip_visits { attach_file, file_a, recorded, with_file_a }
+import ../visits { Silence, take_numbers }
+
+with test_tabs, Beep = Silence {}
+
+fn counts(tab: BrowserTab) -> Text { tab.texts(css(".clip-counts li")).join(", ") }
+
+fn reasons(tab: BrowserTab) -> Text { tab.texts(css("tbody .clip-state")).join(", ") }
+
+test "each line says whether it will get a clip, and the reasons are counted" {
+  tab = with_file_a()
+  expect reasons(tab) == "Ready, Ready, Ready, Ready, Ready, Missing"
+  expect counts(tab) == "Ready 5, Missing 1, No file 0, File too short 0"
+
+  attach_file(tab, "short.wav", file_a()[..44 + 2 * 63_999])
+  expect reasons(tab) == "Ready, File too short, File too short, Ready, File too short, Missing"
+  expect counts(tab) == "Ready 2, Missing 1, No file 0, File too short 3"
+  expect take_numbers(tab) == "1 4 5 1 4 –"
+    and tab.count(css("tbody .badge"), showing: "Chosen") == 5
+
+  tab.reload()
+  expect reasons(tab) == "No file, No file, No file, No file, No file, Missing"
+  expect counts(tab) == "Ready 0, Missing 1, No file 5, File too short 0"
+}
+
+test "a search for a word doesn't find the reasons" {
+  tab = recorded()
+  tab.type(css("input[type=search]"), "file")
+  expect reasons(tab) == ""
+  tab.type(css("input[type=search]"), "perro")
+  expect reasons(tab) == "No file, No file, No file"
+}
