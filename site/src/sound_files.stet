@@ -1,11 +1,12 @@
 // The recorder's files that have been attached in this window. None is saved, or read all at once.
+import browser
 import page
 import storage
 import widgets/toasts
 import ./booth
 import ./course
 import ./rules/beep_finder
-import ./rules/clips
+import ./rules/clips { Excerpt }
 import ./rules/session { Recording }
 import ./rules/timecode
 import ./rules/wav { Refusal, Wav }
@@ -52,6 +53,15 @@ pub fn read_between(file: File, from: Int, to: Int) -> List<u8> {
   bytes = await Files.read_bytes(Files.slice(file, from, to))
   if bytes is some(all) and all.size == to - from { return all }
   fail Unreadable { name: Files.name(file) }
+}
+
+// A WAV of these stretches of one file, in order. It reads and copies none of their sound.
+pub fn wav_of(file: File, excerpts: [Excerpt]) -> Blob {
+  size = excerpts.sum(it => it.size())
+  var parts: List<Blob> = [Blob([Uint8Array(excerpts[0].format.header(size))])]
+  for it in excerpts { parts.push(Files.slice(file, it.from, it.to)) }
+  parts.push(Blob([Uint8Array(wav.ending(size))]))
+  Blob(parts, type: "audio/wav")
 }
 
 pub fn attach(index: Size, file: File) { read_header(@places[index], file) }

@@ -11,10 +11,17 @@ const headings: List<Text> = [
 // Excel only reads accents correctly if the file begins with this.
 const byte_order_mark = "\u{feff}"
 
-pub fn spreadsheet(rows: [Row]) -> Text {
+pub fn spreadsheet(rows: [Row]) -> Text { sheet_of(headings, rows.map(cells_of)) }
+
+// Each row comes with its clip's name, or the reason why it has none.
+pub fn clip_sheet(rows: [(Row, Text)]) -> Text {
+  sheet_of(headings + ["Clip"], rows.map(((row, clip)) => cells_of(row) + [clip]))
+}
+
+fn sheet_of(titles: [Text], rows: [List<Text>]) -> Text {
   var sheet = csv.Writer.for_people(',', [:general, :words, :words, :words, :words])
-  sheet.write_row(headings)
-  for row in rows { sheet.write_row(cells_of(row)) }
+  sheet.write_row(titles)
+  for row in rows { sheet.write_row(row) }
   "{byte_order_mark}{sheet.take_text()}"
 }
 

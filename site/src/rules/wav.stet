@@ -119,3 +119,37 @@ fn read_format(chunk: [u8]) -> Format {
   if chunk.load_le16(12) != format.sample_size() { fail Refusal.damaged }
   format
 }
+
+// A new file is this, then `size` bytes of sound, and then its `ending`.
+pub fn Format.header(self, size: Int) -> List<u8> {
+  is_float = @encoding == :float32
+  var bytes = concat(["RIFF"])
+  bytes.put_le32(u32(@file_size(size) - 8))
+  bytes.extend("WAVEfmt ")
+  bytes.put_le32(if is_float { 18 } else { 16 })
+  bytes.put_le16(@encoding.tag)
+  bytes.put_le16(u16(@channels))
+  bytes.put_le32(u32(@rate))
+  bytes.put_le32(u32(@rate * @sample_size()))
+  bytes.put_le16(u16(@sample_size()))
+  bytes.put_le16(@encoding.width * 8)
+
+  // Only integer sound may leave out the size of its format's extension, and its count of samples.
+  if is_float {
+    bytes.put_le16(0)
+    bytes.extend("fact")
+    bytes.put_le32(4)
+    bytes.put_le32(u32(size / @sample_size()))
+  }
+
+  bytes.extend("data")
+  bytes.put_le32(u32(size))
+  bytes
+}
+
+// The spare byte after sound of an odd size, which isn't part of it.
+pub fn ending(size: Int) -> List<u8> { List.filled(size % 2, u8(0)) }
+
+pub fn Format.file_size(self, size: Int) -> Int {
+  (if @encoding == :float32 { 58 } else { 44 }) + size + size % 2
+}

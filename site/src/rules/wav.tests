@@ -81,3 +81,18 @@ test "however a header is damaged, no sound is found outside the file" (
   wav = read_all(file) catch _ { return }
   expect wav.offset_of(wav.samples) <= file.size
 }
+
+test "a new file reads back with just its format and sound" (format: Format, samples: u8) {
+  sound = List.filled_by(samples * format.sample_size(), i => u8.wrap(i))
+  file = format.header(sound.size) + sound + ending(sound.size)
+  expect file.size == format.file_size(sound.size) and file.size == file.load_le32(4) + 8
+  wav = read_all(file)
+  expect wav.format == format and file[wav.start..wav.offset_of(wav.samples)] == sound
+}
+
+test "a new file is written as a recorder would write it" {
+  kind = Kind { bits: 24, rate: 44_100 }
+  sound = noise(kind, each(2, 3))
+  format = Format { encoding: :int24, channels: 1, rate: 44_100 }
+  expect format.header(sound.size) + sound + ending(sound.size) == wav_file(kind, sound)
+}

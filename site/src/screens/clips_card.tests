@@ -1,3 +1,4 @@
+import json
 import test_tabs { BrowserTab, css }
 import ../beep { Beep }
 import ../clip_visits { attach_file, file_a, recorded, with_file_a }
@@ -23,6 +24,7 @@ test "each line says whether it will get a clip, and the reasons are counted" {
   tab.reload()
   expect reasons(tab) == "No file, No file, No file, No file, No file, Missing"
   expect counts(tab) == "Ready 0, Missing 1, No file 5, File too short 0"
+  expect tab.is_disabled("Download clips")
 }
 
 test "a search for a word doesn't find the reasons" {
@@ -31,4 +33,17 @@ test "a search for a word doesn't find the reasons" {
   expect reasons(tab) == ""
   tab.type(css("input[type=search]"), "perro")
   expect reasons(tab) == "No file, No file, No file"
+}
+
+test "the counts and the download follow the lesson that's picked" {
+  tab = with_file_a()
+  tab.type("Clips for", "2. Two")
+  expect counts(tab) == "Ready 2, Missing 1, No file 0, File too short 0"
+
+  tab.store(:unsent, "prompter-script", json.quote("# One\nAna: Hola.\n# One\nAna: Adiós."))
+  expect counts(tab) == "Ready 0, Missing 1, No file 0, File too short 0"
+  expect tab.is_disabled("Download clips")
+
+  tab.store(:unsent, "prompter-script", json.quote("# One\nAna: Hola."))
+  expect tab.value("Clips for") == "0" and tab.is_enabled("Download clips")
 }

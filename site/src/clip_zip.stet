@@ -1,0 +1,75 @@
+// Makes a ZIP of clips. Their sound is read only for its checksums, a piece at a time, and the ZIP
+// points into the recorder's files, so the page never holds more than a piece.
+import browser
+import crc
+import widgets/toasts
+import ./rules/bundle { Bundle, Listing }
+import ./rules/clips { Excerpt }
+import ./rules/wav
+import ./rules/zip
+import ./sound_files { SoundFile }
+
+const piece_size = 1 << 20
+
+// How much of the ZIP is ready, from 0 to 1.
+pub var progress = 0.0
+
+pub live is_running = download.running
+
+pub fn cancel() { download.stop() }
+
+pub action download(name: Text, lines: List<Listing>) {
+  skip if running
+
+  contents = Bundle(lines)
+  if contents.is_too_large() {
+    advice = "That ZIP would be over 2 GB. Download the clips lesson by lesson."
+    return toasts.show(advice, kind: :error, duration: 10s)
+  }
+
+  files = copy sound_files.files
+  parts = await parts_of(contents, files) catch e {
+    return toasts.show("Nothing was downloaded. {e.advice()}", kind: :error, duration: 0s)
+  }
+
+  Files.download(File(parts, name, type: "application/zip"))
+}
+
+fn parts_of(contents: Bundle, files: [SoundFile?]) -> List<Blob> {
+  @progress = 0.0
+  total = F64(contents.clips.sum(clip => clip.excerpt.size()))
+  var parts = List<Blob>(), entries = List<zip.Entry>()
+  var checksums = Map<Excerpt, u32>(), sources = Map<Int, File>()
+  for clip in contents.clips {
+    excerpt = clip.excerpt
+    file = files[excerpt.recording - 1]?.file else panic("a clip's recording has a file")
+    sources[excerpt.recording] = file
+    checksum = checksums.get(excerpt) else await checksum_of(file, excerpt)
+    checksums[excerpt] = checksum
+    entry = clip.entry(checksum)
+    parts.push(Blob([Uint8Array(zip.header(entry))]))
+    parts.push(sound_files.wav_of(file, [excerpt]))
+    entries.push(entry)
+    @progress += F64(excerpt.size()) / total
+  }
+
+  // A file that was read early may have gone since.
+  for _, file in sources { _ = await sound_files.read_between(file, 0, 1) }
+
+  sheet = contents.sheet_entry()
+  entries.push(sheet)
+  parts.push(Blob([
+    Uint8Array(concat([zip.header(sheet), contents.sheet, zip.directory(entries)])),
+  ]))
+  parts
+}
+
+fn checksum_of(file: File, excerpt: Excerpt) -> u32 {
+  var sum = crc.crc32(0, excerpt.format.header(excerpt.size()))
+  for from in excerpt.from..excerpt.to by piece_size {
+    piece = await sound_files.read_between(file, from, min(excerpt.to, from + piece_size))
+    sum = crc.crc32(sum, piece)
+  }
+
+  crc.crc32(sum, wav.ending(excerpt.size()))
+}
