@@ -7,6 +7,7 @@ import ./beep { Beep, Loudspeaker }
 import ./booth
 import ./booth_keys
 import ./navigation { Screen }
+import ./player { BrowserPlayer, Player }
 import ./rules/timecode
 import ./screens/booth_screen { BoothScreen }
 import ./screens/cuts_screen { CutsScreen }
@@ -16,10 +17,13 @@ import ./wall_clock { ComputerClock, WallClock }
 
 const config = site.Config { base: "./" }
 
-with Beep = Loudspeaker {}, WallClock = ComputerClock {}
+with Beep = Loudspeaker {}, Player = BrowserPlayer {}, WallClock = ComputerClock {}
 
 // Every time in the cut list is counted from a beep, so nothing else may sound one.
 claim never uses Beep except [booth.perform]
+
+// The microphone would hear it.
+claim before Player.start(_) { last booth.is_recording_now() returned false }
 
 // Nothing can log a time that hasn't been checked for a jump.
 claim never uses WallClock except [booth.read_clocks]

@@ -93,11 +93,16 @@ pub fn leave() {
   if @own_press.value == @latest_press.value { perform(:pause) }
 }
 
+// This is right even if the window hasn't yet heard of another's beep.
+pub fn is_recording_now() -> Bool {
+  @saved.read_again()
+  @is_recording
+}
+
 pub fn perform(step: Step) {
   if step == :start {
     // Another window may have just started the clock, and a second beep would mislead the editor.
-    @saved.read_again()
-    if @is_recording { return }
+    if is_recording_now() { return }
     Beep.play()
   }
 

@@ -42,6 +42,10 @@ live wavs: List<Wav?> = @files.map(it => it?.wav)
 // What each line of the cut list gets as its clip.
 pub live line_sounds = clips.clips_for(booth.cuts, course.cues, booth.session, @wavs)
 
+pub fn excerpts_of(positions: [Size]) -> List<Excerpt> {
+  clips.excerpts_of(positions, booth.session, @wavs)
+}
+
 pub fn file_of(index: Size) -> SoundFile? { try @files.get(index) }
 
 pub fn drop_all() {

@@ -35,6 +35,14 @@ pub fn sound_of(at: Size, session: Session, wavs: [Wav?]) -> Sound {
   })
 }
 
+// The sound of several takes in order. It fails with the reason if any of them lacks its sound.
+pub fn excerpts_of(positions: [Size], session: Session, wavs: [Wav?]) -> List<Excerpt> {
+  positions.map(at => match sound_of(at, session, wavs) {
+    :ready(excerpt) => excerpt
+    :lacking(reason) => fail reason
+  })
+}
+
 // What each line of the whole course gets as its clip.
 pub fn clips_for(cuts: [Cut], cues: Cues, session: Session, wavs: [Wav?]) -> List<Sound> {
   var short_sets = Set<Int?>()

@@ -2,10 +2,12 @@ import fields
 import extra/data_table { DataTable, column }
 import ../booth
 import ../course
+import ../listening
 import ../rules/phrase { Phrase }
 import ../rules/report { Row }
 import ../rules/timecode
 import ../sound_files
+import ./play_button { PlayButton, wait_for_recording }
 import ./takes_dialog { TakesDialog }
 
 // `clip_state` is "Ready", or the reason why the line gets no clip.
@@ -38,18 +40,30 @@ pub view CutsTable() {
   ]
   live table = data_table.table(@entries, entry => entry.row.label, @columns)
 
+  fn open_takes(phrase: Phrase) {
+    // The dialog would cover the button that stops it.
+    listening.stop()
+    @opened = phrase
+  }
+
+  if booth.is_recording { <p class="alert">{wait_for_recording}</p> }
   <DataTable table={@table} label="Cut list">
     view cell(entry, field) {
       row = entry.row
       if field == "clip_state" {
-        <span class="clip-state">{entry.clip_state}</span>
+        <span class="clip">
+          if row.clip is some(clip) {
+            <PlayButton name="line {row.label}" positions={[clip.number - 1]}/>
+          }
+          <span class="clip-state">{entry.clip_state}</span>
+        </span>
       } else if field != "actions" {
         <Cell row={row} field={field}/>
       } else if course.cues.ids.has(row.phrase) {
         <button
           class="small"
           aria-label="Takes of line {row.label}"
-          on.click={@opened = row.phrase}
+          on.click={open_takes(row.phrase)}
         >
           "Takes"
         </button>

@@ -6,6 +6,7 @@ import ../rules/cues { Cue }
 import ../rules/readings { Reading, readings_of }
 import ../rules/report
 import ../rules/timecode
+import ./play_button { PlayButton, obstacle }
 
 pub view TakesDialog(cue: Cue, on.close) {
   live readings = readings_of(cue, booth.log)
@@ -47,6 +48,7 @@ view ReadingRow(cue: Cue, reading: Reading) {
           <span class="muted">"at {timecode.exact(clip.start)} in recording {clip.recording}"</span>
         </p>
       }
+      if obstacle(reading.positions) is some(reason) { <small class="obstacle">{reason}</small> }
     </div>
     <span
       class="badge"
@@ -55,14 +57,17 @@ view ReadingRow(cue: Cue, reading: Reading) {
     >
       {reading.outcome.label}
     </span>
-    if reading.can_choose {
-      <button
-        class="small"
-        aria-label="Use take {reading.positions[0] + 1}"
-        on.click={booth.choose(cue, reading.pass)}
-      >
-        "Use"
-      </button>
-    }
+    <span class="row">
+      <PlayButton name="take {reading.positions[0] + 1}" positions={reading.positions}/>
+      if reading.can_choose {
+        <button
+          class="small"
+          aria-label="Use take {reading.positions[0] + 1}"
+          on.click={booth.choose(cue, reading.pass)}
+        >
+          "Use"
+        </button>
+      }
+    </span>
   </li>
 }

@@ -13,7 +13,7 @@ test "an earlier reading of a pair can be used, but only a whole one" {
   tab.click("Takes of line 1.2")
   expect tab.texts(css("dialog .badge")) == ["Not read together", "Fluffed", "Chosen"]
   expect tab.texts(css("dialog .take"))[2] == "Take 3 perro at 0:00:05.00 in recording 1"
-  expect tab.count(css("dialog li button")) == 1
+  expect tab.texts(css("dialog li button")) == ["Play", "Play", "Use", "Play"]
   tab.click("Use take 2")
   expect tab.texts(css("dialog .badge")) == ["Not read together", "Chosen", "Set aside"]
   tab.click("Done")

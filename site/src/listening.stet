@@ -1,0 +1,35 @@
+// What's playing. It's one thing at a time in all the windows, and nothing during a recording.
+import page
+import storage
+import ./booth
+import ./player { Player }
+import ./rules/clips { Excerpt }
+
+// Each window changes this as it starts to play, which stops the others.
+live latest_play = storage.slot<Text>("prompter-latest-play", "", on.outside_change: stop())
+
+// The name of what's playing, such as "line 2.2".
+pub var playing: Text? = none
+
+pub fn play(name: Str, excerpts: List<Excerpt>) {
+  stop()
+  if booth.is_recording_now() { return }
+  @latest_play.set(page.uuid())
+  @playing = name
+  Player.start(excerpts)
+}
+
+pub fn stop() {
+  if @playing is none { return }
+  @playing = none
+  Player.stop()
+}
+
+// The player has come to the end by itself.
+pub fn finish() { @playing = none }
+
+task keep_quiet_for_the_microphone {
+  run while booth.is_recording
+
+  stop()
+}

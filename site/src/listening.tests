@@ -1,0 +1,115 @@
+import json
+import test_tabs { BrowserTab, css, open_blank_tab }
+import ./beep { Beep }
+import ./clip_visits { attach_file, file_a, recorded, with_file_a }
+import ./visits { Silence, take_numbers }
+
+// Its sounds never end.
+shared data EndlessPlayer {}
+
+EndlessPlayer is Player {
+  fn start(self, _excerpts: List<Excerpt>) {}
+
+  fn stop(self) {}
+}
+
+with test_tabs, Beep = Silence {}, Player = EndlessPlayer {}
+
+// The milliseconds of file A that were last played.
+fn last_played() -> List<(Int, Int)> {
+  excerpts = Player.start.calls.last()?.args.excerpts else []
+  excerpts.map(it => ((it.from - 44) / 16, (it.to - 44) / 16))
+}
+
+fn stops(tab: BrowserTab) -> Int { tab.count(css("button", text: "Stop")) }
+
+fn sounds_playing() -> Int { Player.start.calls.size - Player.stop.calls.size }
+
+fn is_quiet(tab: BrowserTab) -> Bool { sounds_playing() == 0 and stops(tab) == 0 }
+
+fn second_window(screen: Str) -> BrowserTab {
+  window = open_blank_tab()
+  window.store(:tab, "prompter-screen", json.quote(screen))
+  window.visit("/")
+  window
+}
+
+test "a chosen line plays its take, until it's stopped" {
+  tab = with_file_a()
+  expect tab.count(css("tbody button", text: "Play")) == 5
+  tab.click("Play line 2.2")
+  expect last_played() == [(6000, 7000)] and stops(tab) == 1
+  tab.click("Stop line 2.2")
+  expect is_quiet(tab) and Player.start.calls.size == 1
+}
+
+test "a fluffed reading plays all its words, and no choice changes" {
+  tab = with_file_a()
+  before = tab.stored(:unsent, "prompter-session")
+  tab.click("Takes of line 1.2a")
+  tab.click("Play take 2")
+  expect last_played() == [(4000, 5000), (5000, 6000)]
+  tab.click("Done")
+  expect take_numbers(tab) == "1 4 5 1 4 –"
+  expect tab.stored(:unsent, "prompter-session") == before
+}
+
+test "a beep in a second window stops the sound, and nothing plays until that recording ends" {
+  tab = with_file_a()
+  actor = second_window("booth")
+  tab.click("Takes of line 1.2a")
+  tab.click("Play take 2")
+  actor.press("space")
+  expect is_quiet(tab) and tab.is_disabled("Play take 2") and tab.is_disabled("Play take 4")
+  expect tab.texts(css(".obstacle"))[0] == "Nothing plays while a recording runs."
+  tab.click("Done")
+  expect tab.is_disabled("Play line 1.1")
+    and tab.is_visible("Nothing plays while a recording runs.")
+
+  actor.click("End recording")
+  expect tab.is_enabled("Play line 1.1") and is_quiet(tab) and Player.start.calls.size == 1
+}
+
+test "a window that hasn't yet heard of a recording plays nothing" {
+  tab = with_file_a()
+  saved = tab.stored(:unsent, "prompter-session") else panic("nothing is saved")
+  tab.store(:unsent, "prompter-session", saved.replace(`"stopped"`, `"standby"`), is_heard: false)
+  tab.click("Play line 1.1")
+  expect Player.start.calls.size == 0 and tab.is_disabled("Play line 1.1")
+}
+
+test "one thing plays at a time, even in two windows" {
+  tab = with_file_a()
+  other = second_window("cuts")
+  attach_file(other, "A.wav", file_a())
+  tab.click("Play line 1.1")
+  tab.click("Play line 2.1")
+  expect sounds_playing() == 1 and stops(tab) == 1 and tab.is_visible("Stop line 2.1")
+  other.click("Play line 1.2b")
+  expect stops(other) == 1 and not tab.is_visible("Stop line 2.1") and sounds_playing() == 1
+}
+
+test "the sound stops when its button goes, as on leaving the Cut list" {
+  tab = with_file_a()
+  tab.click("Play line 1.1")
+  for button in each(["Booth", "Cut list"], ["Takes of line 1.2a", "Done"]) { tab.click(button) }
+  expect is_quiet(tab)
+
+  for button in ["Takes of line 1.2a", "Play take 2", "Done", "Takes of line 1.2a"] {
+    tab.click(button)
+  }
+
+  expect is_quiet(tab) and Player.start.calls.size == 2
+}
+
+test "Play is unavailable, with the reason, just when the file lacks some of its sound" {
+  tab = recorded()
+  expect tab.is_disabled("Play line 1.1") and tab.attribute("Play line 1.1", "title") == "No file"
+
+  // This ends a sample before take 5 does, with the beep at 0.
+  attach_file(tab, "short.wav", file_a()[..44 + 2 * 47_999])
+  expect tab.is_enabled("Play line 1.2a") and tab.is_disabled("Play line 1.2b")
+  tab.click("Takes of line 1.2a")
+  expect tab.is_enabled("Play take 2") and tab.is_disabled("Play take 4")
+  expect tab.texts(css(".obstacle")) == ["File too short"]
+}
