@@ -1,0 +1,118 @@
+// Opens the built site in Chromium, for what needs real files, real downloads or real time.
+import { spawn } from "node:child_process"
+import fs from "node:fs"
+import http from "node:http"
+import os from "node:os"
+import path from "node:path"
+import { setTimeout as sleep } from "node:timers/promises"
+
+const types = { ".html": "text/html", ".js": "text/javascript", ".css": "text/css" }
+
+export async function until(what, condition) {
+  for (const deadline = Date.now() + 120_000; !(await condition()); await sleep(20)) {
+    if (Date.now() > deadline) throw new Error(`gave up waiting for ${what}`)
+  }
+}
+
+// Calls `steps` with a folder for its files, the downloads so far, and a way to open a window.
+export async function withBrowser(steps) {
+  const folder = fs.mkdtempSync(path.join(os.tmpdir(), "prompter-"))
+  const server = http.createServer((request, response) => {
+    const file = path.join(process.env.SITE, request.url === "/" ? "index.html" : request.url)
+    if (!fs.existsSync(file)) return response.writeHead(404).end()
+    response.writeHead(200, { "content-type": types[path.extname(file)] ?? "text/plain" })
+    response.end(fs.readFileSync(file))
+  })
+  await new Promise(ready => server.listen(0, "127.0.0.1", ready))
+
+  const flags = ["--headless", "--remote-debugging-pipe", "--mute-audio", `--user-data-dir=${folder}/user`]
+  if (process.getuid() === 0) flags.push("--no-sandbox") // It won't start as root otherwise.
+  const chromium = spawn(process.env.CHROME_PATH ?? "chromium", flags, {
+    stdio: ["ignore", "ignore", "ignore", "pipe", "pipe"],
+  })
+  const exited = new Promise(done => chromium.on("exit", done))
+
+  const waiting = new Map(), downloads = [], errors = []
+  let unread = "", count = 0
+  chromium.stdio[4].setEncoding("utf8").on("data", text => {
+    const messages = (unread + text).split("\0")
+    unread = messages.pop()
+    for (const { id, method, params, result, error } of messages.map(it => JSON.parse(it))) {
+      if (id) waiting.get(id)(result, error)
+      if (method === "Browser.downloadProgress" && params.state === "completed") {
+        downloads.push(path.join(folder, params.guid))
+      }
+      if (method === "Runtime.exceptionThrown") errors.push(params)
+      if (method === "Runtime.consoleAPICalled" && params.type === "error") errors.push(params)
+    }
+  })
+
+  const send = (method, params = {}, sessionId) => new Promise((resolve, reject) => {
+    waiting.set(++count, (result, error) => error ? reject(new Error(error.message)) : resolve(result))
+    chromium.stdio[3].write(JSON.stringify({ id: count, method, params, sessionId }) + "\0")
+  })
+
+  async function open(screen, saved = {}) {
+    const { targetId } = await send("Target.createTarget", { url: "about:blank" })
+    const { sessionId } = await send("Target.attachToTarget", { targetId, flatten: true })
+    const call = (method, params) => send(method, params, sessionId)
+    const evaluate = async (expression, returnByValue) => {
+      const options = { expression, returnByValue, awaitPromise: true, userGesture: true }
+      const { result, exceptionDetails } = await call("Runtime.evaluate", options)
+      if (exceptionDetails) throw new Error(`${expression}: ${result.description}`)
+      return result
+    }
+
+    const run = async (code, ...args) => (await evaluate(`(${code})(...${JSON.stringify(args)})`, true)).value
+    const shows = text => run(it => document.body?.textContent.includes(it), text)
+    const page = {
+      run,
+      shows,
+      waitFor: text => until(`“${text}”`, () => shows(text)),
+      click: label => run(it => [...document.querySelectorAll("button")]
+        .find(button => (button.ariaLabel ?? button.textContent).trim().startsWith(it)).click(), label),
+      async choose(file, selector = ".recording input[type=file]") {
+        const { objectId } = await evaluate(`document.querySelector(${JSON.stringify(selector)})`, false)
+        await call("DOM.setFileInputFiles", { files: [file], objectId })
+      },
+    }
+
+    await call("Runtime.enable")
+    await call("Page.navigate", { url: `http://127.0.0.1:${server.address().port}/` })
+    await page.waitFor("Running order")
+    if (saved.script) {
+      fs.writeFileSync(`${folder}/course.json`, JSON.stringify({ settings: {}, ...saved }))
+      await page.choose(`${folder}/course.json`, "input[type=file]")
+      await until("the backup", () => run(it => document.querySelector("textarea").value === it, saved.script))
+    }
+
+    await page.click(screen)
+    return page
+  }
+
+  try {
+    await send("Browser.setDownloadBehavior", { behavior: "allowAndName", downloadPath: folder, eventsEnabled: true })
+    await steps({ folder, downloads, open })
+    if (errors.length > 0) throw new Error(`the page had errors: ${JSON.stringify(errors)}`)
+  } finally {
+    chromium.kill()
+    await exited
+    server.close()
+    fs.rmSync(folder, { recursive: true, maxRetries: 10 })
+  }
+}
+
+// The plain header of a WAV with this many bytes of sound.
+export function wavHeader({ bits, channels, rate }, size) {
+  const header = Buffer.from("RIFF....WAVEfmt ....................data....")
+  header.writeUInt32LE(36 + size, 4)
+  header.writeUInt32LE(16, 16)
+  header.writeUInt16LE(bits === 32 ? 3 : 1, 20)
+  header.writeUInt16LE(channels, 22)
+  header.writeUInt32LE(rate, 24)
+  header.writeUInt32LE(rate * channels * bits / 8, 28)
+  header.writeUInt16LE(channels * bits / 8, 32)
+  header.writeUInt16LE(bits, 34)
+  header.writeUInt32LE(size, 40)
+  return header
+}

@@ -1,0 +1,120 @@
+#!/usr/bin/env node
+// Playing and downloading from files on the disk, which may change or go while they're in use.
+import assert from "node:assert/strict"
+import { execFileSync } from "node:child_process"
+import { randomBytes } from "node:crypto"
+import fs from "node:fs"
+import { until, wavHeader, withBrowser } from "./helpers/browser.mjs"
+
+const script = "# One\nAna: Hola.\nAna: pero | perro\n# Two\nAna: Hola.\nAna: pero\nLuis: Sí.\nLuis: No."
+const take = (text, voice, pass, recording, start, end, verdict = "kept") =>
+  ({ phrase: { text, voice }, pass, recording, start, end, verdict })
+const takes = [
+  take("Hola.", "Ana", 1, 1, 1000, 2000),
+  take("pero", "Ana", 2, 1, 2000, 3000),
+  take("perro", "Ana", 2, 1, 3000, 4000, "fluffed"),
+  take("pero", "Ana", 3, 1, 4000, 5000),
+  take("perro", "Ana", 3, 1, 5000, 6000),
+  take("Sí.", "Luis", 4, 2, 0, 200_000), // This doesn't end by itself while the test runs.
+]
+const recordings = [{ started_at: 0, beep_at: 2000 }, { started_at: 0, beep_at: 1000 }]
+const mono = { bits: 16, channels: 1, rate: 8000 }
+
+// Keeps what's played, and lets the test hold up the page's reads.
+function spy() {
+  const { createObjectURL } = URL, { play } = HTMLMediaElement.prototype, { arrayBuffer } = Blob.prototype
+  URL.createObjectURL = blob => createObjectURL(window.blob = blob)
+  HTMLMediaElement.prototype.play = function () {
+    window.audio = this
+    window.hasEnded = false
+    this.addEventListener("pause", () => window.hasEnded = this.ended)
+    return play.call(this)
+  }
+  Blob.prototype.arrayBuffer = async function () {
+    if (window.readsLeft-- === 0) await new Promise(resume => window.resume = resume)
+    return arrayBuffer.call(this)
+  }
+}
+
+await withBrowser(async ({ folder, downloads, open }) => {
+  const page = await open("Cut list", { script, session: { recordings, log: { takes } } })
+  await page.run(spy)
+
+  let files = 0
+  async function attach(recording, format, seconds) {
+    const sound = randomBytes(seconds * format.rate * format.channels * format.bits / 8)
+    const file = `${folder}/${++files}.wav`
+    fs.writeFileSync(file, Buffer.concat([wavHeader(format, sound.length), sound]))
+    await page.choose(file, `.recording:nth-child(${recording}) input[type=file]`)
+    await page.waitFor(`${files}.wav ·`)
+    return { file, between: (from, to) => sound.subarray(sound.length / seconds * from, sound.length / seconds * to) }
+  }
+
+  async function playToTheEnd(label, expected) {
+    await page.run(() => window.hasEnded = false)
+    await page.click(label)
+    await until("the sound to end", () => page.run(() => hasEnded))
+    await until("Play to come back", async () => !(await page.shows("Stop")))
+    const played = await page.run(async () => (await blob.bytes()).toBase64())
+    assert(Buffer.from(played, "base64").subarray(-expected.length).equals(expected))
+    assert(await page.run(() => blob.size) - expected.length <= 58)
+  }
+
+  async function holdDownloadAfter(reads) {
+    await page.run(it => void Object.assign(window, { readsLeft: it, resume: null }), reads)
+    await page.click("Download clips")
+    await until("the read to be held", () => page.run(() => resume !== null))
+  }
+
+  // Each kind of sound plays, and so does a whole reading.
+  for (const format of [{ bits: 24, channels: 2, rate: 44_100 }, { bits: 32, channels: 2, rate: 192_000 }]) {
+    await playToTheEnd("Play line 2.2", (await attach(1, format, 8)).between(6, 7))
+  }
+
+  const a = await attach(1, mono, 10)
+  await attach(2, mono, 201)
+  await page.click("Takes of line 1.2a")
+  await playToTheEnd("Play take 2", a.between(4, 6))
+  await page.click("Done")
+
+  // A ZIP that's cancelled never arrives, and the next follows the cut list as it was at its click.
+  await holdDownloadAfter(2)
+  assert(await page.run(() => document.querySelector("progress").value > 0))
+  await page.click("Cancel")
+  await page.run(() => resume())
+  await holdDownloadAfter(0)
+  for (const label of ["Takes of line 1.2a", "Use take 2", "Done"]) await page.click(label)
+  const replacement = await attach(1, mono, 10)
+  await page.run(() => resume())
+  await until("the ZIP", () => downloads.length > 0)
+  execFileSync("unzip", ["-t", downloads[0]])
+  assert.equal(execFileSync("unzip", ["-Z1", downloads[0]]).toString().trim().replaceAll("\n", " "),
+    "L1.1.wav L1.2a.wav L1.2b.wav L2.1.wav L2.2.wav L2.3.wav clips.csv")
+  assert.deepEqual(execFileSync("unzip", ["-p", downloads[0], "L2.2.wav"]),
+    Buffer.concat([wavHeader(mono, 16_000), a.between(6, 7)]))
+
+  // The first file goes after its three takes have been read.
+  await holdDownloadAfter(3)
+  fs.rmSync(replacement.file)
+  await page.run(() => resume())
+  await page.waitFor("Nothing was downloaded. 5.wav can no longer be read.")
+  await page.click("Play line 1.1")
+  await page.waitFor("5.wav couldn’t be played.")
+
+  // This one has been changed since it was attached.
+  fs.utimesSync((await attach(1, mono, 10)).file, 1, 1)
+  await page.click("Download clips")
+  await page.waitFor("Nothing was downloaded. 6.wav can no longer be read.")
+
+  // Stop, leaving the Cut list and another window's beep each silence the real player.
+  const beep = async () => (await open("Booth")).click("Beep and start the clock")
+  for (const stop of [() => page.click("Stop line 2.3"), () => page.click("Script"), beep]) {
+    await page.click("Cut list")
+    await page.click("Play line 2.3")
+    await until("the sound to start", () => page.run(() => !audio.paused && audio.currentTime > 0))
+    await stop()
+    await until("the sound to stop", () => page.run(() => audio.paused && !hasEnded && !audio.src))
+  }
+
+  assert.equal(downloads.length, 1)
+})
