@@ -6,6 +6,7 @@ import widgets/toasts
 import ./beep { Beep, Loudspeaker }
 import ./booth
 import ./booth_keys
+import ./listening
 import ./navigation { Screen }
 import ./player { BrowserPlayer, Player }
 import ./rules/timecode
@@ -22,8 +23,8 @@ with Beep = Loudspeaker {}, Player = BrowserPlayer {}, WallClock = ComputerClock
 // Every time in the cut list is counted from a beep, so nothing else may sound one.
 claim never uses Beep except [booth.perform]
 
-// The microphone would hear it.
-claim before Player.start(_) { last booth.is_recording_now() returned false }
+// Only this checks that no recording is running.
+claim never uses Player.start except [listening.play]
 
 // Nothing can log a time that hasn't been checked for a jump.
 claim never uses WallClock except [booth.read_clocks]

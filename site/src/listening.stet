@@ -13,6 +13,8 @@ pub var playing: Text? = none
 
 pub fn play(name: Str, excerpts: List<Excerpt>) {
   stop()
+
+  // The microphone would hear it.
   if booth.is_recording_now() { return }
   @latest_play.set(page.uuid())
   @playing = name

@@ -17,6 +17,12 @@ pub data Bundle { clips: List<ClipFile>, sheet: Text }
 
 // One lesson's lines, or with none, the whole course's. Lessons go by number, since titles repeat.
 pub fn listings(cuts: [Cut], rows: [Row], sounds: [Sound], lesson: Int?) -> List<Listing> {
+  // Each of those lines is listed once, in order, with its own row and sound.
+  spec wanted =
+    range_list(0, cuts.size).filter(i => { lesson is none or lesson == cuts[i].line.lesson.number })
+
+  claim result == wanted.map(i => Listing { row: rows[i], sound: sounds[i] })
+
   var found = List<Listing>()
   for i, cut in cuts {
     if lesson is none or lesson == cut.line.lesson.number {
@@ -39,6 +45,13 @@ fn Listing.clip_cell(self) -> Text {
 }
 
 pub fn Bundle.new(lines: [Listing]) -> Bundle {
+  // Each line that has a sound gets one clip, under its own name, and there are no others.
+  spec ready = lines.filter(line => line.sound is :ready(_))
+  claim result.clips.size == ready.size
+  claim every i, clip in result.clips {
+    clip.name == "L{ready[i].row.label}.wav" and ready[i].sound == :ready(clip.excerpt)
+  }
+
   Bundle {
     clips: lines.filter_map(line => line.clip_file()),
     sheet: exports.clip_sheet(lines.map(line => (line.row, line.clip_cell()))),

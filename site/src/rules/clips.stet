@@ -1,8 +1,10 @@
 // Which stretch of which file each lesson line gets, or why it gets none.
 import ./cues { Cues }
-import ./cut_list { Cut }
+import ./cut_list { Cut, cut_list }
 import ./report
+import ./script { Script }
 import ./session { Session }
+import ./takes { Take, passes_are_in_order }
 import ./wav { Format, Rate, Wav }
 
 pub table Reason | label: Str {
@@ -21,8 +23,37 @@ pub fn Excerpt.size(self) -> Int { @to - @from }
 // A backup's times can be too large for this to fit an Int.
 fn sample_at(ms: Int, rate: Rate) -> i128 { i128(ms) * rate / 1000 }
 
+// The take's file is attached, and ends before the take does.
+spec fn runs_past_the_end(it: Take, session: Session, wavs: [Wav?]) -> Bool {
+  session.recordings.get(it.recording - 1) is some(file)
+    and wavs.get(it.recording - 1) is some(some(wav))
+    and (file.beep_at + it.end) * wav.format.rate / 1000 > wav.samples
+}
+
+spec fn has_file(it: Take, wavs: [Wav?]) -> Bool { wavs.get(it.recording - 1) is some(some(_)) }
+
+// The excerpt is the whole samples from the take's In up to its Out, which its own file really has.
+pub spec fn is_just(excerpt: Excerpt, it: Take, session: Session, wavs: [Wav?]) -> Bool {
+  some(some(wav)) = wavs.get(it.recording - 1) else return false
+  file = session.recordings.get(it.recording - 1) else return false
+  size = wav.format.channels * wav.format.encoding.width
+  excerpt.recording == it.recording
+    and excerpt.format == wav.format
+    and excerpt.from == wav.start + (file.beep_at + it.start) * wav.format.rate / 1000 * size
+    and excerpt.to == wav.start + (file.beep_at + it.end) * wav.format.rate / 1000 * size
+    and wav.start <= excerpt.from <= excerpt.to <= wav.start + wav.samples * size
+}
+
 // The sound of the take at this position in the log. `wavs` has each recording's file, in order.
 pub fn sound_of(at: Size, session: Session, wavs: [Wav?]) -> Sound {
+  claim session.log.takes.get(at) is some(it) and match result {
+    :ready(excerpt) =>
+      is_just(excerpt, it, session, wavs) and not runs_past_the_end(it, session, wavs)
+    :lacking(:missing) => false
+    :lacking(:no_file) => not has_file(it, wavs)
+    :lacking(:too_short) => runs_past_the_end(it, session, wavs)
+  }
+
   clip = report.clip_of(session, at)
   some(some(wav)) = wavs.get(clip.recording - 1) else return :lacking(:no_file)
   (first, end) = (sample_at(clip.start, wav.format.rate), sample_at(clip.end, wav.format.rate))
@@ -37,6 +68,17 @@ pub fn sound_of(at: Size, session: Session, wavs: [Wav?]) -> Sound {
 
 // The sound of several takes in order. It fails with the reason if any of them lacks its sound.
 pub fn excerpts_of(positions: [Size], session: Session, wavs: [Wav?]) -> List<Excerpt> {
+  claim succeeds == every at in positions {
+    session.log.takes.get(at) is some(it)
+      and has_file(it, wavs)
+      and not runs_past_the_end(it, session, wavs)
+  }
+
+  claim if succeeds {
+    result.size == positions.size
+      and every i, at in positions { is_just(result[i], session.log.takes[at], session, wavs) }
+  }
+
   positions.map(at => match sound_of(at, session, wavs) {
     :ready(excerpt) => excerpt
     :lacking(reason) => fail reason
@@ -45,8 +87,42 @@ pub fn excerpts_of(positions: [Size], session: Session, wavs: [Wav?]) -> List<Ex
 
 // What each line of the whole course gets as its clip.
 pub fn clips_for(cuts: [Cut], cues: Cues, session: Session, wavs: [Wav?]) -> List<Sound> {
+  claim result.size == cuts.size
+
+  // A clip is all of its line's chosen take, and nothing else.
+  claim every i, sound in result {
+    if sound is :ready(excerpt) {
+      take_of(cuts[i], session) is some(it) and is_just(excerpt, it, session, wavs)
+    }
+  }
+
+  // A line goes without just when a reason applies, and it's given the first that does.
+  claim every i, sound in result {
+    match take_of(cuts[i], session) {
+      none => sound == :lacking(:missing)
+      some(it) if not has_file(it, wavs) => sound == :lacking(:no_file)
+      some(_) if is_cut_short(cuts[i], cuts, cues, session, wavs) => sound == :lacking(:too_short)
+      some(_) => sound is :ready(_)
+    }
+  }
+
+  // Lines that share a take get the same clip.
+  claim every i, a in cuts {
+    every j, b in cuts {
+      if a.chosen == b.chosen and a.line.phrase() == b.line.phrase() { result[i] == result[j] }
+    }
+  }
+
   var short_sets = Set<Int?>()
-  for cut in cuts {
+  for at, cut in cuts {
+    invariant every set: Int? {
+      short_sets.has(set) == any done in cuts[..at] {
+        set_of(done, cues) == set
+          and take_of(done, session) is some(it)
+          and runs_past_the_end(it, session, wavs)
+      }
+    }
+
     if own_sound(cut, session, wavs) is :lacking(:too_short) { short_sets.add(set_of(cut, cues)) }
   }
 
@@ -54,6 +130,37 @@ pub fn clips_for(cuts: [Cut], cues: Cues, session: Session, wavs: [Wav?]) -> Lis
     :ready(_) if short_sets.has(set_of(cut, cues)) => :lacking(:too_short)
     own => own
   })
+}
+
+spec fn take_of(cut: Cut, session: Session) -> Take? { session.log.takes.get(try cut.chosen) }
+
+// The chosen take of some line in this one's set runs past the end of its file.
+spec fn is_cut_short(cut: Cut, cuts: [Cut], cues: Cues, session: Session, wavs: [Wav?]) -> Bool {
+  any other in cuts {
+    set_of(other, cues) == set_of(cut, cues)
+      and take_of(other, session) is some(it)
+      and runs_past_the_end(it, session, wavs)
+  }
+}
+
+// From the script to the clips: both words of a pair get clips from one reading, or neither does.
+pub proof fn keeps_pairs_together(script: Script, session: Session, wavs: [Wav?]) {
+  claim if cut_list(script, session.log) returns cuts
+      and Cues(script.phrases(), script.pairs) returns cues
+      and clips_for(cuts, cues, session, wavs) returns sounds {
+    every pair in script.pairs {
+      every i, a in cuts {
+        every j, b in cuts {
+          if a.line.phrase() == pair.first and b.line.phrase() == pair.second {
+            (sounds[i] is :ready(_)) == (sounds[j] is :ready(_))
+              and take_of(a, session)?.pass == take_of(b, session)?.pass
+          }
+        }
+      }
+    }
+  }
+
+  passes_are_in_order(session.log)
 }
 
 fn own_sound(cut: Cut, session: Session, wavs: [Wav?]) -> Sound {

@@ -1,5 +1,4 @@
 import json
-import ./cut_list { cut_list }
 import ./fixtures { log_of }
 import ./script { parse }
 

@@ -68,6 +68,11 @@ const guid_ending: [u8] = [0, 0, 0, 0, 0x10, 0, 0x80, 0, 0, 0xaa, 0, 0x38, 0x9b,
 // Reads the header of a file of `size` bytes, which `bytes_between` fetches a block at a time.
 pub fn read<E>(size: Size, bytes_between: fn(Int, Int) -> List<u8> fails E) -> Wav
     fails Refusal | E {
+  // Whatever the header says, no sound is counted that the file doesn't have.
+  claim if succeeds {
+    result.start + result.samples * result.format.sample_size() <= size
+  }
+
   if size == 0 { fail Refusal.empty }
   var block = bytes_between(0, min(size, block_size)), block_start = 0
   if not block.starts_with("RIFF") or block.slice(8, 12) != "WAVE".bytes { fail Refusal.not_wav }
