@@ -19,6 +19,9 @@ const window_ms = 20
 const edge_power = 1.0 / 16.0
 const overhang_ms = window_ms / 4
 
+// A room's echoes can all but cancel the middle of a beep.
+const longest_dip_ms = 250
+
 // Hum and rumble below this are turned down, so that they can't hide a quiet beep.
 const rumble_hertz = 300.0
 
@@ -101,18 +104,15 @@ fn beeps_in(heard: [Heard]) -> List<Int> {
   var is_measured = List.filled(heard.size, false), starts = List<Int>()
   for peak in peaks {
     if is_measured[peak] { continue }
-    edge = heard[peak].power * edge_power
-    var start = peak, end = peak + 1
-    while start > 0 and not is_measured[start - 1] and heard[start - 1].power >= edge { start -= 1 }
-    while end < heard.size and not is_measured[end] and heard[end].power >= edge { end += 1 }
-
-    is_alone = is_measured.get(start - 1) != true and is_measured.get(end) != true
+    (first, is_after_another) = follow(heard, is_measured, peak, -1)
+    (last, is_before_another) = follow(heard, is_measured, peak, 1)
+    var start = first, end = last + 1
     is_measured[start..end].fill(true)
 
     // The window can't hang over the ends of the file.
     if start > 0 { start += overhang_ms }
     if end < heard.size { end -= overhang_ms }
-    if is_alone
+    if not (is_after_another or is_before_another)
         and shortest_ms - slack_ms <= end - start <= longest_ms + slack_ms
         and heard[start..end].count(it => it.is_pure) * 3 >= (end - start) * 2 {
       starts.push(start)
@@ -120,4 +120,21 @@ fn beeps_in(heard: [Heard]) -> List<Int> {
   }
 
   starts
+}
+
+// Follows a tone from its peak, back or on, to the last moment that it's loud. Also says whether it
+// runs into one that has been measured.
+fn follow(heard: [Heard], is_measured: [Bool], peak: Int, step: Int) -> (Int, Bool) {
+  edge = heard[peak].power * edge_power
+  var last_loud = peak, last_heard = peak, at = peak + step
+  while 0 <= at < heard.size
+      and (at - last_loud).abs() <= longest_dip_ms
+      and (at - last_heard).abs() <= window_ms {
+    if is_measured[at] { return (last_loud, true) }
+    if heard[at].power >= edge and (heard[at].is_pure or at == last_loud + step) { last_loud = at }
+    if heard[at].is_pure or at == last_loud { last_heard = at }
+    at += step
+  }
+
+  (last_loud, false)
 }

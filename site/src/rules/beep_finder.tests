@@ -1,3 +1,4 @@
+import random
 import ./wav
 import ./wav_files { Kind, Tone, tones_file }
 
@@ -103,5 +104,23 @@ test "the search reaches two minutes each way, and doesn't cut a long tone down 
 test "samples that aren't numbers don't hide a later beep" {
   var file = tones_file(Kind { tag: 3, bits: 32 }, 3, [beep])
   file.store_le32(44 + 4 * 100, each(F32.nan(), F32.infinity(), F32.max_value()).bits())
+  expect is_near(found_in(file), 1900)
+}
+
+test "a beep is found in a room whose echoes are as strong as it is" {
+  var rng = random.new(each(1..=30))
+  echoes = List.filled_by(60, _ => {
+    delay = 0.003 + 0.3 * rng.float()
+    Tone { from: 1.0 + delay, to: 1.25 + delay, level: 0.05 * (-23.0 * delay).exp() }
+  })
+
+  file = tones_file(Kind {}, 2, echoes + [Tone { from: 1.0, to: 1.25 }], hiss: 0.001)
+  expect is_near(found_in(file, near: 2000), 1000)
+}
+
+test "a beep is found in a file that isn't centered on zero" {
+  kind = Kind { rate: each(11_025, 44_100) }
+  var file = tones_file(kind, 3, [beep], hiss: each(0.0, 0.01))
+  for at in 44..file.size by 2 { file.store_le16(at, file.load_le16(at) +% 10_000) }
   expect is_near(found_in(file), 1900)
 }
