@@ -106,6 +106,13 @@ await withBrowser(async ({ folder, downloads, open }) => {
   await page.click("Download clips")
   await page.waitFor("Nothing was downloaded. 6.wav can no longer be read.")
 
+  // Attaching it again mends that, as the page advises.
+  fs.truncateSync(`${folder}/6.wav`, 44 + 9 * 16_000)
+  await page.choose(`${folder}/6.wav`)
+  await page.waitFor("6.wav · 0:00:09.00")
+  await page.click("Download clips")
+  await until("the second ZIP", () => downloads.length > 1)
+
   // Stop, leaving the Cut list and another window's beep each silence the real player.
   const beep = async () => (await open("Booth")).click("Beep and start the clock")
   for (const stop of [() => page.click("Stop line 2.3"), () => page.click("Script"), beep]) {
@@ -116,5 +123,5 @@ await withBrowser(async ({ folder, downloads, open }) => {
     await until("the sound to stop", () => page.run(() => audio.paused && !hasEnded && !audio.src))
   }
 
-  assert.equal(downloads.length, 1)
+  assert.equal(downloads.length, 2)
 })

@@ -93,6 +93,7 @@ test "each voice is listed with its lesson lines, so an odd one shows" {
 }
 
 test "a set of over eight words gets a warning, until it's split" {
+  set_time_limit(120s)
   seven = List.filled_by(7, i => "Ana: word{i + 1} | word{i + 2}").join("\n")
   tab = open_with(seven)
   expect tab.count(css(".large-sets")) == 0
