@@ -3,7 +3,7 @@ import browser
 
 // This is a port so that a test can hear it.
 pub port Beep {
-  play()
+  play() keeps
 }
 
 pub data Loudspeaker {}

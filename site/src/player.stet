@@ -7,8 +7,8 @@ import ./sound_files
 
 // This is a port so that a test can hear it. The excerpts are all from one recording.
 pub port Player {
-  start(excerpts: List<Excerpt>)
-  stop()
+  start(excerpts: List<Excerpt>) keeps
+  stop() keeps
 }
 
 pub data BrowserPlayer {}

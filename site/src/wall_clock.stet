@@ -3,7 +3,7 @@ import ./rules/clock_jumps { Clocks }
 
 // This is a port so that a test can make it jump.
 pub port WallClock {
-  now() -> Clocks
+  now() readonly -> Clocks
 }
 
 pub data ComputerClock {}
