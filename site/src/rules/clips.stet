@@ -27,7 +27,7 @@ fn sample_at(ms: Int, rate: Rate) -> i128 { i128(ms) * rate / 1000 }
 spec fn runs_past_the_end(it: Take, session: Session, wavs: [Wav?]) -> Bool {
   session.recordings.get(it.recording - 1) is some(file)
     and wavs.get(it.recording - 1) is some(some(wav))
-    and (file.beep_at + it.end) * wav.format.rate / 1000 > wav.samples
+    and (file.beep_at + it.span().end) * wav.format.rate / 1000 > wav.samples
 }
 
 spec fn has_file(it: Take, wavs: [Wav?]) -> Bool { wavs.get(it.recording - 1) is some(some(_)) }
@@ -39,8 +39,8 @@ pub spec fn is_just(excerpt: Excerpt, it: Take, session: Session, wavs: [Wav?]) 
   size = wav.format.channels * wav.format.encoding.width
   excerpt.recording == it.recording
     and excerpt.format == wav.format
-    and excerpt.from == wav.start + (file.beep_at + it.start) * wav.format.rate / 1000 * size
-    and excerpt.to == wav.start + (file.beep_at + it.end) * wav.format.rate / 1000 * size
+    and excerpt.from == wav.start + (file.beep_at + it.span().start) * wav.format.rate / 1000 * size
+    and excerpt.to == wav.start + (file.beep_at + it.span().end) * wav.format.rate / 1000 * size
     and wav.start <= excerpt.from <= excerpt.to <= wav.start + wav.samples * size
 }
 

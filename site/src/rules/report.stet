@@ -30,8 +30,8 @@ pub fn clip_of(session: Session, at: Size) -> Clip {
   Clip {
     number: at + 1,
     recording: found.recording,
-    start: beep_at + found.start,
-    end: beep_at + found.end,
+    start: beep_at + found.span().start,
+    end: beep_at + found.span().end,
   }
 }
 
@@ -61,8 +61,8 @@ pub fn rows(cuts: [Cut], cues: Cues, session: Session) -> List<Row> {
       session.log.takes.get(clip.number - 1) is some(it)
         and session.recordings.get(it.recording - 1) is some(file)
         and clip.recording == it.recording
-        and clip.start == file.beep_at + it.start
-        and clip.end == file.beep_at + it.end
+        and clip.start == file.beep_at + it.span().start
+        and clip.end == file.beep_at + it.span().end
     }
   }
 

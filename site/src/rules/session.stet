@@ -8,7 +8,7 @@ import ./queue
 import ./rests { Strain }
 import ./settings { Settings }
 import ./syllables
-import ./takes { Take, TakeLog, Verdict, differs_only_in_verdicts }
+import ./takes { Refusal, Span, Take, TakeLog, Verdict, differs_only_in_verdicts }
 
 // Nobody reads a phrase this fast, so a key that comes sooner is a double press.
 const shortest_take_ms = 300
@@ -38,6 +38,9 @@ pub type Phase = stopped | standby | reading(Prompt) | resting(voice: Text, unti
 
 pub type Step = start | go | keep | fluff | redo_last | skip | pause | cut_rest_short | stop
 
+// A take's In or its Out.
+pub type Edge = start | end
+
 pub type Session {
   pub readonly log: TakeLog = TakeLog(),
   pub readonly recordings: List<Recording> = [],
@@ -53,13 +56,17 @@ pub type Session {
     1 <= it.recording <= @recordings.size and 0 <= it.start < it.end
   }
   claim if @phase is :reading(prompt) { prompt.start >= 0 }
+  // The booth only ever works on a recording whose takes are as it logged them.
+  claim every it in @log.takes {
+    it.corrected is none or @phase is :stopped or it.recording < @recordings.size
+  }
   // The actor is never led on to the rest of a set whose earlier words can't be used. A saved
   // session isn't held to this, since one that broke it would be refused whole.
   claim every pub method {
     if old @is_set_unbroken() { @is_set_unbroken() }
   }
-  // These three say what they do to the log, and nothing else touches it.
-  claim every pub method except [apply, reject, choose] { @log == old @log }
+  // These five say what they do to the log, and nothing else touches it.
+  claim every pub method except [apply, reject, choose, correct, reset] { @log == old @log }
   // Nothing that the producer does changes a voice's count of syllables, or a recording's clock.
   claim every pub method except [apply] { identical(@strain, old @strain) }
   claim every pub method except [apply] {
@@ -106,13 +113,15 @@ pub proof fn takes_never_overlap(session: Session) {
 
 spec fn is_heard_before(earlier: Take, later: Take) -> Bool {
   earlier.recording < later.recording
-    or (earlier.recording == later.recording and earlier.end <= later.start)
+    or (earlier.recording == later.recording
+      and earlier.end <= later.start
+      and earlier.span().end <= later.span().start)
 }
 
 // Whether the numbers that have no limit of their own are small enough to work with.
 pub fn Session.is_workable(self) -> Bool {
   var numbers = @recordings.map(it => it.started_at)
-  for it in @log.takes { numbers.extend([it.pass, it.start, it.end]) }
+  for it in @log.takes { numbers.extend([it.pass, it.start, it.end, it.span().end]) }
   for _, it in @strain.stints { numbers.extend([it.syllables, it.last_spoke]) }
   match @phase {
     :reading(prompt) => numbers.extend([prompt.pass, prompt.start])
@@ -123,6 +132,11 @@ pub fn Session.is_workable(self) -> Bool {
   // Passes and counts grow with what's read, so the limit does too, and the next backup opens.
   limit = largest_number + @log.takes.sum(it => syllables.count(it.phrase.text))
   numbers.all(number => -limit <= number <= limit)
+}
+
+// Recordings count from 1.
+pub fn Session.has_ended(self, recording: Int) -> Bool {
+  @phase is :stopped or recording < @recordings.size
 }
 
 pub fn Prompt.phrase(self) -> Phrase { @cue.phrases[@word] }
@@ -465,6 +479,22 @@ pub fn Session.choose(edit self, cue: Cue, pass: Int) {
   if @phase is :reading(_) { @phase = :standby }
   @log.choose(cue, pass)
 }
+
+// Moves the In or the Out of the take at this position to `ms` from the start of its file.
+pub fn Session.correct(edit self, at: Size, edge: Edge, ms: Int) {
+  found = @log.takes[at]
+  beep_at = @recordings[found.recording - 1].beep_at
+  if not @has_ended(found.recording) { fail Refusal.still_recording }
+  time = ms.checked_sub(beep_at) else fail Refusal.before_beep
+  span = match edge {
+    :start => Span { ..found.span(), start: time }
+    :end => Span { ..found.span(), end: time }
+  }
+
+  @log.correct(at, span)
+}
+
+pub fn Session.reset(edit self, at: Size) { @log.reset(at) }
 
 pub fn Session.place_beep(edit self, index: Size, beep_at: BeepOffset) {
   @recordings[index].beep_at = beep_at

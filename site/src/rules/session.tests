@@ -1,5 +1,6 @@
 import ./cut_list { cut_list }
 import ./fixtures { groups_of }
+import ./report
 import ./script
 
 type Booth { plan: Plan, session: Session = Session(), now: Int = 50_000 }
@@ -246,4 +247,128 @@ fn can_be_read(saved: [SavedTake]) -> Bool {
 test "a saved session can't go back to an earlier recording" {
   saved = [1, 2, 1].map(recording => SavedTake { recording, start: 1000, end: 2000 })
   expect can_be_read(saved[..2]) and not can_be_read(saved)
+}
+
+// Recording 1 has takes from 3 s to 4 s, 4 s to 5 s and 7 s to 8 s of its file, and has ended.
+// Recording 2 has one from 1 s to 2 s, and is showing the next prompt.
+fn two_recordings() -> Booth {
+  var booth = Booth("Ana:\na | b\nc\nd\ne")
+  booth.press([:keep, :keep, :pause, :go, :fluff, :stop, :start, :go, :keep])
+  booth.session.place_beep(0, 2000)
+  booth
+}
+
+fn Booth.times(self) -> List<(Int, Int)> {
+  clips = List.filled_by(@session.log.takes.size, at => report.clip_of(@session, at))
+  clips.map(it => (it.start, it.end))
+}
+
+test "a corrected take lasts from 0.1 seconds to five minutes, and starts no sooner than the beep" {
+  var session = two_recordings().session
+  expect session.correct(0, :start, each(1999, -Int.max_value())) fails Refusal.before_beep
+  expect session.correct(0, :end, 1999) fails Refusal.before_beep
+  expect session.correct(0, :start, each(3901, Int.max_value())) fails Refusal.too_short
+  expect session.correct(0, :end, 3099) fails Refusal.too_short
+  expect session.correct(2, :end, each(307_001, Int.max_value())) fails Refusal.too_long
+  expect session == two_recordings().session
+
+  for ms in [2000, 3900] { session.correct(0, :start, ms) }
+  session.correct(2, :end, 307_000)
+  expect report.clips_in(session, 1).map(it => it.end - it.start) == [100, 1000, 300_000]
+}
+
+test "a take can't be corrected or reset into its neighbor, until that has made room" {
+  var booth = two_recordings()
+  expect booth.session.correct(0, :end, 4001) fails Refusal.meets_later(1)
+  expect booth.session.correct(2, :start, 4999) fails Refusal.meets_earlier(1)
+
+  booth.session.correct(1, :start, 4300)
+  booth.session.correct(0, :end, 4300)
+  expect booth.session.reset(1) fails Refusal.meets_earlier(0)
+  expect booth.times() == [(3000, 4300), (4300, 5000), (7000, 8000), (1000, 2000)]
+
+  for at in [0, 1] { booth.session.reset(at) }
+  expect booth.session == two_recordings().session
+}
+
+test "the booth goes on just the same after a correction" (steps: List<Step>) {
+  var plain = two_recordings(), corrected = two_recordings()
+  corrected.session.correct(2, :end, 200_000)
+  expect corrected.press(steps) == plain.press(steps)
+  expect corrected.times()[2] == (7000, 200_000)
+  corrected.session.reset(2)
+  expect corrected.session == plain.session
+}
+
+type Change = type_in(u8) | type_out(u8) | reset | place_beep(u8)
+
+test "corrections agree with a plain list of each take's times in its file" (
+  changes: List<(u8, Change)>,
+  is_ended: Bool,
+) {
+  var booth = two_recordings()
+  if is_ended { booth.press([:stop]) }
+  var logged = booth.times(), times = booth.times(), beep = 2000
+  for (any_at, change) in changes {
+    at = Int(any_at) % 4
+    if change is :place_beep(tenths) {
+      shift = Int(tenths) % 30 * 100 - beep
+      for i in 0..3 {
+        logged[i] = (logged[i].0 + shift, logged[i].1 + shift)
+        times[i] = (times[i].0 + shift, times[i].1 + shift)
+      }
+
+      beep += shift
+      booth.session.place_beep(0, BeepOffset(beep))
+    } else {
+      var wanted = copy times
+      wanted[at] = match change {
+        :type_in(step) => (Int(step) * 50, times[at].1)
+        :type_out(step) => (times[at].0, Int(step) * 50)
+        else => logged[at]
+      }
+
+      (start, end) = wanted[at]
+      is_allowed = (at < 3 or is_ended or change is :reset)
+        and start >= (if at < 3 { beep } else { 0 })
+        and 100 <= end - start <= 300_000
+        and wanted[0].1 <= wanted[1].0
+        and wanted[1].1 <= wanted[2].0
+      if is_allowed { times = wanted }
+
+      var is_refused = false
+      _ = {
+        match change {
+          :type_in(_) => booth.session.correct(at, :start, start)
+          :type_out(_) => booth.session.correct(at, :end, end)
+          else => booth.session.reset(at)
+        }
+      } catch _ {
+        is_refused = true
+      }
+
+      expect is_refused == not is_allowed
+    }
+
+    expect booth.times() == times
+    for i, it in booth.session.log.takes { expect it.is_corrected() == (times[i] != logged[i]) }
+  }
+
+  expect json.try_decode<Session>(json.encode(booth.session)) == booth.session
+}
+
+test "a saved session is refused if it has a correction that couldn't have been typed" {
+  var session = two_recordings().session
+  session.correct(1, :end, 5500)
+  (saved, span) = (json.encode(session), `{"start":2000,"end":3500}`)
+  expect json.try_decode<Session>(saved) == session
+
+  (start, end) = each((1999, 3500), (2000, 5001), (2000, 2099), (2000, -Int.max_value()))
+  expect json.try_decode<Session>(saved.replace(span, json.fill(`{"start":?,"end":?}`, start, end)))
+    is none
+
+  var booth = two_recordings()
+  booth.press([:stop])
+  booth.session.correct(3, :end, 2500)
+  expect json.try_decode<Session>(json.encode(booth.session).replace("stopped", "standby")) is none
 }

@@ -11,6 +11,13 @@ import ./script { with_note_split }
 // A take is `rejected` if it was kept at first, and someone later asked for another.
 pub type Verdict = kept | fluffed | rejected
 
+// The limits on a take whose times have been corrected.
+pub const shortest_span_ms = 100
+pub const longest_span_ms = 5 * 60 * 1000
+
+// A stretch of a recording, in milliseconds after its beep.
+pub data Span { start: Int, end: Int }
+
 pub data Take {
   phrase: Phrase,
   // The takes of one unbroken reading of a cue share a pass.
@@ -20,12 +27,31 @@ pub data Take {
   start: Int,
   end: Int,
   verdict: Verdict,
+  // The producer's times. Those above stay as they were logged, for the booth and for Reset.
+  corrected: Span? = none,
 }
+
+pub fn Take.logged(self) -> Span { Span { start: @start, end: @end } }
+
+// The take's own times, which are the ones to show, play and download.
+pub fn Take.span(self) -> Span { @corrected else @logged() }
+
+pub fn Take.is_corrected(self) -> Bool { @span() != @logged() }
 
 // A take's number is its position plus 1. Takes are never removed, so a number never changes.
 pub type TakeLog { pub readonly takes: List<Take> = [] }
   claim every i in 1..@takes.size {
     can_follow(@takes[i - 1], @takes[i].pass, @takes[i].recording, @takes[i].start)
+  }
+  claim every it in @takes {
+    if it.corrected is some(span) {
+      0 <= span.start < span.end and shortest_span_ms <= span.end - span.start <= longest_span_ms
+    }
+  }
+  // However they're corrected, the takes of a recording stay apart and in order.
+  claim every i in 1..@takes.size {
+    @takes[i - 1].recording != @takes[i].recording
+      or @takes[i - 1].span().end <= @takes[i].span().start
   }
 
 pub TakeLog is Json
@@ -53,7 +79,9 @@ pub spec fn is_in_order(earlier: Take, later: Take) -> Bool {
 }
 
 pub fn TakeLog.can_add(self, pass: Int, recording: Int, start: Int) -> Bool {
-  can_follow(@takes.last() else return true, pass, recording, start)
+  latest = @takes.last() else return true
+  can_follow(latest, pass, recording, start)
+    and (latest.recording != recording or latest.corrected is none)
 }
 
 pub fn TakeLog.new() -> TakeLog { TakeLog {} }
@@ -67,7 +95,7 @@ pub fn TakeLog.next_number(self) -> Int { @takes.size + 1 }
 pub fn TakeLog.next_pass(self) -> Int { (@takes.last()?.pass else 0) + 1 }
 
 pub fn TakeLog.add(edit self, take added: Take) {
-  proved require @can_add(added.pass, added.recording, added.start)
+  proved require @can_add(added.pass, added.recording, added.start) and added.corrected is none
   claim @takes == old @takes + [added]
 
   @takes.push(added)
@@ -139,6 +167,39 @@ pub fn TakeLog.choose(edit self, cue: Cue, pass: Int) {
   }
 
   prove is_clean(@takes, cue, pass)
+}
+
+// Why a take can't have new times. The last two have the position of the take that's in the way.
+pub type Refusal =
+  | still_recording
+  | before_beep
+  | too_short
+  | too_long
+  | meets_earlier(Size)
+  | meets_later(Size)
+
+pub fn TakeLog.correct(edit self, at: Size, span: Span) {
+  if span.start < 0 or span.end < 0 { fail Refusal.before_beep }
+  if span.end - span.start < shortest_span_ms { fail Refusal.too_short }
+  if span.end - span.start > longest_span_ms { fail Refusal.too_long }
+  @check_room(at, span)
+  @takes[at].corrected = span
+}
+
+pub fn TakeLog.reset(edit self, at: Size) {
+  @check_room(at, @takes[at].logged())
+  @takes[at].corrected = none
+}
+
+fn TakeLog.check_room(self, at: Size, span: Span) {
+  recording = @takes[at].recording
+  if @takes.get(at - 1) is some(it) and it.recording == recording and span.start < it.span().end {
+    fail Refusal.meets_earlier(at - 1)
+  }
+
+  if @takes.get(at + 1) is some(it) and it.recording == recording and span.end > it.span().start {
+    fail Refusal.meets_later(at + 1)
+  }
 }
 
 // No take has a new number, time or text, and only this cue's takes have new verdicts.
