@@ -8,7 +8,7 @@ import ./rules/cues { Cue }
 import ./rules/cut_list { cut_list }
 import ./rules/groups { Part }
 import ./rules/report
-import ./rules/session { BeepOffset, Plan, Session, Step, upgraded }
+import ./rules/session { BeepOffset, Edge, Plan, Session, Step, upgraded }
 import ./wall_clock { WallClock }
 
 fn read_session(text: Str) -> Session? { upgraded(try json.try_decode<Session>(text)) }
@@ -121,6 +121,10 @@ pub fn turn_to(part: Part) { @saved.change(it => it.turn_to(part)) }
 pub fn reject(cue: Cue) { @saved.change(it => it.reject(cue)) }
 
 pub fn choose(cue: Cue, pass: Int) { @saved.change(it => it.choose(cue, pass)) }
+
+pub fn correct(at: Size, edge: Edge, ms: Int) { @saved.change(it => it.correct(at, edge, ms)) }
+
+pub fn reset(at: Size) { @saved.change(it => it.reset(at)) }
 
 pub fn place_beep(index: Size, beep_at: BeepOffset) {
   @saved.change(it => it.place_beep(index, beep_at))

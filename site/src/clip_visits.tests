@@ -1,5 +1,5 @@
 // The session that the tests of files, listening and clips start from.
-import test_tabs { BrowserTab, css }
+import test_tabs { BrowserTab, css, wait }
 import ./rules/wav_files { Kind, noise, wav_file }
 import ./visits { open_booth, press_each, start_reading }
 
@@ -43,4 +43,37 @@ pub fn file_labels(tab: BrowserTab) -> List<Text> { tab.texts(css(".sound-file")
 // Without its button's cross.
 pub fn last_toast(tab: BrowserTab) -> Text {
   (tab.texts(css(".toast")).first() else "").replace(" ×", "")
+}
+
+// Fifteen seconds of 16-bit mono at 8,000 Hz.
+pub fn sound_b() -> List<u8> { noise(Kind {}, 120_000) }
+
+// The session that the tests of corrections start from. In its file, "Hola." is fluffed from 3 s to
+// 5 s and kept from 5 s to 7 s, and "Sí." is kept from 10 s to 12 s.
+pub fn with_file_b() -> BrowserTab {
+  tab = open_booth("# One\nAna: Hola.\n# Two\nAna: Hola.\nLuis: Sí.")
+  start_reading(tab)
+  for (pause, key) in [(2s, "f"), (2s, "space"), (3s, "space"), (2s, "space")] {
+    wait(pause)
+    tab.press(key)
+  }
+
+  tab.click("End recording and see the cuts")
+  type_beep(tab, "2")
+  attach_file(tab, "B.wav", wav_file(Kind {}, sound_b()))
+  tab
+}
+
+// `field` is one of the Takes dialog's, such as "In of take 2".
+pub fn type_time(tab: BrowserTab, field: Str, seconds: Str) {
+  tab.type(field, seconds)
+  tab.press("enter")
+}
+
+// Opens a line's Takes, types a take's In and its Out, and closes the dialog.
+pub fn correct_take(tab: BrowserTab, line: Str, number: Int, start: Str, end: Str) {
+  tab.click("Takes of line {line}")
+  type_time(tab, "In of take {number}", start)
+  type_time(tab, "Out of take {number}", end)
+  tab.click("Done")
 }

@@ -38,8 +38,10 @@ pub type Phase = stopped | standby | reading(Prompt) | resting(voice: Text, unti
 
 pub type Step = start | go | keep | fluff | redo_last | skip | pause | cut_rest_short | stop
 
-// A take's In or its Out.
-pub type Edge = start | end
+pub table Edge | label: Str {
+  start | "In"
+  end   | "Out"
+}
 
 pub type Session {
   pub readonly log: TakeLog = TakeLog(),

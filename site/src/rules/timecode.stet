@@ -24,6 +24,8 @@ expect [59_999, 3_847_050].map(exact) == ["0:00:59.99", "1:04:07.05"]
 // Such as "247.250".
 pub fn in_seconds(ms: Int) -> Text { "{ms / 1000}.{(ms % 1000).zero_pad(3)}" }
 
+pub const how_to_type = "Enter the seconds from the start of the file, as in 12.345."
+
 // Returns milliseconds. A comma is a decimal mark too, and never marks thousands.
 pub fn read_seconds(typed: Str) -> Int? {
   var plain = ""

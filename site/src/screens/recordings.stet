@@ -110,7 +110,7 @@ fn place_beep(index: Size, typed: Str) {
   if timecode.read_seconds(typed) is some(ms) and BeepOffset.of(ms) is some(beep_at) {
     booth.place_beep(index, beep_at)
   } else {
-    toasts.show("Enter the seconds from the start of the file, as in 12.345.", kind: :error)
+    toasts.show(timecode.how_to_type, kind: :error)
   }
 }
 

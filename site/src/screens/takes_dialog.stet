@@ -5,8 +5,8 @@ import ../course
 import ../rules/cues { Cue }
 import ../rules/readings { Reading, readings_of }
 import ../rules/report
-import ../rules/timecode
 import ./play_button { PlayButton, obstacle }
+import ./take_times { TakeTimes }
 
 pub view TakesDialog(cue: Cue, on.close) {
   live readings = readings_of(cue, booth.log)
@@ -45,8 +45,9 @@ view ReadingRow(cue: Cue, reading: Reading) {
         <p class="take">
           <b>"Take {clip.number} "</b>
           if cue.is_contrast() { <bdi>"{booth.log.takes[at].phrase.text} "</bdi> }
-          <span class="muted">"at {timecode.exact(clip.start)} in recording {clip.recording}"</span>
+          <span class="muted">"in recording {clip.recording}"</span>
         </p>
+        <TakeTimes at={at}/>
       }
       if obstacle(reading.positions) is some(reason) { <small class="obstacle">{reason}</small> }
     </div>

@@ -12,7 +12,8 @@ test "an earlier reading of a pair can be used, but only a whole one" {
 
   tab.click("Takes of line 1.2")
   expect tab.texts(css("dialog .badge")) == ["Not read together", "Fluffed", "Chosen"]
-  expect tab.texts(css("dialog .take"))[2] == "Take 3 perro at 0:00:05.00 in recording 1"
+  expect tab.texts(css("dialog .take"))[2] == "Take 3 perro in recording 1"
+  expect tab.value("In of take 3") == "5.000"
   expect tab.texts(css("dialog li button")) == ["Play", "Play", "Use", "Play"]
   tab.click("Use take 2")
   expect tab.texts(css("dialog .badge")) == ["Not read together", "Chosen", "Set aside"]
