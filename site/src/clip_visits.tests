@@ -77,3 +77,16 @@ pub fn correct_take(tab: BrowserTab, line: Str, number: Int, start: Str, end: St
   type_time(tab, "Out of take {number}", end)
   tab.click("Done")
 }
+
+// "pero" is corrected to run from 1.3 s to 2 s, and "perro" from 2 s to 3.4 s. Takes is left open.
+pub fn with_corrected_pair() -> BrowserTab {
+  tab = open_booth("Ana: pero | perro")
+  start_reading(tab)
+  press_each(tab, "space space")
+  tab.click("End recording and see the cuts")
+  attach_file(tab, "B.wav", wav_file(Kind {}, sound_b()))
+  tab.click("Takes of line 1.1a")
+  type_time(tab, "In of take 1", "1.3")
+  type_time(tab, "Out of take 2", "3.4")
+  tab
+}

@@ -1,9 +1,12 @@
 import test_tabs { BrowserTab }
 import ./beep { Beep }
-import ./clip_visits { attach_file, file_a, recorded, sound_a, type_beep, with_file_a }
+import ./clip_visits {
+  attach_file, correct_take, file_a, recorded, sound_a, sound_b, type_beep, with_corrected_pair,
+  with_file_a, with_file_b,
+}
 import ./rules/unzip { unzipped }
 import ./rules/wav_files { Kind, chunk, format_chunk, noise, riff, wav_file }
-import ./visits { Silence, press_each, start_reading }
+import ./visits { Silence, press_each, start_reading, take_numbers }
 
 with test_tabs, Beep = Silence {}
 
@@ -97,4 +100,48 @@ test "each recording's clips come from its own file, at its own rate" {
   files = zip_from(tab)
   expect files["L2.3.wav"] == wav_file(kind, sound[2 * 72_000..2 * 120_000])
   expect_clips_of_a(files, 48_000)
+}
+
+fn clip_of_b(first: Int, last: Int) -> List<u8> {
+  wav_file(Kind {}, sound_b()[2 * first..2 * (last + 1)])
+}
+
+test "every line that has a corrected take gets its new times in the CSV, the labels and its clip" {
+  tab = with_file_b()
+  correct_take(tab, "1.1", 2, "5.4", "7,25")
+  files = zip_from(tab)
+  for name in ["L1.1.wav", "L2.1.wav"] { expect files[name] == clip_of_b(43_200, 57_999) }
+
+  tab.click("Download CSV")
+  rows = tab.downloads()[1].text().lines().map(line => copy line)
+  expect rows[1..] == [
+    "L1.1,One,Ana,,Hola.,chosen,2,1,0:00:05.40,0:00:07.25,,5.400,7.250",
+    "L2.1,Two,Ana,,Hola.,chosen,2,1,0:00:05.40,0:00:07.25,,5.400,7.250",
+    "L2.2,Two,Luis,,Sí.,chosen,3,1,0:00:10.00,0:00:12.00,,10.000,12.000",
+  ]
+  expect sheet_of(files)[1] == "{rows[1]},L1.1.wav"
+
+  tab.click("Audacity labels for recording 1")
+  expect tab.downloads()[2].text()
+    == "5.400\t7.250\tTake 2 (1.1, 2.1) Hola.\n10.000\t12.000\tTake 3 (2.2) Sí.\n"
+}
+
+test "an Out past the file's end costs a line its clip, but not its take" {
+  tab = with_file_b()
+  correct_take(tab, "2.2", 3, "9.5", "15")
+  expect zip_from(tab)["L2.2.wav"] == clip_of_b(76_000, 119_999)
+
+  for (typed, kept) in [("15.001", "15.001"), ("309.5", "309.500"), ("309.501", "309.500")] {
+    correct_take(tab, "2.2", 3, "9.5", typed)
+    expect sheet_of(zip_from(tab))[3].ends_with(",9.500,{kept},File too short")
+    expect take_numbers(tab) == "2 2 3"
+  }
+}
+
+test "each word of a pair gets the clip of its own corrected take" {
+  tab = with_corrected_pair()
+  tab.click("Done")
+  files = zip_from(tab)
+  expect files["L1.1a.wav"] == clip_of_b(10_400, 15_999)
+  expect files["L1.1b.wav"] == clip_of_b(16_000, 27_199)
 }

@@ -172,6 +172,25 @@ test "an old backup opens with no cast, once the cast may be erased" {
   expect tab.texts(css(".stats dd"))[3] == "3"
 }
 
+test "a backup from before takes could be corrected has the CSV that it had, and nothing to reset" {
+  set_time_limit(120s)
+  tab = open_tab("/")
+  drop(tab, "course.json", old_backup.replace(`"beep_at":0`, `"beep_at":2500`))
+  for button in ["Cut list", "Download CSV"] { tab.click(button) }
+  expect tab.downloads()[0].text().lines()[1..] == [
+    "L1.1,Lesson 1,美,slow,你好,chosen,1,1,0:00:03.50,0:00:04.50,,3.500,4.500",
+    "L1.2a,Lesson 1,美,slow,妈,missing,,,,,Still to read,,",
+    "L1.2b,Lesson 1,美,slow,马,missing,,,,,Still to read,,",
+    "L1.3,Lesson 1,Ana,,uno,chosen,3,1,0:00:06.50,0:00:07.50,,6.500,7.500",
+  ]
+
+  for line in ["1.1", "1.3"] {
+    tab.click("Takes of line {line}")
+    expect tab.texts(css("dialog li button")) == ["Play"]
+    tab.click("Done")
+  }
+}
+
 test "a backup from a computer whose clock is ahead opens with no notice of a jump" {
   tab = open_tab("/")
   drop(tab, "course.json", old_backup.replace("18038916", "19038916"))
@@ -255,4 +274,14 @@ test "whichever number is changed, a backup is refused, or can be worked on and 
     backup.work([:stop, :start, :go, :cut_rest_short, :go, :fluff, :keep], 55_000)
     expect read_backup(json.encode(backup)) == backup
   }
+}
+
+test "a backup whose corrected times are too large to work with is refused" {
+  var saved = Backup { script: "Ana: uno", settings: Settings {}, session: Session() }
+  saved.work([:start, :go, :keep, :stop], 50_000)
+  saved.session.correct(0, :end, 86_402_500)
+  expect read_backup(json.encode(saved)) == saved
+
+  huge = json.fill(`{"start":?,"end":?}`, Int.max_value() - 1000, Int.max_value())
+  expect read_backup(json.encode(saved).replace(`{"start":1000,"end":2500}`, huge)) is none
 }

@@ -1,7 +1,10 @@
 import json
 import test_tabs { BrowserTab, css, open_blank_tab }
 import ./beep { Beep }
-import ./clip_visits { attach_file, file_a, recorded, with_file_a }
+import ./clip_visits {
+  attach_file, correct_take, file_a, recorded, type_time, with_corrected_pair, with_file_a,
+  with_file_b,
+}
 import ./visits { Silence, take_numbers }
 
 // Its sounds never end.
@@ -15,7 +18,7 @@ EndlessPlayer is Player {
 
 with test_tabs, Beep = Silence {}, Player = EndlessPlayer {}
 
-// The milliseconds of file A that were last played.
+// The milliseconds of file A or B that were last played.
 fn last_played() -> List<(Int, Int)> {
   excerpts = Player.start.calls.last()?.args.excerpts else []
   excerpts.map(it => ((it.from - 44) / 16, (it.to - 44) / 16))
@@ -112,4 +115,26 @@ test "Play is unavailable, with the reason, just when the file lacks some of its
   tab.click("Takes of line 1.2a")
   expect tab.is_enabled("Play take 2") and tab.is_disabled("Play take 4")
   expect tab.texts(css(".obstacle")) == ["File too short"]
+}
+
+test "every line that has a corrected take plays its new times" {
+  tab = with_file_b()
+  correct_take(tab, "1.1", 2, "5.4", "7,25")
+  for line in ["1.1", "2.1"] {
+    tab.click("Play line {line}")
+    expect last_played() == [(5400, 7250)] and tab.is_visible("Stop line {line}")
+  }
+}
+
+test "a reading plays its words' corrected takes, and stops when one is corrected again" {
+  tab = with_corrected_pair()
+  tab.click("Play take 1")
+  expect last_played() == [(1300, 2000), (2000, 3400)]
+  type_time(tab, "In of take 2", "2.2")
+  expect is_quiet(tab)
+
+  // The click itself ends this entry.
+  tab.type("Out of take 1", "1.9")
+  tab.click("Play take 1")
+  expect last_played() == [(1300, 1900), (2200, 3400)] and sounds_playing() == 1
 }

@@ -1,4 +1,5 @@
 import test_tabs { BrowserTab, css, open_blank_tab }
+import ../clip_visits { correct_take }
 import ../visits { open_with, press_each, start_reading }
 
 with test_tabs
@@ -16,6 +17,16 @@ test "the strip draws each take where it lies, and as it was used" {
   expect bar(tab, "rect.use-unused") == ["200.00", "200.00"]
   expect bar(tab, "rect.use-fluffed") == ["400.00", "200.00"]
   expect tab.count(css("rect.use-chosen")) == 2
+}
+
+test "the strip draws a corrected take at its new times" {
+  tab = open_with("Ana: uno")
+  start_reading(tab)
+  press_each(tab, "space")
+  tab.click("End recording and see the cuts")
+  correct_take(tab, "1.1", 1, "0.5", "5")
+  expect tab.texts(css(".axis span")) == ["0:00", "1 take", "0:05"]
+  expect bar(tab, "rect.use-chosen") == ["100.00", "900.00"]
 }
 
 test "placing a beep moves the times of that recording alone" {

@@ -1,7 +1,7 @@
 import test_tabs { BrowserTab, css, open_tab }
 import ../beep { Beep }
 import ../clip_visits { correct_take, last_toast, type_beep, type_time, with_file_b }
-import ../visits { Silence, press_each, start_reading, take_numbers }
+import ../visits { Silence, press_each, start_reading, prompted, take_numbers }
 
 with test_tabs, Beep = Silence {}
 
@@ -97,4 +97,61 @@ test "a take's times can't be changed until its recording has ended" {
   for button in ["Done", "Booth", "End recording and see the cuts"] { tab.click(button) }
   correct_take(tab, "2.2", 4, "0.5", "2.5")
   expect take_numbers(tab) == "2 2 4" and listed_times(tab).ends_with("0:00:00.50 0:00:02.50")
+}
+
+test "corrected times move with the beep, and outlast a reload and a backup, until they're reset" {
+  set_time_limit(120s)
+  tab = with_file_b()
+  other = open_tab("/")
+  for button in ["Cut list", "Takes of line 2.1"] { other.click(button) }
+  correct_take(tab, "1.1", 2, "5.4", "7,25")
+  type_beep(tab, "3")
+  expect shown(other, 2) == "6.400 8.250 Reset"
+
+  tab.reload()
+  tab.click("Takes of line 1.1")
+  expect shown(tab, 2) == "6.400 8.250 Reset"
+
+  for button in ["Done", "Script", "Back up", "New course", "Erase and start"] { tab.click(button) }
+  tab.add_file("course.json", "application/json", tab.downloads()[0].body)
+  tab.drop_files(css(".drop-zone"), ["course.json"])
+  for button in ["Cut list", "Takes of line 1.1"] { tab.click(button) }
+  expect shown(tab, 2) == "6.400 8.250 Reset"
+  tab.click("Reset take 2")
+  expect shown(tab, 2) == "6.000 8.000"
+}
+
+test "two producers can correct one take at once, while the actor reads on in a third window" {
+  set_time_limit(120s)
+  actor = with_file_b()
+  for button in ["Takes of line 2.2", "Ask for a retake", "Done"] { actor.click(button) }
+  (first, second) = (open_tab("/"), open_tab("/"))
+  for window in [first, second] {
+    for button in ["Cut list", "Takes of line 1.1"] { window.click(button) }
+  }
+
+  start_reading(actor)
+  first.type("In of take 2", "5.4")
+  second.type("Out of take 2", "7.25")
+  press_each(actor, "f")
+  for window in [first, second] { window.press("enter") }
+  expect shown(first, 2) == "5.400 7.250 Reset" and shown(second, 2) == "5.400 7.250 Reset"
+  expect prompted(actor) == "Sí."
+
+  press_each(actor, "space")
+  first.click("Done")
+  expect take_numbers(first) == "2 2 5" and listed_times(first).ends_with("0:00:02.00 0:00:03.00")
+}
+
+test "a window that hasn't yet heard of another's correction doesn't undo it, or overlap it" {
+  tab = with_file_b()
+  tab.click("Takes of line 1.1")
+  type_time(tab, "In of take 2", "5.4")
+  earlier = saved(tab) else panic("nothing is saved")
+  later = earlier.replace(`{"start":3400,"end":5000}`, `{"start":3200,"end":5000}`)
+  tab.store(:unsent, "prompter-session", later, is_heard: false)
+
+  type_time(tab, "Out of take 1", "5.3")
+  expect last_toast(tab) == "That would run into take 2, “Hola.”. Move its In from 5.200 s first."
+  expect shown(tab, 1) == "3.000 5.000" and shown(tab, 2) == "5.200 7.000 Reset"
 }
