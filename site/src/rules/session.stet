@@ -39,8 +39,8 @@ pub type Phase = stopped | standby | reading(Prompt) | resting(voice: Text, unti
 pub type Step = start | go | keep | fluff | redo_last | skip | pause | cut_rest_short | stop
 
 pub table Edge | label: Str {
-  start | "In"
-  end   | "Out"
+  start        | "In"
+  end          | "Out"
 }
 
 pub type Session {

@@ -11,7 +11,7 @@ pub view TakeTimes(at: Size) {
   clip = report.clip_of(booth.session, at)
   is_locked = not booth.session.has_ended(clip.recording)
 
-  <span class="row take-times">
+  <span class="take-times">
     for edge in Edge.all {
       <label title={if is_locked { some(reason_for(:still_recording, at)) } else { none }}>
         {edge.label}

@@ -5,14 +5,14 @@ import ../course
 import ../rules/cues { Cue }
 import ../rules/readings { Reading, readings_of }
 import ../rules/report
-import ./play_button { PlayButton, obstacle }
+import ./play_button { PlayButton, obstacle, wait_for_recording }
 import ./take_times { TakeTimes }
 
 pub view TakesDialog(cue: Cue, on.close) {
   live readings = readings_of(cue, booth.log)
   live labels = cue.phrases.flat_map(phrase => course.labels_of(phrase))
 
-  <dialog.Dialog aria-label="Takes" on.close={on.close()}>
+  <dialog.Dialog class="takes-dialog" aria-label="Takes" on.close={on.close()}>
     <div class="stack">
       <hgroup>
         <h2><bdi>{cue.text()}</bdi></h2>
@@ -22,6 +22,12 @@ pub view TakesDialog(cue: Cue, on.close) {
         <p>"These words contrast, so they’re chosen and retaken together."</p>
       }
       if @readings.is_empty() { <p class="muted">"This hasn’t been read yet."</p> }
+      if booth.is_recording and not @readings.is_empty() {
+        <p class="alert">
+          <span class="obstacle">{wait_for_recording}</span>
+          " Its own takes can be corrected once it has ended."
+        </p>
+      }
       <ul class="list" tabindex="-1">
         for reading in @readings { <ReadingRow cue={cue} reading={reading}/> }
       </ul>
@@ -39,26 +45,30 @@ pub view TakesDialog(cue: Cue, on.close) {
 
 view ReadingRow(cue: Cue, reading: Reading) {
   <li>
-    <div>
+    <div class="takes">
       for at in reading.positions {
-        clip = report.clip_of(booth.session, at)
+        (clip, text) = (report.clip_of(booth.session, at), booth.log.takes[at].phrase.text)
         <p class="take">
           <b>"Take {clip.number} "</b>
-          if cue.is_contrast() { <bdi>"{booth.log.takes[at].phrase.text} "</bdi> }
+          if cue.is_contrast() { <bdi title={text}>"{text} "</bdi> }
           <span class="muted">"in recording {clip.recording}"</span>
         </p>
         <TakeTimes at={at}/>
       }
-      if obstacle(reading.positions) is some(reason) { <small class="obstacle">{reason}</small> }
     </div>
-    <span
-      class="badge"
-      class.success={reading.outcome == :chosen}
-      class.danger={reading.outcome == :fluffed}
-    >
-      {reading.outcome.label}
+    <span class="outcome">
+      <span
+        class="badge"
+        class.success={reading.outcome == :chosen}
+        class.danger={reading.outcome == :fluffed}
+      >
+        {reading.outcome.label}
+      </span>
+      if not booth.is_recording and obstacle(reading.positions) is some(reason) {
+        <small class="obstacle muted">{reason}</small>
+      }
     </span>
-    <span class="row">
+    <span class="buttons">
       <PlayButton name="take {reading.positions[0] + 1}" positions={reading.positions}/>
       if reading.can_choose {
         <button
