@@ -1,8 +1,9 @@
 // Maps every lesson line to its chosen take.
 import ./cast { Cast }
 import ./cues { Cue, Cues, is_whole, keeps_apart }
+import ./phrase { Phrase }
 import ./script { Line, Pair, Script, is_paired_by_row, pair_at, parse }
-import ./takes { TakeLog, is_clean }
+import ./takes { TakeLog, differs_only_in_correction, is_clean }
 
 // `chosen` is a position in the log, or none if the line is missing.
 pub data Cut { line: Line, chosen: Size? }
@@ -68,6 +69,27 @@ pub proof fn keeps_each_row_together(text: Str, cast: Cast, log: TakeLog) {
       every earlier in 0..later { is_in_step(cuts[earlier], cuts[later], log) }
     } by {
       is_in_step_with_all_before(cuts, later, log)
+    }
+  }
+}
+
+// Correcting or resetting a take changes no line's choice of take.
+pub proof fn ignores_corrections(script: Script, after: TakeLog, before: TakeLog, at: Int) {
+  require differs_only_in_correction(after.takes, before.takes, at)
+  claim if cut_list(script, after) returns cuts and cut_list(script, before) returns earlier {
+    cuts == earlier
+  }
+
+  prove every cue: Cue {
+    every pass: Int {
+      is_clean(after.takes, cue, pass) == is_clean(before.takes, cue, pass)
+    }
+  }
+
+  prove every cue: Cue { after.chosen_pass(cue) == before.chosen_pass(cue) }
+  prove every cue: Cue {
+    every phrase: Phrase {
+      after.chosen_take(cue, phrase) == before.chosen_take(cue, phrase)
     }
   }
 }

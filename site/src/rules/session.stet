@@ -8,7 +8,10 @@ import ./queue
 import ./rests { Strain }
 import ./settings { Settings }
 import ./syllables
-import ./takes { Refusal, Span, Take, TakeLog, Verdict, differs_only_in_verdicts }
+import ./takes {
+  Refusal, Span, Take, TakeLog, Verdict, differs_only_in_correction, differs_only_in_verdicts,
+  has_room,
+}
 
 // Nobody reads a phrase this fast, so a key that comes sooner is a double press.
 const shortest_take_ms = 300
@@ -290,6 +293,7 @@ pub fn Session.apply(edit self, step: Step, plan: Plan, now: Int) {
 
   claim if is_answered and old @phase is :reading(prompt) and @log.takes.last() is some(added) {
     added.recording == @recordings.size
+      and added.corrected is none
       and added.start == prompt.start
       and added.end == @since_beep(now)
   }
@@ -484,6 +488,26 @@ pub fn Session.choose(edit self, cue: Cue, pass: Int) {
 
 // Moves the In or the Out of the take at this position to `ms` from the start of its file.
 pub fn Session.correct(edit self, at: Size, edge: Edge, ms: Int) {
+  require at < @log.takes.size
+  spec was = old @log.takes[at]
+  spec beep = old @recordings[was.recording - 1].beep_at
+  spec new_in = if edge == :start { ms } else { beep + was.span().start }
+  spec new_out = if edge == :end { ms } else { beep + was.span().end }
+  claim succeeds
+    == ((old @phase is :stopped or was.recording != old @recordings.size)
+      and new_in >= beep
+      and 100 <= new_out - new_in <= 300_000
+      and has_room(old @log.takes, at, new_in - beep, new_out - beep))
+  claim if fails {
+    identical(self, old self)
+  } else {
+    beep + @log.takes[at].span().start == new_in and beep + @log.takes[at].span().end == new_out
+  }
+
+  claim differs_only_in_correction(@log.takes, old @log.takes, at)
+  claim @is_same_but_for_log(old self)
+
+  proof takes_never_overlap(self)
   found = @log.takes[at]
   beep_at = @recordings[found.recording - 1].beep_at
   if not @has_ended(found.recording) { fail Refusal.still_recording }
@@ -496,7 +520,24 @@ pub fn Session.correct(edit self, at: Size, edge: Edge, ms: Int) {
   @log.correct(at, span)
 }
 
-pub fn Session.reset(edit self, at: Size) { @log.reset(at) }
+pub fn Session.reset(edit self, at: Size) {
+  require at < @log.takes.size
+  spec was = old @log.takes[at]
+  claim succeeds == has_room(old @log.takes, at, was.start, was.end)
+  claim if fails { identical(self, old self) } else { not @log.takes[at].is_corrected() }
+  claim differs_only_in_correction(@log.takes, old @log.takes, at)
+  claim @is_same_but_for_log(old self)
+
+  proof takes_never_overlap(self)
+  @log.reset(at)
+}
+
+spec fn Session.is_same_but_for_log(self, was: Session) -> Bool {
+  @recordings == was.recordings
+    and @phase == was.phase
+    and @part == was.part
+    and @skipped == was.skipped
+}
 
 pub fn Session.place_beep(edit self, index: Size, beep_at: BeepOffset) {
   @recordings[index].beep_at = beep_at

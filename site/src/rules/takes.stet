@@ -34,9 +34,17 @@ pub data Take {
 pub fn Take.logged(self) -> Span { Span { start: @start, end: @end } }
 
 // The take's own times, which are the ones to show, play and download.
-pub fn Take.span(self) -> Span { @corrected else @logged() }
+pub fn Take.span(self) -> Span {
+  claim if @corrected is none { result.start == @start and result.end == @end }
 
-pub fn Take.is_corrected(self) -> Bool { @span() != @logged() }
+  @corrected else @logged()
+}
+
+pub fn Take.is_corrected(self) -> Bool {
+  claim result == (@span().start != @start or @span().end != @end)
+
+  @span() != @logged()
+}
 
 // A take's number is its position plus 1. Takes are never removed, so a number never changes.
 pub type TakeLog { pub readonly takes: List<Take> = [] }
@@ -207,5 +215,21 @@ pub spec fn differs_only_in_verdicts(after: [Take], before: [Take], cue: Cue) ->
   after.size == before.size and every i, was in before {
     after[i] == was
       or (cue.phrases.has(was.phrase) and after[i] == Take { ..was, verdict: after[i].verdict })
+  }
+}
+
+// Only this take has new times, and its number, its words, its mark and its logged times are kept.
+pub spec fn differs_only_in_correction(after: [Take], before: [Take], at: Int) -> Bool {
+  after.size == before.size and every i, was in before {
+    after[i] == if i == at { Take { ..was, corrected: after[i].corrected } } else { was }
+  }
+}
+
+// These times would leave the take after all the earlier ones in its file, and before the later.
+pub spec fn has_room(takes: [Take], at: Int, start: Int, end: Int) -> Bool {
+  takes.get(at) is some(own) and every i, other in takes {
+    if other.recording == own.recording and i != at {
+      if i < at { other.span().end <= start } else { end <= other.span().start }
+    }
   }
 }
