@@ -56,6 +56,26 @@ await withBrowser(async ({ folder, downloads, open }) => {
   const found = await beepAt()
   assert(Math.abs(found - beepMs) <= 10)
 
+  // The last take, which is line 34.10's, is made as long as a take can be.
+  await page.run(() => {
+    const search = document.querySelector("input[type=search]")
+    search.value = "Frase 999."
+    search.dispatchEvent(new Event("input", { bubbles: true }))
+  })
+  await page.waitFor("34.10")
+  await page.click("Takes of line 34.10")
+  await page.waitFor("Take 1000")
+  takes[999].end = takes[999].start + 300_000
+  await timed("correcting a take", async () => {
+    await page.run(seconds => {
+      const field = document.querySelector("[aria-label='Out of take 1000']")
+      field.value = seconds
+      for (const type of ["input", "change"]) field.dispatchEvent(new Event(type, { bubbles: true }))
+    }, ((found + takes[999].end) / 1000).toFixed(3))
+    await page.waitFor("Reset")
+  })
+  await page.click("Done")
+
   await timed("its ZIP", async () => {
     await page.click("Download clips")
     await until("the ZIP", () => downloads.length > 0)
@@ -63,12 +83,19 @@ await withBrowser(async ({ folder, downloads, open }) => {
   execFileSync("unzip", ["-tq", downloads[0]])
   assert.equal(execFileSync("unzip", ["-Z1", downloads[0]]).toString().trim().split("\n").length, 1501)
 
-  const size = takeMs * 288, expected = Buffer.alloc(size)
   const source = fs.openSync(`${folder}/hour.wav`)
   for (const [name, phrase] of [["L1.1.wav", 0], ["L34.10.wav", 999], ["L50.30.wav", 499]]) {
+    const size = (takes[phrase].end - takes[phrase].start) * 288, expected = Buffer.alloc(size)
     fs.readSync(source, expected, 0, size, 44 + (found + takes[phrase].start) * 288)
-    assert(execFileSync("unzip", ["-p", downloads[0], name]).equals(Buffer.concat([wavHeader(hour, size), expected])))
+    const clip = execFileSync("unzip", ["-p", downloads[0], name], { maxBuffer: Infinity })
+    assert(clip.equals(Buffer.concat([wavHeader(hour, size), expected])))
   }
+
+  // Five minutes more would run past the end of the next file.
+  await page.click("Takes of line 34.10")
+  await page.waitFor("Reset")
+  await page.click("Reset take 1000")
+  await page.click("Done")
 
   writeFile(`${folder}/largest.wav`, { bits: 32, channels: 2, rate: 192_000 }, 2 ** 32 - 40)
   await page.choose(`${folder}/largest.wav`)
