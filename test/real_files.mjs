@@ -93,8 +93,8 @@ await withBrowser(async ({ folder, downloads, open }) => {
   assert.deepEqual(execFileSync("unzip", ["-p", downloads[0], "L2.2.wav"]),
     Buffer.concat([wavHeader(mono, 16_000), a.between(6, 7)]))
 
-  // The first file goes after its three takes have been read.
-  await holdDownloadAfter(3)
+  // The first file goes after the reads for all five of its lines.
+  await holdDownloadAfter(5)
   fs.rmSync(replacement.file)
   await page.run(() => resume())
   await page.waitFor("Nothing was downloaded. 5.wav can no longer be read.")

@@ -35,26 +35,36 @@ pub action download(name: Text, lines: List<Listing>) {
   Files.download(File(parts, name, type: "application/zip"))
 }
 
+// The sound of a clip, which every line with that take shares.
+data Content { wav: Blob, checksum: u32 }
+
 fn parts_of(contents: Bundle, files: [SoundFile?]) -> List<Blob> {
   @progress = 0.0
   total = F64(contents.clips.sum(clip => clip.excerpt.size()))
   var parts = List<Blob>(), entries = List<zip.Entry>()
-  var checksums = Map<Excerpt, u32>(), sources = Map<Int, File>()
+  var made = Map<Excerpt, Content>(), sources = Map<Int, File>()
   for clip in contents.clips {
     excerpt = clip.excerpt
     file = files[excerpt.recording - 1]?.file else panic("a clip's recording has a file")
     sources[excerpt.recording] = file
-    checksum = checksums.get(excerpt) else await checksum_of(file, excerpt)
-    checksums[excerpt] = checksum
-    entry = clip.entry(checksum)
+    if made.has(excerpt) {
+      // With no wait, a long run of repeats would freeze the page. A hidden tab slows a sleep, but
+      // not a read.
+      await check_readable(file)
+    } else {
+      checksum = await checksum_of(file, excerpt)
+      made[excerpt] = Content { wav: sound_files.wav_of(file, [excerpt]), checksum }
+    }
+
+    entry = clip.entry(made[excerpt].checksum)
     parts.push(Blob([Uint8Array(zip.header(entry))]))
-    parts.push(sound_files.wav_of(file, [excerpt]))
+    parts.push(made[excerpt].wav)
     entries.push(entry)
     @progress += F64(excerpt.size()) / total
   }
 
   // A file that was read early may have gone since.
-  for _, file in sources { _ = await sound_files.read_between(file, 0, 1) }
+  for _, file in sources { await check_readable(file) }
 
   sheet = contents.sheet_entry()
   entries.push(sheet)
@@ -63,6 +73,8 @@ fn parts_of(contents: Bundle, files: [SoundFile?]) -> List<Blob> {
   ]))
   parts
 }
+
+fn check_readable(file: File) { _ = await sound_files.read_between(file, 0, 1) }
 
 fn checksum_of(file: File, excerpt: Excerpt) -> u32 {
   var sum = crc.crc32(0, excerpt.format.header(excerpt.size()))
