@@ -27,3 +27,24 @@ Each was tried. README.md names them all but the last.
 - **A file whose header says that it has no sound,** as a recorder may leave when its power fails, is attached as 0:00:00.00 though it holds 30 s. Every line is then "File too short".
 
 README.md says that a window with the page from before corrections drops them when it saves. It didn't here: that window said that its changes couldn't be saved, and the corrections stayed.
+
+## 2027-01-08, a second look, of commit fa20cc5
+
+Tried the released site in Chromium, where the review above hadn't: killing the browser during a recording and reopening it at once, after five minutes and in two windows; frozen tabs, and Back; doubled keys in courses of up to 5,000 lines; doubled clicks at phone and tablet widths; rests that meet pairs, retakes and skips; the editor's undo and Chinese input; 100 lesson files at once; 1,000 pairs; the table's search, sorts and filters; a host without HTTPS; and Find the beep from 8 to 192 kHz, with hum, clipping, echo, line-up tones and broken samples. Every take outlasted the crashes. Nobody listened, and no real recorder or other browser was used. The two bugs above weren't tried again, and the code hasn't changed since.
+
+### Bug
+
+**3. In a large course, a doubled Space gives the next line a chosen take that nobody read.**
+- *Input:* 4,000 different lines in three voices, with 3,900 recorded and a fluff before every fifth. Start a recording and start reading. At a prompt, press Space twice, 80 ms apart.
+- *Right:* one take is logged, and the next phrase stays on the screen. README.md says that Space within 0.3 seconds of a take is ignored as a double press, and lists that as proved.
+- *Seen:* two kept takes in 10 of 10 tries, though the keys' own timestamps were 80 or 81 ms apart. The second was logged as 0.40 to 0.52 s long, and the booth went on to the phrase after it. Its line isn't missing, so it's never asked for again. With 5,000 lines, also 10 of 10, the CSV had such a line as `chosen`, from 4.942 to 5.644.
+- *How large:* with 3,000 lines, it happened in 4 of 10 tries with the Cut list open in a second window, and in none without. With 1,500, the size that README.md calls tested, it didn't at full or half speed, but did in 10 of 10 with Chromium's processor slowed four times, to stand for a slow laptop.
+
+### Gaps for the owner to decide
+
+Each was tried. README.md names the first two.
+- **One file for two recordings gives the second the first one's sound.** This follows if the recorder runs on past End recording. With beeps at 2 s and 42 s, attaching the file to both set each "Beep at" to 2.001. Both said "Found a beep", and all the clips were "Ready".
+- **Small jumps of the clock add up.** After three of 0.9 s, a take was logged as ending 2.7 s late, with no notice.
+- **A recording that the recorder split into two files can't all be cut.** The second part's lines are "File too short". Attaching that part replaces the first, and "Beep at" can't be negative. The first part's lines then stay "Ready", with the second part's sound.
+- **A missing bracket can give a line to the wrong actor,** much as in bug 2. With the cast `Ana, Luis`, under `Ana:` / `Hola`, the row `Luis (slow: Hola (amigo).` becomes Ana's words, and isn't flagged.
+- **A time with more than three decimals is refused,** unless the rest are zeros. An In of `3.345678` gets "That isn't a time", which doesn't say what's wrong with it.
