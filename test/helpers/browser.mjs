@@ -8,6 +8,17 @@ import { setTimeout as sleep } from "node:timers/promises"
 
 const types = { ".html": "text/html", ".js": "text/javascript", ".css": "text/css" }
 
+const keys = {
+  space: { key: " ", code: "Space", text: " ", windowsVirtualKeyCode: 32 },
+  f: { key: "f", code: "KeyF", text: "f", windowsVirtualKeyCode: 70 },
+}
+
+// Starts `second` this long after `first`, without waiting for it. Each is told its time.
+export async function apart(ms, first, second) {
+  const at = Date.now()
+  await Promise.all([first(at), sleep(ms).then(() => second(at + ms))])
+}
+
 export async function until(what, condition) {
   for (const deadline = Date.now() + 120_000; !(await condition()); await sleep(20)) {
     if (Date.now() > deadline) throw new Error(`gave up waiting for ${what}`)
@@ -53,7 +64,7 @@ export async function withBrowser(steps) {
   })
 
   async function open(screen, saved = {}) {
-    const { targetId } = await send("Target.createTarget", { url: "about:blank" })
+    const { targetId } = await send("Target.createTarget", { url: "about:blank", newWindow: true, width: 1280, height: 900 })
     const { sessionId } = await send("Target.attachToTarget", { targetId, flatten: true })
     const call = (method, params) => send(method, params, sessionId)
     const evaluate = async (expression, returnByValue) => {
@@ -75,6 +86,21 @@ export async function withBrowser(steps) {
         const { objectId } = await evaluate(`document.querySelector(${JSON.stringify(selector)})`, false)
         await call("DOM.setFileInputFiles", { files: [file], objectId })
       },
+      texts: selector => run(it => [...document.querySelectorAll(it)].map(found => found.textContent), selector),
+      drawn: () => run(() => new Promise(done => requestAnimationFrame(() => setTimeout(done)))),
+      slowDown: rate => call("Emulation.setCPUThrottlingRate", { rate }),
+
+      // These two are real input, made at the time `at`. It waits its turn if the page is busy.
+      press: (key, at = Date.now()) => Promise.all(["keyDown", "keyUp"].map(type =>
+        call("Input.dispatchKeyEvent", { type, ...keys[key], timestamp: at / 1000 }))),
+      clickAt: (point, at = Date.now()) => Promise.all(["mousePressed", "mouseReleased"].map(type =>
+        call("Input.dispatchMouseEvent", { type, ...point, button: "left", clickCount: 1, timestamp: at / 1000 }))),
+      middleOf: selector => run(it => {
+        const element = document.querySelector(it)
+        element.scrollIntoView({ block: "nearest" })
+        const { x, y, width, height } = element.getBoundingClientRect()
+        return { x: x + width / 2, y: y + height / 2 }
+      }, selector),
     }
 
     await call("Runtime.enable")
