@@ -71,7 +71,7 @@ pub fn read_clocks() -> Clocks {
   // This window may not have heard that another has already dealt with the jump.
   if has_jumped(@session, @last_look, clocks) { @saved.read_again() }
   if has_jumped(@session, @last_look, clocks) {
-    apply(:stop, clocks)
+    apply(:stop, clocks.wall, clocks)
     @saved_cut_short.set(@session.recordings.size)
   }
 
@@ -81,9 +81,10 @@ pub fn read_clocks() -> Clocks {
 
 pub fn dismiss_notice() { @saved_cut_short.set(none) }
 
-// A key or a button of the booth was used in this window.
-pub fn press(step: Step) {
-  perform(step)
+// A key or a button of the booth was used in this window. A busy page hears of that late, so it
+// goes by the event's own time, which is on the steady clock.
+pub fn press(step: Step, time_stamp: F64) {
+  perform(step, pressed_at: time_stamp.to_int() else panic("an event has a time"))
   @latest_press.change(it => it += 1)
   @own_press.set(@latest_press.value)
 }
@@ -99,19 +100,22 @@ pub fn is_recording_now() -> Bool {
   @is_recording
 }
 
-pub fn perform(step: Step) {
+pub fn perform(step: Step, pressed_at: Int? = none) {
   if step == :start {
     // Another window may have just started the clock, and a second beep would mislead the editor.
     if is_recording_now() { return }
     Beep.play()
   }
 
-  apply(step, read_clocks())
+  // A recording is timed from its beep, however long after the key that sounds.
+  clocks = read_clocks()
+  time = if pressed_at is some(it) and step != :start { clocks.wall_at(it) } else { clocks.wall }
+  apply(step, time, clocks)
 }
 
-fn apply(step: Step, clocks: Clocks) {
+fn apply(step: Step, time: Int, clocks: Clocks) {
   current_plan = @plan
-  @saved.change(it => it.apply(step, current_plan, clocks.wall))
+  @saved.change(it => it.apply(step, current_plan, time))
   @last_look = Look(clocks, @session)
   @now = clocks.wall
 }

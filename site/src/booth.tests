@@ -1,4 +1,5 @@
 import clock { FakeClock }
+import random
 import test_tabs { BrowserTab, wait }
 import ./beep { Beep }
 import ./visits { Silence, open_booth }
@@ -22,31 +23,28 @@ fn saved_session(tab: BrowserTab) -> Session {
 
 type Control = space | f | main_button | fluff_button
 
-// It's made `gap` after the last press, and handled `lag` after that. Both are picks from `pauses`.
-data Press { control: Control, gap: u8, lag: u8 }
-
+// The milliseconds from one press to the next, or until the page handles one.
 const pauses: List<Int> = [0, 80, 299, 300, 450, 1500]
 
-test "however late the page handles them, presses count and are timed by when they were made" (
-  presses: List<Press>,
-) with WallClock = LateClock { opened_at: Clock.now().ms() } {
+test "presses count and are timed by when they were made, however late they're handled"
+    with WallClock = LateClock { opened_at: Clock.now().ms() } {
   set_time_limit(120s)
-  tab = open_booth("Ana:\n{List.filled_by(presses.size + 1, i => "{i}").join("\n")}")
-  tab.store(:unsent, "prompter-settings", `{"rest_seconds":0}`)
-
+  var rng = random.new(each(1..=12))
+  tab = open_booth("Ana:\n{List.filled_by(30, i => "{i}").join("\n")}")
   var made_at = 0, handled_at = 0, beep_at: Int? = none, prompted_at: Int? = none
   var expected = List<(Int, Int)>()
-  for press in [Press { control: :space, gap: 0, lag: u8(presses.size % 6) }] + presses {
-    (gap, earlier_lag) = (pauses[Int(press.gap) % 6], handled_at - made_at)
+  for _ in 0..30 {
+    (gap, earlier_lag) = (pauses[rng.below(pauses.size)], handled_at - made_at)
     wait(Duration.from_ms(gap))
     made_at += gap
-    handled_at = max(handled_at, made_at + pauses[Int(press.lag) % 6])
+    handled_at = max(handled_at, made_at + pauses[rng.below(pauses.size)])
     Clock.jump_after(0s, Duration.from_ms(handled_at - made_at - earlier_lag))
-    match (press.control, prompted_at) {
-      (:main_button, none) => tab.click("Start reading")
-      (:main_button, some(_)) => tab.click("Good take")
-      (:fluff_button, some(_)) => tab.click("Fluff")
-      (:f, some(_)) => tab.press("f")
+    match (Control.all[rng.below(Control.all.size)], beep_at, prompted_at) {
+      (:main_button, none, _) => tab.click("Beep and start the clock")
+      (:main_button, _, none) => tab.click("Start reading")
+      (:main_button, _, some(_)) => tab.click("Good take")
+      (:fluff_button, _, some(_)) => tab.click("Fluff")
+      (:f, _, some(_)) => tab.press("f")
       else => tab.press("space")
     }
 

@@ -35,7 +35,7 @@ pub fn press(event: KeyEvent) {
   Window.focus("booth")
 
   // A key that's held down mustn't pass phrases that nobody has read.
-  if not event.repeat { booth.press(step) }
+  if not event.repeat { booth.press(step, event.time_stamp) }
 }
 
 // Each command is a single key, so the listener has nothing to remember.

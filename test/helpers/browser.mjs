@@ -40,6 +40,7 @@ export async function withBrowser(steps) {
   if (process.getuid() === 0) flags.push("--no-sandbox") // It won't start as root otherwise.
   const chromium = spawn(process.env.CHROME_PATH ?? "chromium", flags, {
     stdio: ["ignore", "ignore", "ignore", "pipe", "pipe"],
+    detached: true, // Its own processes can then be ended with it, and write no more to the folder.
   })
   const exited = new Promise(done => chromium.on("exit", done))
 
@@ -121,7 +122,7 @@ export async function withBrowser(steps) {
     await steps({ folder, downloads, open })
     if (errors.length > 0) throw new Error(`the page had errors: ${JSON.stringify(errors)}`)
   } finally {
-    chromium.kill()
+    process.kill(-chromium.pid, "SIGKILL")
     await exited
     server.close()
     fs.rmSync(folder, { recursive: true, maxRetries: 10 })

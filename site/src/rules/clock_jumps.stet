@@ -7,6 +7,9 @@ const tolerance_ms = 1000
 // reloaded.
 pub data Clocks { wall: Int, steady: Int }
 
+// What the wall clock showed at an earlier moment of the steady one.
+pub fn Clocks.wall_at(self, steady: Int) -> Int { @wall - (@steady - steady) }
+
 // What a window last saw: its clocks, and when each recording had started.
 pub data Look { clocks: Clocks, beeps: List<Int> }
 

@@ -175,7 +175,8 @@ pub fn Session.is_stale(self, now: Int) -> Bool {
   @phase is :standby | :resting(_, _) and @elapsed(now) - @latest_end() >= longest_lull_ms
 }
 
-// A step that makes no sense in the current phase does nothing.
+// A step that makes no sense in the current phase does nothing. `now` is when its key was pressed,
+// which on a busy page can be before the beep that an earlier key asked for.
 pub fn Session.apply(edit self, step: Step, plan: Plan, now: Int) {
   // No key loses a take, or changes its number, its words or its time.
   claim every i, was in old @log.takes {
@@ -254,7 +255,7 @@ pub fn Session.apply(edit self, step: Step, plan: Plan, now: Int) {
   }
 
   // A doubled key never prompts over the beep, or runs through the wait for a new voice or speed.
-  spec is_doubled = 0 <= old @since_beep(now) - old @latest_end() < shortest_take_ms
+  spec is_doubled = old @since_beep(now) - old @latest_end() < shortest_take_ms
   claim if is_doubled and step is :go | :keep | :fluff { identical(self, old self) }
 
   spec is_ready = old @phase is :standby or (old @phase is :resting(_, until) and now >= until)
@@ -339,10 +340,10 @@ spec fn Session.is_due_a_rest(self, voice: Str, now: Int, settings: Settings) ->
     and now - stint.last_spoke < settings.rest_seconds * 1000
 }
 
-// Whether the key that sounded the beep or ended a take has only just been pressed.
+// Whether this is too soon after the beep or the key that ended a take, or even before it.
 fn Session.is_double_press(self, now: Int) -> Bool {
   file = @recordings.last() else return false
-  0 <= now - file.started_at - @latest_end() < shortest_take_ms
+  now - file.started_at - @latest_end() < shortest_take_ms
 }
 
 fn Session.start(edit self, now: Int) {

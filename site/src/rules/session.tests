@@ -42,11 +42,19 @@ test "a take runs from its prompt to its key, counted from its own recording's b
 }
 
 test "takes don't overlap when the clock is set back" {
-  var booth = Booth("Ana:\na\nb")
-  booth.press([:keep, :pause])
-  booth.now -= 4000
-  booth.press([:go, :keep, :keep, :keep])
-  expect booth.takes() == ["a kept 1:1000-2000", "b kept 1:2000-3000"]
+  var booth = Booth("Ana:\na\nb\nc")
+  booth.press([:keep])
+  booth.now -= 3000
+  booth.press([:skip, :keep, :keep, :keep])
+  expect booth.takes() == ["a kept 1:1000-2000", "c kept 1:2000-3000"]
+}
+
+test "Start reading is ignored if it was pressed before the beep or the last take's key" {
+  var booth = Booth("Ana: a\nLuis: b")
+  booth.press([:keep])
+  if each(true, false) { booth.press([:stop, :start]) }
+  booth.now -= 2000
+  expect booth.press([:go, :go, :go]) == "(standby) (standby) b"
 }
 
 test "a fluff on a pair's second word brings back both, after the gap" {

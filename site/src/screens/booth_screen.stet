@@ -71,13 +71,15 @@ view Controls() {
         class.primary={command.keys == "space"}
         class.fluff={command.id == :fluff}
         aria-label={command.label}
-        on.click={booth.press(command.id)}
+        on.click={booth.press(command.id, event.time_stamp)}
       >
         {command.label}<shortcuts.KeyCaps keys={command.keys}/>
       </button>
     }
     if booth.is_recording {
-      <button class="ghost finish" on.click={booth.press(:stop)}>"End recording"</button>
+      <button class="ghost finish" on.click={booth.press(:stop, event.time_stamp)}>
+        "End recording"
+      </button>
     }
   </div>
 }
