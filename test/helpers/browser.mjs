@@ -10,6 +10,7 @@ const types = { ".html": "text/html", ".js": "text/javascript", ".css": "text/cs
 
 const keys = {
   space: { key: " ", code: "Space", text: " ", windowsVirtualKeyCode: 32 },
+  enter: { key: "Enter", code: "Enter", text: "\r", windowsVirtualKeyCode: 13 },
   f: { key: "f", code: "KeyF", text: "f", windowsVirtualKeyCode: 70 },
 }
 
@@ -89,6 +90,21 @@ export async function withBrowser(steps) {
       },
       texts: selector => run(it => [...document.querySelectorAll(it)].map(found => found.textContent), selector),
       drawn: () => run(() => new Promise(done => requestAnimationFrame(() => setTimeout(done)))),
+      valueOf: label => run(it => document.querySelector(`[aria-label="${it}"]`).value, label),
+      async type(label, text) {
+        await run(it => {
+          const field = document.querySelector(`[aria-label="${it}"]`)
+          field.focus()
+          field.select()
+        }, label)
+        await call("Input.insertText", { text })
+      },
+      async reload() {
+        await run(() => window.isOld = true)
+        await call("Page.reload")
+        await until("the reload", () => run(() => !window.isOld).catch(() => false))
+        await page.waitFor("Running order")
+      },
       slowDown: rate => call("Emulation.setCPUThrottlingRate", { rate }),
 
       // These two are real input, made at the time `at`. It waits its turn if the page is busy.
