@@ -1,12 +1,26 @@
 // A browser tells one window of another's saves a moment late. To choose that moment, each window
 // here has a browser to itself, and `share` passes the saves on.
+import clock { FakeClock }
 import json
+import random
 import test_tabs { BrowserTab, css, open_blank_tab, wait }
 import ./beep { Beep }
-import ./clip_visits { type_time }
+import ./clip_visits { type_beep, type_time }
+import ./rules/cues { Cue, Cues }
+import ./rules/cut_list { cut_list }
+import ./rules/exports
+import ./rules/fixtures { by_ana, groups_of }
+import ./rules/report
+import ./rules/script { parse }
+import ./rules/session { BeepOffset, Edge, Plan, Session, Step }
+import ./rules/settings { Settings }
+import ./rules/timecode
 import ./visits { Silence, open_booth, press_each, prompted, start_reading, take_numbers }
 
-with test_tabs, Beep = Silence {}
+with test_tabs, Beep = Silence {}, Clock = FakeClock()
+
+const lessons = "Ana:\n{List.filled_by(20, i => "{i + 1}").join("\n")}"
+const no_waits = Settings { rest_seconds: 0, retake_gap: 0 }
 
 // `saved` is what all the windows have been told of.
 type Windows { tabs: List<BrowserTab>, saved: Map<Text, Text> = Map() }
@@ -42,8 +56,8 @@ fn Windows.share(edit self, order: [Int]) {
 // Recording 1 has "1" fluffed from 1 s to 3 s and kept from 3 s to 5 s, and then "2" from 5 s to
 // 7 s. The first window is at recording 2's prompt for "3", and the others show the Cut list.
 fn Windows.new(count: Size) -> Windows {
-  actor = open_booth("Ana:\n{List.filled_by(20, i => "{i + 1}").join("\n")}")
-  actor.store(:unsent, "prompter-settings", `{"retake_gap":0}`)
+  actor = open_booth(lessons)
+  actor.store(:unsent, "prompter-settings", json.encode(no_waits))
   start_reading(actor)
   for key in ["f", "space", "space"] {
     wait(2s)
@@ -77,4 +91,75 @@ test "a take and an In that's entered at the same moment are both kept" {
   expect prompted(actor) == "4" and producer.value("In of take 3") == "5.100"
   producer.click("Done")
   expect take_numbers(producer).starts_with("2 3 4 –")
+}
+
+type Act = type_in | type_out | reset | place_beep | use | ask_for_retake
+
+// Does this to line 1.1, or as much as its dialog offers, and does the same to `model`.
+fn act_on(tab: BrowserTab, edit model: Session, act: Act, tenths: Int) {
+  if act == :place_beep {
+    type_beep(tab, timecode.in_seconds(tenths * 100))
+    return model.place_beep(0, BeepOffset(tenths * 100))
+  }
+
+  cue = Cue { phrases: [by_ana("1")] }
+  tab.click("Takes of line 1.1")
+  match act {
+    :type_in | :type_out => {
+      (edge, logged) = if act == :type_in { (Edge.start, 3000) } else { (Edge.end, 4500) }
+      ms = model.recordings[0].beep_at + logged + tenths * 50
+      type_time(tab, "{edge.label} of take 2", timecode.in_seconds(ms))
+      model.correct(1, edge, ms) catch _ { panic("it's within the logged times") }
+    }
+    :reset if tab.is_visible("Reset take 2") => {
+      tab.click("Reset take 2")
+      model.reset(1) catch _ { panic("its neighbors haven't moved") }
+    }
+    :use => {
+      at = if tab.is_visible("Use take 1") { 0 } else { 1 }
+      tab.click("Use take {at + 1}")
+      model.choose(cue, model.log.takes[at].pass)
+    }
+    :ask_for_retake if tab.is_visible("Ask for a retake") => {
+      tab.click("Ask for a retake")
+      model.reject(cue)
+    }
+    else => {}
+  }
+
+  tab.click("Done")
+}
+
+fn expect_to_show(actor: BrowserTab, producer: BrowserTab, model: Session) {
+  expect prompted(actor) == if model.phase is :reading(it) { it.phrase().text } else { "" }
+  expect producer.texts(css(".stats dd"))[3] == "{model.log.takes.size}"
+
+  parsed = parse(lessons)
+  rows = report.rows(cut_list(parsed, model.log), Cues(parsed.phrases(), parsed.pairs), model)
+  producer.click("Download CSV")
+  expect producer.downloads().last()?.text() == exports.spreadsheet(rows)
+}
+
+test "whichever change meets a key in the booth, it's as if the change had come second" {
+  set_time_limit(120s)
+  var rng = random.new(each(1..=6))
+  var windows = Windows(2)
+  [actor, producer] = copy windows.tabs else panic("there are two")
+  var model = json.decode<Session>(windows.saved.get("prompter-session") else panic("it's saved"))
+  plan = Plan { order: groups_of(lessons), settings: no_waits }
+  for _ in 0..12 {
+    (key, step) = if model.phase is :standby {
+      ("space", Step.go)
+    } else {
+      [("space", Step.keep), ("f", Step.fluff)][rng.below(2)]
+    }
+
+    actor.press(key)
+    model.apply(step, plan, Clock.now().ms())
+    act_on(producer, edit model, Act.all[rng.below(Act.all.size)], rng.below(10))
+    windows.share(if rng.below(2) == 0 { [0, 1] } else { [1, 0] })
+    wait(1s)
+    if rng.below(4) == 0 { windows.tabs[rng.below(2)].reload() }
+    expect_to_show(actor, producer, model)
+  }
 }
