@@ -5,7 +5,7 @@ import ./clip_visits {
   attach_file, correct_take, file_a, recorded, type_time, with_corrected_pair, with_file_a,
   with_file_b,
 }
-import ./visits { Silence, take_numbers }
+import ./visits { Silence, saves_of, take_numbers }
 
 // Its sounds never end.
 shared data EndlessPlayer {}
@@ -48,13 +48,13 @@ test "a chosen line plays its take, until it's stopped" {
 
 test "a fluffed reading plays all its words, and no choice changes" {
   tab = with_file_a()
-  before = tab.stored(:unsent, "prompter-session")
+  before = saves_of(tab)
   tab.click("Takes of line 1.2a")
   tab.click("Play take 2")
   expect last_played() == [(4000, 5000), (5000, 6000)]
   tab.click("Done")
   expect take_numbers(tab) == "1 4 5 1 4 –"
-  expect tab.stored(:unsent, "prompter-session") == before
+  expect saves_of(tab) == before
 }
 
 test "a beep in a second window stops the sound, and nothing plays until that recording ends" {

@@ -5,7 +5,7 @@ import json
 import random
 import test_tabs { BrowserTab, css, open_blank_tab, wait }
 import ./beep { Beep }
-import ./clip_visits { type_beep, type_time }
+import ./clip_visits { last_toast, type_beep, type_time }
 import ./rules/cues { Cue, Cues }
 import ./rules/cut_list { cut_list }
 import ./rules/exports
@@ -15,7 +15,7 @@ import ./rules/script { parse }
 import ./rules/session { BeepOffset, Edge, Plan, Session, Step }
 import ./rules/settings { Settings }
 import ./rules/timecode
-import ./visits { Silence, open_booth, press_each, prompted, start_reading, take_numbers }
+import ./visits { Silence, open_booth, press_each, prompted, saves_of, start_reading, take_numbers }
 
 with test_tabs, Beep = Silence {}, Clock = FakeClock()
 
@@ -24,10 +24,6 @@ const no_waits = Settings { rest_seconds: 0, retake_gap: 0 }
 
 // `saved` is what all the windows have been told of.
 type Windows { tabs: List<BrowserTab>, saved: Map<Text, Text> = Map() }
-
-fn saves_of(tab: BrowserTab) -> Map<Text, Text> {
-  Map.of(tab.stored_keys(:unsent), key => (key, tab.stored(:unsent, key) else panic("it's listed")))
-}
 
 // Where two windows have saved under one key, the later one in `order` wins.
 fn Windows.share(edit self, order: [Int]) {
@@ -162,4 +158,92 @@ test "whichever change meets a key in the booth, it's as if the change had come 
     if rng.below(4) == 0 { windows.tabs[rng.below(2)].reload() }
     expect_to_show(actor, producer, model)
   }
+}
+
+test "a key just after Use or Ask for a retake still logs its take, and then the booth pauses" {
+  (button, number) = each(("Use take 1", "1"), ("Ask for a retake", "–"))
+  var windows = Windows(2)
+  [actor, producer] = copy windows.tabs else panic("there are two")
+  for label in ["Takes of line 1.1", button, "Done"] { producer.click(label) }
+  windows.share([1])
+  wait(250ms)
+  actor.press("space")
+  windows.share([0])
+  wait(100ms)
+  expect actor.is_visible("Standing by") and take_numbers(producer).starts_with("{number} 3 4 –")
+}
+
+test "a take is kept if another window picks a group, or leaves the booth, at the same moment" {
+  var windows = Windows(2)
+  [actor, producer] = copy windows.tabs else panic("there are two")
+  actor.press("space")
+  for label in each(["Running order", "Record Ana · Natural"], ["Booth", "Running order"]) {
+    producer.click(label)
+  }
+
+  windows.share(each([0, 1], [1, 0]))
+  expect actor.is_visible("Standing by") and actor.texts(css(".last > *")) == ["Take 4 kept", "3"]
+}
+
+test "two corrections at the same moment are both kept, unless they clash and a window says so" {
+  (out, is_clash) = each(("5.1", false), ("5.3", true))
+  var windows = Windows(3)
+  [actor, first, second] = copy windows.tabs else panic("there are three")
+  first.click("Takes of line 1.2")
+  type_time(first, "In of take 3", "5.4")
+  windows.share([1])
+  second.click("Takes of line 1.1")
+
+  type_time(first, "In of take 3", "5.2")
+  type_time(second, "Out of take 2", out)
+  actor.press("space")
+  windows.share(each([0, 1, 2], [2, 1, 0]))
+  are_kept = [first.value("In of take 3") == "5.200", second.value("Out of take 2") == "{out}00"]
+  expect are_kept.count(it => it) == if is_clash { 1 } else { 2 }
+  expect [first, second].map(tab => not last_toast(tab).contains("wasn’t kept")) == are_kept
+  expect prompted(actor) == "4" and last_toast(actor) == ""
+}
+
+test "a change that arrives after its course was replaced by a backup doesn't land in that" {
+  set_time_limit(120s)
+  var windows = Windows(2)
+  [actor, producer] = copy windows.tabs else panic("there are two")
+  for label in ["Script", "Back up"] { actor.click(label) }
+  actor.add_file("course.json", "application/json", actor.downloads()[0].body)
+  actor.drop_files(css(".drop-zone"), ["course.json"])
+  actor.click("Erase and open")
+  type_beep(producer, "2")
+  windows.share([0, 1])
+  expect producer.value("Beep at, in recording 1") == "0.000"
+}
+
+test "the booth's saves take in the changes, which then give their room back" {
+  var windows = Windows(2)
+  [actor, producer] = copy windows.tabs else panic("there are two")
+  type_beep(producer, "2")
+  windows.share([1])
+  expect actor.stored_keys(:unsent).count(key => key.starts_with("prompter-edit-")) == 1
+  press_each(actor, "space space")
+  windows.share([0])
+  producer.reload()
+  expect actor.stored_keys(:unsent).count(key => key.starts_with("prompter-edit-")) == 0
+  expect producer.value("Beep at, in recording 1") == "2.000"
+}
+
+test "with the storage full, a change lasts in its window, which says so, and no saved one goes" {
+  tab = Windows(1).tabs[0]
+  tab.click("Cut list")
+  type_beep(tab, "2")
+  tab.set_storage_full(true)
+  type_beep(tab, "3", recording: 2)
+  expect last_toast(tab).starts_with("That change couldn’t be saved in this browser.")
+  for _ in 0..2 {
+    tab.click("Booth")
+    press_each(tab, "space space")
+    tab.click("Cut list")
+    expect [1, 2].map(it => tab.value("Beep at, in recording {it}")) == ["2.000", "3.000"]
+  }
+
+  tab.reload()
+  expect [1, 2].map(it => tab.value("Beep at, in recording {it}")) == ["2.000", "0.000"]
 }

@@ -44,6 +44,11 @@ pub fn prompted(tab: BrowserTab) -> Text {
   tab.texts(css(".words [aria-current=true]")).join(" and ")
 }
 
+// All that's saved of the course.
+pub fn saves_of(tab: BrowserTab) -> Map<Text, Text> {
+  Map.of(tab.stored_keys(:unsent), key => (key, tab.stored(:unsent, key) else panic("it's listed")))
+}
+
 // The cut list's Take column.
 pub fn take_numbers(tab: BrowserTab) -> Text {
   tab.texts(css("tbody tr > :nth-child(6)")).join(" ")

@@ -311,7 +311,7 @@ pub fn Session.apply(edit self, step: Step, plan: Plan, now: Int) {
       @skipped.push(prompt.cue.first())
       @move_on(plan, now)
     }
-    (:pause, :reading(_)) => @phase = :standby
+    (:pause, _) => @pause()
     (:cut_rest_short, :resting(voice, _)) => {
       @strain.forget(voice)
       @phase = :standby
@@ -461,6 +461,10 @@ fn Session.waiting_in(self, group: Group, settings: Settings) -> List<Cue> {
   queue.waiting(cues, @log, next_pass, settings.retake_gap)
 }
 
+pub fn Session.pause(edit self) {
+  if @phase is :reading(_) { @phase = :standby }
+}
+
 // Makes this the next group to be read, and brings back whatever was skipped.
 pub fn Session.turn_to(edit self, part: Part) {
   if @phase is not :stopped { @phase = :standby }
@@ -474,7 +478,7 @@ pub fn Session.reject(edit self, cue: Cue) {
   claim @log.chosen_pass(cue) is none
   claim differs_only_in_verdicts(@log.takes, old @log.takes, cue)
 
-  if @phase is :reading(_) { @phase = :standby }
+  @pause()
   @log.reject(cue)
 }
 
@@ -483,7 +487,7 @@ pub fn Session.choose(edit self, cue: Cue, pass: Int) {
   claim if old @log.can_choose(cue, pass) { @log.chosen_pass(cue) == pass }
   claim differs_only_in_verdicts(@log.takes, old @log.takes, cue)
 
-  if @phase is :reading(_) { @phase = :standby }
+  @pause()
   @log.choose(cue, pass)
 }
 

@@ -1,7 +1,9 @@
+import json
 import test_tabs { BrowserTab, css, open_tab }
 import ../beep { Beep }
 import ../clip_visits { correct_take, last_toast, type_beep, type_time, with_file_b }
-import ../visits { Silence, press_each, start_reading, prompted, take_numbers }
+import ../rules/edits { Edit }
+import ../visits { Silence, press_each, start_reading, prompted, saves_of, take_numbers }
 
 with test_tabs, Beep = Silence {}
 
@@ -10,8 +12,6 @@ fn shown(tab: BrowserTab, number: Int) -> Text {
   reset = if tab.is_visible("Reset take {number}") { " Reset" } else { "" }
   "{tab.value("In of take {number}")} {tab.value("Out of take {number}")}{reset}"
 }
-
-fn saved(tab: BrowserTab) -> Text? { tab.stored(:unsent, "prompter-session") }
 
 // The cut list's In and Out columns.
 fn listed_times(tab: BrowserTab) -> Text {
@@ -36,7 +36,7 @@ test "a take's In and Out can be typed over, and no other take's change" {
 test "an entry is refused with its reason, and changes nothing" {
   not_a_time = "That isn’t a time. Enter the seconds from the start of the file, as in 12.345."
   tab = with_file_b()
-  before = saved(tab)
+  before = saves_of(tab)
   tab.click("Takes of line 1.1")
   for (field, typed, reason) in [
     ("In", "abc", not_a_time),
@@ -48,7 +48,7 @@ test "an entry is refused with its reason, and changes nothing" {
     ("Out", "5.001", "That would run into take 2, “Hola.”. Move its In from 5.000 s first."),
   ] {
     type_time(tab, "{field} of take 1", typed)
-    expect last_toast(tab) == reason and shown(tab, 1) == "3.000 5.000" and saved(tab) == before
+    expect last_toast(tab) == reason and shown(tab, 1) == "3.000 5.000" and saves_of(tab) == before
   }
 
   for (typed, times) in [
@@ -147,9 +147,8 @@ test "a window that hasn't yet heard of another's correction doesn't undo it, or
   tab = with_file_b()
   tab.click("Takes of line 1.1")
   type_time(tab, "In of take 2", "5.4")
-  earlier = saved(tab) else panic("nothing is saved")
-  later = earlier.replace(`{"start":3400,"end":5000}`, `{"start":3200,"end":5000}`)
-  tab.store(:unsent, "prompter-session", later, is_heard: false)
+  later = Edit { id: "other", course: "", turn: 9, change: :correct(1, :start, 5200) }
+  tab.store(:unsent, "prompter-edit-other", json.encode(later), is_heard: false)
 
   type_time(tab, "Out of take 1", "5.3")
   expect last_toast(tab) == "That would run into take 2, “Hola.”. Move its In from 5.200 s first."

@@ -1,0 +1,73 @@
+// Changes to the session that are made outside the booth.
+//
+// A browser has no lock on its storage, so a window that saved the whole session could wipe out a
+// take that it hadn't yet heard of. Such a change is saved by itself instead, as an edit. Every
+// window shows the booth's last save with the edits made to it, and the booth's next has them in.
+import format { Flat }
+import json { Json }
+import ./cues { Cue }
+import ./groups { Part }
+import ./session { BeepOffset, Edge, Session }
+import ./takes { Take }
+
+pub type Change =
+  | correct(at: Size, edge: Edge, ms: Int)
+  | reset(at: Size)
+  | place_beep(index: Size, beep_at: BeepOffset)
+  | choose(cue: Cue, pass: Int)
+  | reject(cue: Cue)
+  | turn_to(Part)
+  | pause
+
+// `turn` is later than that of every edit that its window knew of.
+pub data Edit { id: Text, course: Text, turn: Int, change: Change }
+pub Edit is Json { is_saved = true }
+
+// What the booth saves.
+pub data Ledger {
+  session: Flat<Session>,
+  // This is new whenever the session is replaced, so that a late edit can't land in another.
+  course: Text = "",
+  // The edits that have had their turn, and whether each was kept.
+  settled: Map<Text, Bool> = Map(),
+}
+
+pub Ledger is Json
+
+pub fn Ledger.awaits(self, it: Edit) -> Bool { it.course == @course and not @settled.has(it.id) }
+
+// Gives each edit its turn, in an order that's the same in every window.
+pub fn Ledger.settle(edit self, edits: [Edit]) {
+  claim has_same_takes(@session.value, old @session.value)
+  claim @course == old @course
+  claim every it in edits { not @awaits(it) }
+
+  for it in edits.sorted_by(it => (it.turn, it.id[..])) {
+    if not @awaits(it) { continue }
+    @settled[it.id] = make(edit @session.value, it.change) catch _ { false }
+  }
+}
+
+// Returns false or fails, with nothing changed, if the change doesn't fit the session.
+fn make(edit session: Session, change: Change) -> Bool {
+  match change {
+    :correct(at, _, _) | :reset(at) if at >= session.log.takes.size => return false
+    :place_beep(index, _) if index >= session.recordings.size => return false
+    :correct(at, edge, ms) => session.correct(at, edge, ms)
+    :reset(at) => session.reset(at)
+    :place_beep(index, beep_at) => session.place_beep(index, beep_at)
+    :choose(cue, pass) => session.choose(cue, pass)
+    :reject(cue) => session.reject(cue)
+    :turn_to(part) => session.turn_to(part)
+    :pause => session.pause()
+  }
+
+  true
+}
+
+// Every take is still there, with its number, its words and the times that the booth logged.
+spec fn has_same_takes(after: Session, before: Session) -> Bool {
+  after.log.takes.size == before.log.takes.size and every i, was in before.log.takes {
+    Take { ..after.log.takes[i], verdict: was.verdict, corrected: was.corrected } == was
+  }
+}
