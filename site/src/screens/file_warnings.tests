@@ -1,0 +1,89 @@
+import test_tabs { BrowserTab, css }
+import ../beep { Beep }
+import ../clip_visits { attach_file, type_beep }
+import ../rules/timecode
+import ../rules/unzip { unzipped }
+import ../rules/wav_files { Kind, Tone, tones_file, wav_file }
+import ../visits { Silence, open_booth, press_each, start_reading }
+
+with test_tabs, Beep = Silence {}
+
+// Each line is kept from 1 s to 2 s after the beep, in a recording of its own.
+fn recorded(lines: [Str]) -> BrowserTab {
+  tab = open_booth("Ana:\n{lines.join("\n")}")
+  for _ in lines {
+    start_reading(tab)
+    press_each(tab, "space")
+    tab.click("End recording")
+  }
+
+  tab.click("Cut list")
+  tab
+}
+
+fn file_with_beeps(seconds: Int, starts: [F64]) -> List<u8> {
+  tones_file(Kind {}, seconds, starts.map(from => Tone { from, to: from + 0.25 }), hiss: 0.0)
+}
+
+fn beep_at(tab: BrowserTab, recording: Int = 1) -> Int {
+  timecode.read_seconds(tab.value("Beep at, in recording {recording}")) else panic("it's a time")
+}
+
+fn in_row(tab: BrowserTab, recording: Int) -> List<Text> {
+  tab.texts(css(".recording:nth-child({recording}) .alert"))
+}
+
+fn by_download(tab: BrowserTab) -> List<Text> { tab.texts(css(".clips-card .alert")) }
+
+// How many are in recording 1's row, and how many beside Download clips.
+fn warnings(tab: BrowserTab) -> (Int, Int) { (in_row(tab, 1).size, by_download(tab).size) }
+
+fn clip(tab: BrowserTab, name: Str) -> List<u8> {
+  tab.click("Download clips")
+  unzipped(tab.downloads().last()?.body else panic("nothing was downloaded"))[name]
+}
+
+fn second_of(file: [u8], first_sample: Int) -> List<u8> {
+  wav_file(Kind {}, file[44 + 2 * first_sample..44 + 2 * (first_sample + 8000)])
+}
+
+test "the right file is warned of while it has the wrong file's beep" {
+  set_time_limit(120s)
+  tab = recorded(["Uno."])
+  attach_file(tab, "wrong.wav", file_with_beeps(30, [7.3]))
+  wrong = beep_at(tab)
+  expect 7290 <= wrong <= 7310 and warnings(tab) == (0, 0)
+
+  attach_file(tab, "right.wav", file_with_beeps(30, [2.0]))
+  for screen in ["Booth", "Cut list"] { tab.click(screen) }
+  expect beep_at(tab) == wrong and tab.texts(css(".clip-counts li"))[0] == "Ready 1"
+  expect in_row(tab, 1) == [
+    "right.wav has no beep at {timecode.in_seconds(wrong)} s, so its clips may have the wrong sound. "
+      + "Press Find the beep, type where the beep is in “Beep at”, or attach the right file.",
+  ]
+  expect by_download(tab) == ["Check recording 1 first: there’s no beep where “Beep at” says."]
+  expect tab.count(css(".alert button")) == 0
+
+  tab.click("Find the beep in recording 1")
+  expect 1990 <= beep_at(tab) <= 2010 and warnings(tab) == (0, 0)
+  type_beep(tab, "2.3")
+  expect warnings(tab) == (1, 1)
+  type_beep(tab, "2.05")
+  expect warnings(tab) == (0, 0)
+}
+
+test "a beep that's too far in to be found is warned of until it's typed, and the ZIP still comes" {
+  set_time_limit(120s)
+  tab = recorded(["Uno."])
+  file = file_with_beeps(150, [130.0])
+  attach_file(tab, "late.wav", file)
+  expect beep_at(tab) == 0 and warnings(tab) == (1, 1)
+  expect clip(tab, "L1.1.wav") == second_of(file, 8000)
+
+  type_beep(tab, "130")
+  expect warnings(tab) == (0, 0)
+  type_beep(tab, "60")
+  expect warnings(tab) == (1, 1)
+  tab.reload()
+  expect beep_at(tab) == 60_000 and warnings(tab) == (0, 0)
+}
