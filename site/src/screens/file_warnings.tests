@@ -1,4 +1,5 @@
-import test_tabs { BrowserTab, css }
+import random
+import test_tabs { BrowserTab, css, open_tab }
 import ../beep { Beep }
 import ../clip_visits { attach_file, type_beep }
 import ../rules/timecode
@@ -86,4 +87,56 @@ test "a beep that's too far in to be found is warned of until it's typed, and th
   expect warnings(tab) == (1, 1)
   tab.reload()
   expect beep_at(tab) == 60_000 and warnings(tab) == (0, 0)
+}
+
+// `beeps` are in milliseconds.
+data Source { name: Text, seconds: Int, beeps: List<Int> }
+
+const sources = [
+  Source { name: "a.wav", seconds: 5, beeps: [1000, 3000] },
+  Source { name: "a.wav", seconds: 4, beeps: [1000] },
+  Source { name: "b.wav", seconds: 5, beeps: [3000] },
+  Source { name: "c.wav", seconds: 5, beeps: [] },
+]
+
+const times = [0, 880, 920, 1000, 1080, 1120, 3000, 9000]
+
+type Act = attach | type_here | type_elsewhere | find | come_back
+
+fn numbers_in(text: Str) -> List<Int> {
+  text.words().list().filter_map(word => word.replace(",", "").to_int())
+}
+
+test "however files and times have come together, just the recordings that are amiss are warned of" {
+  set_time_limit(120s)
+  var rng = random.new(each(1..=4))
+  tab = recorded(["Uno.", "Dos.", "Tres."])
+  other = open_tab("/")
+  other.click("Cut list")
+
+  var attached: List<Source?> = [none, none, none]
+  for _ in 0..25 {
+    (at, time) = (rng.below(3), timecode.in_seconds(times[rng.below(times.size)]))
+    match if attached[at] is none { Act.attach } else { Act.all[rng.below(Act.all.size)] } {
+      :attach => {
+        source = sources[rng.below(sources.size)]
+        file = file_with_beeps(source.seconds, source.beeps.map(ms => F64(ms) / 1000.0))
+        attach_file(tab, source.name, file, recording: at + 1)
+        attached[at] = source
+      }
+      :type_here => type_beep(tab, time, recording: at + 1)
+      :type_elsewhere => type_beep(other, time, recording: at + 1)
+      :find => tab.click("Find the beep in recording {at + 1}")
+      :come_back => for screen in ["Booth", "Cut list"] { tab.click(screen) }
+    }
+
+    shown = [1, 2, 3].map(number => beep_at(tab, recording: number))
+    beepless = [1, 2, 3].filter(number => {
+      attached[number - 1] is some(it) and it.beeps.all(ms => (ms - shown[number - 1]).abs() > 100)
+    })
+
+    expect [1, 2, 3].filter(it => in_row(tab, it).any(text => text.contains("no beep"))) == beepless
+    expect by_download(tab).filter(it => it.contains("no beep")).flat_map(numbers_in) == beepless
+    expect other.count(css(".alert")) == 0
+  }
 }
