@@ -46,7 +46,7 @@ await withBrowser(async ({ folder, downloads, open }) => {
     const file = `${folder}/${++files}.wav`
     fs.writeFileSync(file, Buffer.concat([wavHeader(format, sound.length), sound]))
     await page.choose(file, `.recording:nth-child(${recording}) input[type=file]`)
-    await page.waitFor(`${files}.wav ·`)
+    await page.waitFor(`${files}.wav has no beep`) // The page has then stopped reading it.
     return { file, between: (from, to) => sound.subarray(sound.length / seconds * from, sound.length / seconds * to) }
   }
 
@@ -105,6 +105,9 @@ await withBrowser(async ({ folder, downloads, open }) => {
   fs.utimesSync((await attach(1, mono, 10)).file, 1, 1)
   await page.click("Download clips")
   await page.waitFor("Nothing was downloaded. 6.wav can no longer be read.")
+  await page.type("Beep at, in recording 1", "2.5")
+  await page.press("enter")
+  await page.waitFor("Check recording 1 first: a file couldn’t be read")
 
   // Attaching it again mends that, as the page advises.
   fs.truncateSync(`${folder}/6.wav`, 44 + 9 * 16_000)

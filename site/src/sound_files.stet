@@ -7,11 +7,12 @@ import ./booth
 import ./course
 import ./rules/beep_finder
 import ./rules/clips { Excerpt }
-import ./rules/session { Recording }
+import ./rules/session { BeepOffset, Recording }
 import ./rules/timecode
 import ./rules/wav { Refusal, Wav }
 
-pub data SoundFile { file: File, name: Text, wav: Wav }
+// `id` is new each time that a file is attached.
+pub data SoundFile { id: Text, file: File, name: Text, wav: Wav }
 
 // The file has been moved, changed or removed since it was attached.
 pub data Unreadable { name: Text }
@@ -41,6 +42,48 @@ live wavs: List<Wav?> = @files.map(it => it?.wav)
 
 // What each line of the cut list gets as its clip.
 pub live line_sounds = clips.clips_for(booth.cuts, course.cues, booth.session, @wavs)
+
+// Whether a file has a beep at a time. An answer is for just that file and time, so none goes
+// stale.
+data Question { file_id: Text, beep_at: BeepOffset }
+pub type BeepCheck = present | absent | unreadable
+
+var answers = Map<Question, BeepCheck>()
+
+live questions: List<Question?> = List.filled_by(@files.size, index => {
+  @files[index].map(it => Question {
+    file_id: it.id,
+    beep_at: booth.session.recordings[index].beep_at,
+  })
+})
+
+// For each recording, in order. It's none if there's no file, or until that has been listened to.
+pub live beep_checks: List<BeepCheck?> = @questions.map(it => copy @answers.get(try it))
+
+// A search is about to move "Beep at", so a warning meanwhile would only flash.
+live unchecked = List.filled_by(@files.size, index => index).first_where(index => {
+  @questions[index] is not none and @beep_checks[index] is none and not is_finding_beep(index)
+})
+
+task check_beeps {
+  restart on @unchecked, @questions
+
+  index = @unchecked else return
+  question = copy @questions[index] else return
+  SoundFile { file, wav: header, .. } = file_of(index) else return
+  answer: BeepCheck = {
+    is_there = await beep_finder.has_beep_at(
+      header,
+      question.beep_at,
+      (from, to) => await read_between(file, from, to),
+    )
+    if is_there { :present } else { :absent }
+  } catch _ {
+    :unreadable
+  }
+
+  @answers[question] = answer
+}
 
 pub fn excerpts_of(positions: [Size]) -> List<Excerpt> {
   clips.excerpts_of(positions, booth.session, @wavs)
@@ -86,7 +129,7 @@ action read_header(place: Place, file: File) {
     return toasts.show("{name} wasn’t attached. {reason}", kind: :error, duration: 10s)
   }
 
-  @attached[place] = SoundFile { file, name, wav: found }
+  @attached[place] = SoundFile { id: page.uuid(), file, name, wav: found }
 
   // A search of the earlier file says nothing about this one.
   search.stop_for(place)
@@ -106,7 +149,7 @@ pub fn is_finding_beep(index: Size) -> Bool {
 action search(place: Place) {
   restart if running for place
 
-  SoundFile { file, name, wav: header } = copy @attached.get(place) else return
+  SoundFile { file, name, wav: header, .. } = copy @attached.get(place) else return
   near = recording_at(place)?.beep_at else return
   found = await beep_finder.find(
     header,

@@ -6,7 +6,9 @@ import ./wav { Rate, Wav }
 const hertz = 1000
 const shortest_ms = 150
 const longest_ms = 500
-const reach_ms = 120_000
+
+// A beep is at a time if it starts this close to it.
+pub const tolerance_ms = 100
 
 // How far out a tone's measured length may be.
 const slack_ms = 10
@@ -37,6 +39,7 @@ pub fn find<E>(
   wav: Wav,
   near: BeepOffset,
   bytes_between: fn(Int, Int) -> List<u8> fails E,
+  reach_ms: Int = 120_000,
 ) -> BeepOffset? fails E {
   rate = wav.format.rate
   angles = List.filled_by(rate, i => tau * F64(hertz * i) / F64(rate))
@@ -57,6 +60,16 @@ pub fn find<E>(
   starts = channels.flat_map(slices => beeps_in(hear(slices, rate)))
   beeps = starts.filter_map(start => BeepOffset.of(first * 1000 + start))
   beeps.filter(it => (it - near).abs() <= reach_ms).min_by(it => ((it - near).abs(), it))
+}
+
+// Whether `find` would accept a beep at this time. It only needs the few seconds around it.
+pub fn has_beep_at<E>(
+  wav: Wav,
+  time: BeepOffset,
+  bytes_between: fn(Int, Int) -> List<u8> fails E,
+) -> Bool fails E {
+  nearest = find(wav, time, bytes_between, reach_ms: 2000)
+  nearest is some(it) and (it - time).abs() <= tolerance_ms
 }
 
 // `levels` begins on a whole second, and is at most a second long.

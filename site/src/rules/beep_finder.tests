@@ -124,3 +124,37 @@ test "a beep is found in a file that isn't centered on zero" {
   for at in 44..file.size by 2 { file.store_le16(at, file.load_le16(at) +% 10_000) }
   expect is_near(found_in(file), 1900)
 }
+
+fn has_beep(file: [u8], time: BeepOffset) -> Bool {
+  header = wav.read(file.size, (from, to) => concat([file[from..to]]))
+  has_beep_at(header, time, (from, to) => concat([file[from..to]]))
+}
+
+test "a beep is at a time if it starts within 0.1 seconds of it" {
+  file = tones_file(Kind {}, 3, [beep])
+  start = found_in(file) else panic("it has a beep")
+  expect [-101, -100, 0, 100, 101].map(it => has_beep(file, BeepOffset(start + it)))
+    == [false, true, true, true, false]
+  expect not has_beep(file, each(0, 3000, 86_400_000)) and not has_beep(file[..44], 0)
+}
+
+test "a beep is at a time just when the whole search finds one there, among any other tones" {
+  set_time_limit(120s)
+  var rng = random.new(each(1..=12))
+  tones = List.filled_by(8, _ => {
+    (from, length) = (14.0 * rng.float(), [0.1, 0.25, 0.25, 0.45, 0.6, 4.0][rng.below(6)])
+    Tone {
+      from,
+      to: from + length,
+      hertz: [1000.0, 1000.0, 700.0][rng.below(3)],
+      level: 0.12 * rng.float(),
+    }
+  })
+
+  file = tones_file(Kind {}, 15, tones)
+  for tone in tones {
+    time = BeepOffset((tone.from * 1000.0).to_int_clamped() + rng.below(130))
+    expect has_beep(file, time)
+      == (found_in(file, near: time) is some(it) and (it - time).abs() <= 100)
+  }
+}

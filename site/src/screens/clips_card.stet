@@ -5,6 +5,7 @@ import ../clip_zip
 import ../rules/bundle
 import ../rules/clips { Reason }
 import ../sound_files
+import ./file_warnings { DownloadWarnings }
 
 live lessons = Map.of(booth.cuts, cut => (cut.line.lesson.number, cut.line.lesson.title))
 
@@ -44,5 +45,6 @@ pub view ClipsCard() {
         <Icon name={icons.download}/>"Download clips"
       </button>
     </div>
+    <DownloadWarnings/>
   </div>
 }

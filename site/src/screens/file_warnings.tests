@@ -1,5 +1,5 @@
 import random
-import test_tabs { BrowserTab, css, open_tab }
+import test_tabs { BrowserTab, css, open_tab, wait }
 import ../beep { Beep }
 import ../clip_visits { attach_file, type_beep }
 import ../rules/timecode
@@ -138,5 +138,8 @@ test "however files and times have come together, just the recordings that are a
     expect [1, 2, 3].filter(it => in_row(tab, it).any(text => text.contains("no beep"))) == beepless
     expect by_download(tab).filter(it => it.contains("no beep")).flat_map(numbers_in) == beepless
     expect other.count(css(".alert")) == 0
+
+    // A toast may be in the way of the next click.
+    wait(11s)
   }
 }

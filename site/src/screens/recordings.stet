@@ -10,6 +10,7 @@ import ../rules/report { Clip }
 import ../rules/session { BeepOffset, Recording }
 import ../rules/timecode
 import ../sound_files
+import ./file_warnings { RowWarnings }
 
 const strip_width = 1000.0
 
@@ -67,6 +68,7 @@ view RecordingRow(index: Size, recording: Recording) {
       <small class="muted">"End this recording to attach its file."</small>
     } else {
       <FileRow index={index}/>
+      <RowWarnings index={index}/>
     }
     if @clips.last() is some(last) {
       <Strip clips={@clips} length={last.end}/>

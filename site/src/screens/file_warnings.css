@@ -1,0 +1,1 @@
+p { width: 100%; margin: 0; overflow-wrap: anywhere; }
