@@ -89,6 +89,36 @@ test "a beep that's too far in to be found is warned of until it's typed, and th
   expect beep_at(tab) == 60_000 and warnings(tab) == (0, 0)
 }
 
+test "one file for two recordings is warned of until each has its own beep" {
+  set_time_limit(120s)
+  tab = recorded(["Uno.", "Dos."])
+  file = file_with_beeps(60, [2.0, 42.0])
+  for recording in [1, 2] {
+    attach_file(tab, "both.wav", file, recording: recording)
+    expect 1990 <= beep_at(tab, recording: recording) <= 2010
+  }
+
+  expect in_row(tab, 1) == in_row(tab, 2)
+    and in_row(tab, 1) == [
+      "The same file and beep would give recordings 1 and 2 the same sound. "
+        + "Type where each one’s own beep is in its “Beep at”, or attach each one’s own file.",
+    ]
+  expect by_download(tab) == ["Check recordings 1 and 2 first: they have the same file and beep."]
+  expect tab.texts(css(".clip-counts li"))[0] == "Ready 2"
+
+  type_beep(tab, "42", recording: 2)
+  expect tab.count(css(".alert")) == 0 and clip(tab, "L1.2.wav") == second_of(file, 344_000)
+}
+
+test "two files with different names can have their beeps at the same time" {
+  tab = recorded(["Uno.", "Dos."])
+  for it in [1, 2] {
+    attach_file(tab, "{it}.wav", file_with_beeps(5, [2.0]), recording: it)
+  }
+
+  expect beep_at(tab) == beep_at(tab, recording: 2) and tab.count(css(".alert")) == 0
+}
+
 // `beeps` are in milliseconds.
 data Source { name: Text, seconds: Int, beeps: List<Int> }
 
