@@ -137,6 +137,10 @@ fn numbers_in(text: Str) -> List<Int> {
   text.words().list().filter_map(word => word.replace(",", "").to_int())
 }
 
+fn named_as_twins(shown: [Text]) -> List<Int> {
+  shown.filter(it => it.contains("same file")).flat_map(numbers_in)
+}
+
 test "however files and times have come together, just the recordings that are amiss are warned of" {
   set_time_limit(120s)
   var rng = random.new(each(1..=4))
@@ -167,6 +171,17 @@ test "however files and times have come together, just the recordings that are a
 
     expect [1, 2, 3].filter(it => in_row(tab, it).any(text => text.contains("no beep"))) == beepless
     expect by_download(tab).filter(it => it.contains("no beep")).flat_map(numbers_in) == beepless
+
+    // No two sources have the same name and size.
+    twins = [0, 1, 2].map(own => {
+      alike = [0, 1, 2].filter(
+        it => attached[it] == attached[own] and (shown[it] - shown[own]).abs() <= 100
+      )
+      if attached[own] is none or alike.size == 1 { [] } else { alike.map(it => it + 1) }
+    })
+
+    expect [1, 2, 3].map(it => named_as_twins(in_row(tab, it))) == twins
+    expect Set.of(named_as_twins(by_download(tab))) == Set.of(twins.flat_map(it => it))
     expect other.count(css(".alert")) == 0
 
     // A toast may be in the way of the next click.
