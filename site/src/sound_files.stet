@@ -9,10 +9,11 @@ import ./rules/beep_finder
 import ./rules/clips { Excerpt }
 import ./rules/session { BeepOffset, Recording }
 import ./rules/timecode
+import ./rules/twins { Source, twins_of }
 import ./rules/wav { Refusal, Wav }
 
 // `id` is new each time that a file is attached.
-pub data SoundFile { id: Text, file: File, name: Text, wav: Wav }
+pub data SoundFile { id: Text, file: File, name: Text, size: Int, wav: Wav }
 
 // The file has been moved, changed or removed since it was attached.
 pub data Unreadable { name: Text }
@@ -42,6 +43,17 @@ live wavs: List<Wav?> = @files.map(it => it?.wav)
 
 // What each line of the cut list gets as its clip.
 pub live line_sounds = clips.clips_for(booth.cuts, course.cues, booth.session, @wavs)
+
+live sources: List<Source?> = List.filled_by(@files.size, index => {
+  @files[index].map(it => Source {
+    name: it.name,
+    size: it.size,
+    beep_at: booth.session.recordings[index].beep_at,
+  })
+})
+
+// For each recording, those that would get the same sound.
+pub live twin_groups = List.filled_by(@sources.size, index => twins_of(index, @sources))
 
 // Whether a file has a beep at a time. An answer is for just that file and time, so none goes
 // stale.
@@ -129,7 +141,7 @@ action read_header(place: Place, file: File) {
     return toasts.show("{name} wasn’t attached. {reason}", kind: :error, duration: 10s)
   }
 
-  @attached[place] = SoundFile { id: page.uuid(), file, name, wav: found }
+  @attached[place] = SoundFile { id: page.uuid(), file, name, size: Files.size(file), wav: found }
 
   // A search of the earlier file says nothing about this one.
   search.stop_for(place)

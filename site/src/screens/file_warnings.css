@@ -1,1 +1,1 @@
-p { width: 100%; margin: 0; overflow-wrap: anywhere; }
+p { display: block; width: 100%; margin: 0; overflow-wrap: anywhere; }

@@ -6,6 +6,7 @@ import ../sound_files { BeepCheck, Unreadable }
 pub view RowWarnings(index: Size) {
   file = sound_files.file_of(index) else return
   beep_at = timecode.in_seconds(booth.session.recordings[index].beep_at)
+  twins = sound_files.twin_groups[index]
 
   match sound_files.beep_checks[index] {
     some(:absent) => {
@@ -14,10 +15,17 @@ pub view RowWarnings(index: Size) {
         "Press Find the beep, type where the beep is in “Beep at”, or attach the right file."
       </p>
     }
-    some(:unreadable) => <p class="alert warning" role="alert">
-      {Unreadable { name: file.name }.advice()}
-    </p>
+    some(:unreadable) => {
+      <p class="alert warning" role="alert">{Unreadable { name: file.name }.advice()}</p>
+    }
     some(:present) | none => {}
+  }
+
+  if not twins.is_empty() {
+    <p class="alert warning" role="alert">
+      "The same file and beep would give {named(twins)} the same sound. "
+      "Type where each one’s own beep is in its “Beep at”, or attach each one’s own file."
+    </p>
   }
 }
 
@@ -27,6 +35,9 @@ pub view DownloadWarnings() {
     recordings={those_with(:unreadable)}
     reason="a file couldn’t be read to look for its beep"
   />
+  for twins in Set.of(sound_files.twin_groups) key twins {
+    <Check recordings={twins} reason="they have the same file and beep"/>
+  }
 }
 
 view Check(recordings: List<Int>, reason: Str) {
