@@ -216,6 +216,24 @@ test "a line keeps the take from when its full-width note was part of its voice"
   expect take_numbers(tab) == "1 4 5 3"
 }
 
+test "a line that was read by the wrong actor is missing, and its take stays in the log" {
+  set_time_limit(120s)
+  var saved = Backup {
+    script: "老师：\n请跟我读\n学生1：3个苹果\n学生1：你好",
+    settings: Settings {},
+    session: Session(),
+  }
+
+  // With no cast, the row still goes to the voice above.
+  saved.work([:start, :go, :keep, :keep, :go, :keep, :stop], 50_000)
+  expect saved.session.log.takes[1].phrase.text == "学生1：3个苹果"
+  tab = open_tab("/")
+  drop(tab, "course.json", json.encode(Backup { ..saved, cast: "老师，学生1" }))
+  for button in ["Back up", "Cut list"] { tab.click(button) }
+  expect take_numbers(tab) == "1 – 3"
+  expect read_backup(tab.downloads()[0].text())?.session == saved.session
+}
+
 test "a backup with a 19-digit pass is refused, and the open course is untouched" {
   tab = open_with("Ana: uno\nAna: dos")
   start_reading(tab)

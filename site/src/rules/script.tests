@@ -1,5 +1,5 @@
-fn described(text: Str) -> List<Text> {
-  parse(text).lines.map(line => match line.content {
+fn described(text: Str, cast: Str = "") -> List<Text> {
+  parse(text, cast: Cast(cast)).lines.map(line => match line.content {
     :spoken(phrase) => "{line.label} {phrase.voice}/{phrase.note}/{phrase.text}"
     :unreadable(_, problem) => "{line.label} {problem.name}"
   })
@@ -39,6 +39,25 @@ test "only the speaker's colon cuts a row" {
   expect described("Ana:\nSon las 10:30.") == ["1.1 Ana//Son las 10:30."]
   expect described("Voice 1: 20") == ["1.1 Voice 1//20"]
   expect described("美：你好") == ["1.1 美//你好"]
+}
+
+test "a colon after a member's name isn't a time's, even between digits" {
+  expect described("老师：\n请跟我读\n学生1：3个苹果\n学生1：你好", cast: "老师，学生1")
+    == ["1.1 老师//请跟我读", "1.2 学生1//3个苹果", "1.3 学生1//你好"]
+
+  text = "Speaker 2:3 teas\nNarrator:\nAt 10:30.\nSpeaker 2:3 teas\nSpeaker 2:10:30 is fine."
+  expect described(text, cast: "Narrator, Speaker 2") == [
+    "1.1 Speaker 2//3 teas",
+    "1.2 Narrator//At 10:30.",
+    "1.3 Speaker 2//3 teas",
+    "1.4 Speaker 2//10:30 is fine.",
+  ]
+  expect described(text) == [
+    "1.1 no_voice",
+    "1.2 Narrator//At 10:30.",
+    "1.3 Narrator//Speaker 2:3 teas",
+    "1.4 Narrator//Speaker 2:10:30 is fine.",
+  ]
 }
 
 test "a row that can't be understood keeps its place" {
