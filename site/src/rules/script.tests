@@ -242,3 +242,40 @@ test "a file that's added reads as it would alone, and its lessons are numbered 
   expect joined.map(line => (line.lesson.number, line.content))
     == alone.map(line => (line.lesson.number + 1, line.content))
 }
+
+const members: List<Text> = ["Ana", "学生1", "Speaker 2", "Speaker", "7", "R2-D2", "Mr. X"]
+const word_pieces: List<Text> = ["3", "10:30", "个", "a", " ", ":", "：", "(", ")", "|", "Ana:"]
+
+// A row that begins with a member's name and a colon.
+data Named { member: u8, space: u8, is_full_width: Bool, words: List<u8>, is_under_voice: Bool }
+
+test "a member's row goes to nobody else, and reads as it would with a space after its colon" (
+  rows: List<Named>,
+) {
+  var tight = "", spaced = "", readers = List<Text>()
+  for row in rows {
+    if row.is_under_voice {
+      tight.add("Narrator:\n")
+      spaced.add("Narrator:\n")
+      readers.push("Narrator")
+    }
+
+    name = pick(members, row.member)
+    start = "{name}{pick(["", "", " "], row.space)}{if row.is_full_width { "：" } else { ":" }}"
+    words = row.words.map(it => pick(word_pieces, it)).join("")
+    tight.add("{start}{words}\n")
+    spaced.add("{start} {words}\n")
+    readers.push(name)
+  }
+
+  cast = "Narrator, {members.join(", ")}"
+  expect described(tight, cast: cast) == described(spaced, cast: cast)
+  for line in parse(tight, cast: Cast(cast)).lines {
+    if line.phrase() is some(phrase) { expect phrase.voice == readers[line.row - 1] }
+  }
+}
+
+test "a colon between digits is still a time's if no member's name is all that comes before it" {
+  row = each("At 10:30.", "Speaker 3:3 teas", "Ask Speaker 2:30", "17:30", "Speaker 22:30")
+  expect described("Ana:\n{row}", cast: members.join(",")) == ["1.1 Ana//{row}"]
+}
