@@ -93,7 +93,7 @@ spec fn is_listed(lines: [Line], row: Int, text: Str, cast: Cast) -> Bool {
 // Each of the row's words is a line, or else the row is listed as unreadable. Only a row that just
 // names a member of the cast needs neither.
 spec fn has_words(lines: [Line], row: Int, text: Str, cast: Cast) -> Bool {
-  (speaker, words) = cut_at_colon(text) else ("", text)
+  (speaker, words) = cut_at_colon(text, cast) else ("", text)
   if words.is_empty() and cast.allows(unicode.trim(with_ordinary_brackets(speaker).cut('(').0)) {
     return true
   }
@@ -185,15 +185,15 @@ fn Reader.read_row(edit self, text: Str, later_rows: [Str], cast: Cast) {
   }
 
   // A new voice ends the last one's turn, even if its row turns out to be unreadable.
-  if cut_at_colon(text) is some((_, "")) { @usual_speaker = none }
+  if cut_at_colon(text, cast) is some((_, "")) { @usual_speaker = none }
   @read_speech(text, later_rows, cast) catch problem { @add_lines([:unreadable(text, problem)]) }
 }
 
 fn is_silent(row: Str) -> Bool { row.is_empty() or row.starts_with("//") }
 
-fn begins_with_bare_row(rows: [Str]) -> Bool {
+fn begins_with_bare_row(rows: [Str], cast: Cast) -> Bool {
   next = rows.first_where(row => not is_silent(row)) else return false
-  not next.starts_with("#") and cut_at_colon(next) is none
+  not next.starts_with("#") and cut_at_colon(next, cast) is none
 }
 
 fn title_of(heading: Str) -> Str {
@@ -214,14 +214,14 @@ fn Reader.read_speech(edit self, text: Str, later_rows: [Str], cast: Cast) {
   claim (old @script.lines).is_prefix_of(@script.lines)
   claim if old @keeps_to(cast) { @keeps_to(cast) }
 
-  (before, words) = cut_at_colon(text) else {
+  (before, words) = cut_at_colon(text, cast) else {
     speaker = @usual_speaker else fail Problem.no_voice
     return @add_phrases(read_phrases(text, speaker))
   }
 
   speaker = read_speaker(before, cast)
   if not words.is_empty() { return @add_phrases(read_phrases(words, speaker)) }
-  if not begins_with_bare_row(later_rows) { fail Problem.no_words }
+  if not begins_with_bare_row(later_rows, cast) { fail Problem.no_words }
   @usual_speaker = speaker
 }
 
@@ -270,7 +270,8 @@ fn Reader.add_lines(edit self, contents: [Content]) {
 fn letters(index: Size) -> Text { "{Char('a' + u8(index % 26))}".repeat(index / 26 + 1) }
 
 // Cuts a row at the colon after its speaker, which isn't one in a note or in a time such as 10:30.
-fn cut_at_colon(text: Str) -> (Str, Str)? {
+// One that follows a member's name is always the speaker's.
+fn cut_at_colon(text: Str, cast: Cast) -> (Str, Str)? {
   for (at, c) in unicode.char_indices(text) {
     if c is not (':' | '：') { continue }
     (before, after) = (text[..at], text[at + "{c}".size..])
@@ -278,7 +279,9 @@ fn cut_at_colon(text: Str) -> (Str, Str)? {
     is_in_note =
       speaker.has('(') and not speaker.has(')') and with_ordinary_brackets(after).has(')')
     is_in_time = before.bytes.last() is some('0'..='9') and after.bytes.first() is some('0'..='9')
-    if not is_in_note and not is_in_time { return (unicode.trim(before), unicode.trim(after)) }
+    if cast.names.has(unicode.trim(before)) or not (is_in_note or is_in_time) {
+      return (unicode.trim(before), unicode.trim(after))
+    }
   }
 
   none
