@@ -1,4 +1,4 @@
-import test_tabs { BrowserTab, css, open_tab }
+import test_tabs { BrowserTab, css, open_tab, wait }
 import ../clip_visits { type_beep, type_time }
 import ../visits { open_with, press_each, prompted, start_reading, take_numbers }
 
@@ -51,6 +51,7 @@ test "overruling the booth from a second window stops the actor in the middle of
   producer.click("Takes of line {line}")
   producer.click(button)
   producer.click("Done")
+  wait(300ms)
   expect prompted(actor) == ""
 
   // The actor's next key mustn't log the second word by itself.
