@@ -20,19 +20,15 @@ const takes = [
 const recordings = [{ started_at: 0, beep_at: 2000 }, { started_at: 0, beep_at: 1000 }]
 const mono = { bits: 16, channels: 1, rate: 8000 }
 
-// Keeps what's played, and lets the test hold up the page's reads.
+// Keeps what's played.
 function spy() {
-  const { createObjectURL } = URL, { play } = HTMLMediaElement.prototype, { arrayBuffer } = Blob.prototype
+  const { createObjectURL } = URL, { play } = HTMLMediaElement.prototype
   URL.createObjectURL = blob => createObjectURL(window.blob = blob)
   HTMLMediaElement.prototype.play = function () {
     window.audio = this
     window.hasEnded = false
     this.addEventListener("pause", () => window.hasEnded = this.ended)
     return play.call(this)
-  }
-  Blob.prototype.arrayBuffer = async function () {
-    if (window.readsLeft-- === 0) await new Promise(resume => window.resume = resume)
-    return arrayBuffer.call(this)
   }
 }
 
@@ -60,11 +56,7 @@ await withBrowser(async ({ folder, downloads, open }) => {
     assert(await page.run(() => blob.size) - expected.length <= 58)
   }
 
-  async function holdDownloadAfter(reads) {
-    await page.run(it => void Object.assign(window, { readsLeft: it, resume: null }), reads)
-    await page.click("Download clips")
-    await until("the read to be held", () => page.run(() => resume !== null))
-  }
+  const holdDownloadAfter = reads => page.holdRead(() => page.click("Download clips"), { after: reads })
 
   // Each kind of sound plays, and so does a whole reading.
   for (const format of [{ bits: 24, channels: 2, rate: 44_100 }, { bits: 32, channels: 2, rate: 192_000 }]) {
@@ -78,14 +70,14 @@ await withBrowser(async ({ folder, downloads, open }) => {
   await page.click("Done")
 
   // A ZIP that's cancelled never arrives, and the next follows the cut list as it was at its click.
-  await holdDownloadAfter(2)
+  let resume = await holdDownloadAfter(2)
   assert(await page.run(() => document.querySelector("progress").value > 0))
   await page.click("Cancel")
-  await page.run(() => resume())
-  await holdDownloadAfter(0)
+  await resume()
+  resume = await holdDownloadAfter(0)
   for (const label of ["Takes of line 1.2a", "Use take 2", "Done"]) await page.click(label)
   const replacement = await attach(1, mono, 10)
-  await page.run(() => resume())
+  await resume()
   await until("the ZIP", () => downloads.length > 0)
   execFileSync("unzip", ["-t", downloads[0]])
   assert.equal(execFileSync("unzip", ["-Z1", downloads[0]]).toString().trim().replaceAll("\n", " "),
@@ -94,9 +86,9 @@ await withBrowser(async ({ folder, downloads, open }) => {
     Buffer.concat([wavHeader(mono, 16_000), a.between(6, 7)]))
 
   // The first file goes after the reads for all five of its lines.
-  await holdDownloadAfter(5)
+  resume = await holdDownloadAfter(5)
   fs.rmSync(replacement.file)
-  await page.run(() => resume())
+  await resume()
   await page.waitFor("Nothing was downloaded. 5.wav can no longer be read.")
   await page.click("Play line 1.1")
   await page.waitFor("5.wav couldn’t be played.")

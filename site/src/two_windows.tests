@@ -230,6 +230,24 @@ test "the booth's saves take in the changes, which then give their room back" {
   expect producer.value("Beep at, in recording 1") == "2.000"
 }
 
+test "thirty corrections and the takes that follow them all outlast a reload" {
+  set_time_limit(120s)
+  tab = open_booth("Ana:\n{List.filled_by(33, i => "{i + 1}").join("\n")}")
+  start_reading(tab)
+  press_each(tab, "space")
+  for label in ["End recording", "Cut list", "Takes of line 1.1"] { tab.click(label) }
+  for it in 1..=30 { type_time(tab, "In of take 1", "1.{it.zero_pad(2)}") }
+  for label in ["Done", "Booth"] { tab.click(label) }
+  press_each(tab, "space space space space space")
+
+  tab.reload()
+  tab.click("Cut list")
+  expect tab.texts(css(".stats dd"))[3] == "4"
+  expect tab.texts(css("tbody tr > :nth-child(7)"))[..5] == ["1", "2", "2", "2", "–"]
+  tab.click("Takes of line 1.1")
+  expect tab.value("In of take 1") == "1.300" and tab.value("Out of take 1") == "2.000"
+}
+
 test "with the storage full, a change lasts in its window, which says so, and no saved one goes" {
   tab = Windows(1).tabs[0]
   tab.click("Cut list")

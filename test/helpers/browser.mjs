@@ -105,6 +105,22 @@ export async function withBrowser(steps) {
         await until("the reload", () => run(() => !window.isOld).catch(() => false))
         await page.waitFor("Running order")
       },
+
+      // Runs `start`, and holds up the read of a file that comes `after` so many others. Gives a
+      // function that lets it go on.
+      async holdRead(start, { after }) {
+        await run(readsLeft => {
+          const { arrayBuffer } = Blob.prototype
+          window.resume = null
+          Blob.prototype.arrayBuffer = async function () {
+            if (readsLeft-- === 0) await new Promise(resume => window.resume = resume)
+            return arrayBuffer.call(this)
+          }
+        }, after)
+        await start()
+        await until("the read to be held", () => run(() => resume !== null))
+        return () => run(() => resume())
+      },
       slowDown: rate => call("Emulation.setCPUThrottlingRate", { rate }),
 
       // These two are real input, made at the time `at`. It waits its turn if the page is busy.

@@ -1,6 +1,6 @@
 import csv
 import test_tabs { BrowserTab, css }
-import ../visits { open_with, press_each, start_reading, take_numbers }
+import ../visits { open_with, press_each, prompted, start_reading, take_numbers }
 
 with test_tabs
 
@@ -124,6 +124,15 @@ test "commas, quotes, tabs and formulas in a line can't shift the editor's colum
     == ["Ana", "slow, dry", "'=\"Sí\",\tdijo", "chosen", "1"]
   tab.click("Audacity labels for recording 1")
   expect tab.downloads()[1].text() == "1.000\t2.000\tTake 1 (1.1) =\"Sí\", dijo\n"
+}
+
+test "words that a spreadsheet would rewrite get an apostrophe, but only in the CSV" {
+  tab = open_with("Ana: 10:30\nAna: 007\nAna: 12\nAna: 3 teas")
+  for button in ["Cut list", "Download CSV"] { tab.click(button) }
+  expect csv.rows(tab.downloads()[0].text(), ',').map(row => row[4])
+    == ["Text", "'10:30", "'007", "12", "3 teas"]
+  start_reading(tab)
+  expect prompted(tab) == "10:30"
 }
 
 test "a pair that's written with full-width marks is merged and retaken as any other" {

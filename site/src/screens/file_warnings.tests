@@ -119,6 +119,19 @@ test "two files with different names can have their beeps at the same time" {
   expect beep_at(tab) == beep_at(tab, recording: 2) and tab.count(css(".alert")) == 0
 }
 
+test "three recordings with one file are warned of together, whichever lesson is picked" {
+  set_time_limit(120s)
+  tab = recorded(["Uno.", "Dos.", "Tres.", "# Two\nAna: Cuatro."])
+  file = file_with_beeps(10, [2.0])
+  for it in [1, 2, 3] { attach_file(tab, "same.wav", file, recording: it) }
+  attach_file(tab, "other.wav", file, recording: 4)
+  tab.type("Clips for", "2. Two")
+  expect tab.texts(css(".clip-counts li"))[0] == "Ready 1"
+  expect by_download(tab)
+    == ["Check recordings 1, 2 and 3 first: they have the same file and beep."]
+  expect [1, 2, 3, 4].map(it => in_row(tab, it).size) == [1, 1, 1, 0]
+}
+
 // `beeps` are in milliseconds.
 data Source { name: Text, seconds: Int, beeps: List<Int> }
 

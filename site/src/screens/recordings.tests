@@ -1,5 +1,5 @@
-import test_tabs { BrowserTab, css, open_blank_tab }
-import ../clip_visits { correct_take }
+import test_tabs { BrowserTab, css, open_blank_tab, wait }
+import ../clip_visits { correct_take, last_toast, type_beep }
 import ../visits { open_with, press_each, start_reading }
 
 with test_tabs
@@ -76,4 +76,42 @@ test "a beep's time is read as it was meant, in any language and with either dec
 
   expect tab.downloads().map(file => copy file.text().cut('\t').0).join(" ")
     == "8.000 2.250 2.500 2.250 1.120 62.005 62.005 62.005 4.500"
+}
+
+// Recording 1 has no takes. In recording 2, "Uno." is kept from 1 s to 2 s, and "Dos." isn't read.
+fn after_a_false_start() -> BrowserTab {
+  tab = open_with("Ana: Uno.\nAna: Dos.")
+  for button in ["Booth", "Beep and start the clock", "End recording"] { tab.click(button) }
+  start_reading(tab)
+  press_each(tab, "space")
+  for button in ["End recording", "Cut list"] { tab.click(button) }
+  tab
+}
+
+test "a recording with no takes has no labels, and a line with none has no retake to ask for" {
+  tab = after_a_false_start()
+  expect [1, 2].map(it => tab.has_text(css(".recording:nth-child({it})"), "It has no takes."))
+    == [true, false]
+  expect tab.is_disabled("Audacity labels for recording 1")
+  tab.click("Audacity labels for recording 2")
+  expect tab.downloads()[0].text() == "1.000\t2.000\tTake 1 (1.1) Uno.\n"
+
+  tab.click("Takes of line 1.2")
+  expect tab.texts(css("dialog .muted"))
+    == ["This hasn’t been read yet.", "The booth will ask for it."]
+  expect tab.texts(css("dialog footer button")) == ["Done"]
+}
+
+test "a beep can be a whole day into its file, but no later, and not before its start" {
+  tab = after_a_false_start()
+  type_beep(tab, "86400", recording: 2)
+  for refused in ["86400.001", "-1"] {
+    expect last_toast(tab) == ""
+    type_beep(tab, refused, recording: 2)
+    expect last_toast(tab) == "Enter the seconds from the start of the file, as in 12.345."
+    expect tab.value("Beep at, in recording 2") == "86400.000"
+    expect tab.texts(css("tbody tr > :nth-child(8)")) == ["24:00:01.00", "–"]
+    tab.click(css(".toast button"))
+    wait(1s)
+  }
 }

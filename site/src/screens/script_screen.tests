@@ -103,3 +103,19 @@ test "a set of over eight words gets a warning, until it's split" {
   tab.type("Lessons", "{seven}\nAna (part 2): word8 | word9")
   expect tab.count(css(".large-sets")) == 0
 }
+
+test "a bracket always begins a note, so a cast name with brackets gets no lines" {
+  set_time_limit(120s)
+  tab = open_with("Ana (child): Hola\nAna: Hola")
+  tab.type("Cast", "Ana, Ana (child)")
+  expect tab.texts(css(".voices li")) == ["Ana 2 lines"]
+  expect cut_lines(tab) == ["1.1/Hola Still to read/Ana (child)", "1.2/Hola Still to read/Ana"]
+
+  tab.click("Script")
+  tab.type("Cast", "Ana (child)")
+  expect tab.texts(css(".problems h2")) == ["Can’t be recorded yet"]
+  expect tab.texts(css(".problems li:first-child > *")) == [
+    "Row 1 Ana (child): Hola",
+    "Add this name to the cast, or put the real voice in front, as in “Ana: …”.",
+  ]
+}
