@@ -7,12 +7,11 @@ import widgets/toasts
 import ./beep { Beep }
 import ./course
 import ./edit_store
+import ./last_key
 import ./rules/clock_jumps { Clocks, Look, has_jumped }
 import ./rules/cues { Cue }
-import ./rules/cut_list { cut_list }
 import ./rules/edits { Change, Edit, Ledger }
 import ./rules/groups { Part }
-import ./rules/report
 import ./rules/session { BeepOffset, Edge, Plan, Session, Step, upgraded }
 import ./wall_clock { WallClock }
 
@@ -39,11 +38,6 @@ live waiting_edits = edit_store.all.filter(it => @saved.value.awaits(it))
 live ledger = settled(@saved.value, @waiting_edits)
 live plan = Plan { order: course.order, settings: course.settings }
 
-// The booth's keys and buttons are counted across windows, and each window keeps the number of its
-// own last one. A name for each window wouldn't do, since a duplicated tab would go on sharing it.
-live latest_press = storage.slot("prompter-latest-press", 0)
-live own_press = storage.slot("prompter-own-press", 0, area: :tab)
-
 // This is saved so that the notice shows in every window, and outlasts a reload.
 live saved_cut_short = storage.slot<Int?>("prompter-cut-short", none)
 
@@ -62,9 +56,6 @@ pub live log = @session.log
 pub live is_recording = @session.phase is not :stopped
 pub live upcoming = @session.upcoming(@plan)
 pub live can_redo = @session.last_kept(@plan) is not none
-pub live cuts = cut_list(course.script, @log)
-pub live rows = report.rows(@cuts, course.cues, @session)
-pub live missing_count = @cuts.count(cut => cut.chosen is none)
 
 // The recording that a jump of the clock ended, until its notice is dismissed.
 pub live cut_short = @saved_cut_short.value
@@ -138,13 +129,11 @@ pub fn dismiss_notice() { @saved_cut_short.set(none) }
 // goes by the event's own time, which is on the steady clock.
 pub fn press(step: Step, time_stamp: F64) {
   perform(step, pressed_at: time_stamp.to_int() else panic("an event has a time"))
-  @latest_press.change(it => it += 1)
-  @own_press.set(@latest_press.value)
+  last_key.note_here()
 }
 
 pub fn leave() {
-  @latest_press.read_again()
-  if @own_press.value == @latest_press.value { pause() }
+  if last_key.was_here() { pause() }
 }
 
 // This is right even if the window hasn't yet heard of another's beep.

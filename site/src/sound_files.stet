@@ -5,6 +5,7 @@ import storage
 import widgets/toasts
 import ./booth
 import ./course
+import ./cuts
 import ./rules/beep_finder
 import ./rules/clips { Excerpt }
 import ./rules/session { BeepOffset, Recording }
@@ -42,7 +43,7 @@ pub live files: List<SoundFile?> = @places.map(place => copy @attached.get(place
 live wavs: List<Wav?> = @files.map(it => it?.wav)
 
 // What each line of the cut list gets as its clip.
-pub live line_sounds = clips.clips_for(booth.cuts, course.cues, booth.session, @wavs)
+pub live line_sounds = clips.clips_for(cuts.all, course.cues, booth.session, @wavs)
 
 live sources: List<Source?> = List.filled_by(@files.size, index => {
   @files[index].map(it => Source {

@@ -3,6 +3,7 @@ import widgets/shortcuts
 import ../booth
 import ../booth_keys
 import ../course
+import ../cuts
 import ../rules/groups { part_of }
 import ./parts { NoScript }
 import ./stage { Stage }
@@ -21,7 +22,7 @@ pub view BoothScreen() {
 }
 
 view Meters() {
-  live covered = booth.cuts.size - booth.missing_count
+  live covered = cuts.all.size - cuts.missing_count
   live part = match booth.session.phase {
     :reading(prompt) => some(part_of(prompt.cue))
     else => booth.upcoming.first().map(cue => part_of(cue))
@@ -29,8 +30,8 @@ view Meters() {
 
   <div class="meters">
     <label>
-      "{@covered} of {booth.cuts.size.with_noun("lesson line", "lesson lines")} covered"
-      <progress max={booth.cuts.size} value={@covered}></progress>
+      "{@covered} of {cuts.all.size.with_noun("lesson line", "lesson lines")} covered"
+      <progress max={cuts.all.size} value={@covered}></progress>
     </label>
     if @part is some(part) {
       spoken = booth.session.syllables_since_rest(part.voice, booth.now, course.settings)

@@ -2,6 +2,7 @@
 import browser
 import icons { Icon }
 import ../booth
+import ../cuts
 import ../rules/exports
 import ./clips_card { ClipsCard }
 import ./cuts_table { CutsTable }
@@ -9,11 +10,11 @@ import ./parts { NoScript }
 import ./recordings { Recordings }
 
 fn download() {
-  Files.download(File([exports.spreadsheet(booth.rows)], "cut-list.csv"))
+  Files.download(File([exports.spreadsheet(cuts.rows)], "cut-list.csv"))
 }
 
 pub view CutsScreen() {
-  if booth.cuts.is_empty() {
+  if cuts.all.is_empty() {
     <NoScript/>
   } else {
     <div class="stack cuts-screen">
@@ -27,10 +28,10 @@ pub view CutsScreen() {
         </button>
       </header>
       <dl class="stats">
-        <div><dt>"Lesson lines"</dt><dd>"{booth.cuts.size}"</dd></div>
-        <div><dt>"With a take"</dt><dd>"{booth.cuts.size - booth.missing_count}"</dd></div>
+        <div><dt>"Lesson lines"</dt><dd>"{cuts.all.size}"</dd></div>
+        <div><dt>"With a take"</dt><dd>"{cuts.all.size - cuts.missing_count}"</dd></div>
         <div>
-          <dt>"Missing"</dt><dd class.danger={booth.missing_count > 0}>"{booth.missing_count}"</dd>
+          <dt>"Missing"</dt><dd class.danger={cuts.missing_count > 0}>"{cuts.missing_count}"</dd>
         </div>
         <div><dt>"Takes read"</dt><dd>"{booth.log.takes.size}"</dd></div>
       </dl>

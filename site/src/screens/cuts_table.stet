@@ -2,6 +2,7 @@ import fields
 import extra/data_table { DataTable, column }
 import ../booth
 import ../course
+import ../cuts
 import ../listening
 import ../rules/phrase { Phrase }
 import ../rules/report { Row }
@@ -14,7 +15,7 @@ import ./takes_dialog { TakesDialog }
 data Entry { row: Row, clip_state: Text }
 Entry is fields.Fields
 
-live entries = booth.rows.map(row => Entry {
+live entries = cuts.rows.map(row => Entry {
   row,
   clip_state: match sound_files.line_sounds[row.position] {
     :ready(_) => "Ready"

@@ -5,6 +5,7 @@ import locale
 import uploads
 import widgets/toasts
 import ../booth
+import ../cuts
 import ../rules/exports
 import ../rules/report { Clip }
 import ../rules/session { BeepOffset, Recording }
@@ -20,7 +21,7 @@ table Use | label: Str {
   unused  | "Not used"
 }
 
-live chosen_numbers = Set.of(booth.rows.filter_map(row => row.clip?.number))
+live chosen_numbers = Set.of(cuts.rows.filter_map(row => row.clip?.number))
 
 pub view Recordings() {
   if not booth.session.recordings.is_empty() {
@@ -117,7 +118,7 @@ fn place_beep(index: Size, typed: Str) {
 }
 
 fn download_labels(number: Int) {
-  Files.download(File([exports.label_track(booth.rows, number)], "recording-{number}-labels.txt"))
+  Files.download(File([exports.label_track(cuts.rows, number)], "recording-{number}-labels.txt"))
 }
 
 view Strip(clips: List<Clip>, length: Int) {

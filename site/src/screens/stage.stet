@@ -2,6 +2,7 @@
 import viewport
 import ../booth
 import ../course
+import ../cuts
 import ../navigation
 import ../rules/groups { part_of }
 import ../rules/queue
@@ -91,11 +92,11 @@ view Stale() {
 }
 
 view Finished() {
-  if booth.missing_count == 0 {
+  if cuts.missing_count == 0 {
     <h1>"That’s a wrap"</h1>
     <p class="hint">"Every lesson line has its take."</p>
   } else {
-    <h1>"{booth.missing_count.with_noun("line is", "lines are")} still missing"</h1>
+    <h1>"{cuts.missing_count.with_noun("line is", "lines are")} still missing"</h1>
     <p class="hint">"What’s left was skipped, or can’t be read from the script."</p>
   }
   <div class="row">
