@@ -14,6 +14,7 @@ import ./screens/booth_screen { BoothScreen }
 import ./screens/cuts_screen { CutsScreen }
 import ./screens/order_screen { OrderScreen }
 import ./screens/script_screen { ScriptScreen }
+import ./session_store
 import ./wall_clock { ComputerClock, WallClock }
 
 const config = site.Config { base: "./" }
@@ -45,10 +46,10 @@ view Page() {
       >
         view label(screen) { {screen.label} }
       </tabs.Tabs>
-      if booth.is_recording { <OnAir/> }
+      if session_store.is_recording { <OnAir/> }
     </header>
     <main>
-      if booth.is_unreadable {
+      if session_store.is_unreadable {
         <p class="alert danger" role="alert">
           "The takes that were saved in this browser couldn’t be read. Open a backup if you have one."
         </p>
@@ -80,6 +81,6 @@ view ClockNotice(recording: Int) {
 
 view OnAir() {
   <span class="on-air" role="timer">
-    "Recording {booth.session.recordings.size} · {timecode.clock(booth.session.elapsed(booth.now))}"
+    "Recording {session_store.session.recordings.size} · {timecode.clock(session_store.session.elapsed(booth.now))}"
   </span>
 }

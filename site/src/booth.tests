@@ -1,7 +1,9 @@
 import clock { FakeClock }
+import json
 import random
 import test_tabs { BrowserTab, wait }
 import ./beep { Beep }
+import ./rules/session { Session }
 import ./visits { Silence, open_booth }
 
 with test_tabs, Beep = Silence {}, Clock = FakeClock()

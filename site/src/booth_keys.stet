@@ -3,6 +3,7 @@ import unicode
 import widgets/shortcuts { Command }
 import ./booth
 import ./rules/session { Step }
+import ./session_store
 
 const start = Command { id: Step.start, label: "Beep and start the clock", keys: "space" }
 const go = Command { id: Step.go, label: "Start reading", keys: "space" }
@@ -13,7 +14,7 @@ const pause = Command { id: Step.pause, label: "Pause", keys: "p" }
 const redo_last = Command { id: Step.redo_last, label: "Retake the last", keys: "r" }
 const cut_rest_short = Command { id: Step.cut_rest_short, label: "Stop resting", keys: "s" }
 
-live for_phase: List<Command<Step>> = match booth.session.phase {
+live for_phase: List<Command<Step>> = match session_store.session.phase {
   :reading(_) => [keep, fluff, skip, pause]
   _ if booth.upcoming.is_empty() => []
   :stopped => [start]
@@ -22,7 +23,7 @@ live for_phase: List<Command<Step>> = match booth.session.phase {
   :standby | :resting(_, _) => [go]
 }
 
-pub live commands = if booth.is_recording and booth.can_redo {
+pub live commands = if session_store.is_recording and booth.can_redo {
   @for_phase + [redo_last]
 } else {
   @for_phase

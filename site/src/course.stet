@@ -5,6 +5,7 @@ import ./rules/cues { Cues }
 import ./rules/groups
 import ./rules/phrase { Phrase }
 import ./rules/script { parse, with_line_feeds }
+import ./rules/session { Plan }
 import ./rules/settings { Settings, default_settings }
 
 const sample: Str = embed "sample.txt"
@@ -21,6 +22,7 @@ pub live script = parse(@text, cast: Cast(@cast_text))
 pub live cues = Cues(@script.phrases(), @script.pairs)
 pub live order = groups.running_order(@cues.all())
 pub live settings = @saved_settings.value
+pub live plan = Plan { order: @order, settings: @settings }
 
 live labels = @script.labels()
 

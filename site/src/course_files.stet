@@ -8,19 +8,21 @@ import ./course
 import ./rules/script { with_heading }
 import ./rules/session { Session, upgraded }
 import ./rules/settings { Settings }
+import ./session_store
 import ./sound_files
 
 data Backup { script: Text, cast: Text = "", settings: Settings, session: Session }
 Backup is Json { is_saved = true }
 
-live has_work = not booth.log.takes.is_empty() or not (course.is_sample or course.text.is_blank())
+live has_work =
+  not session_store.log.takes.is_empty() or not (course.is_sample or course.text.is_blank())
 
 pub fn back_up() {
   backup = Backup {
     script: course.text,
     cast: course.cast_text,
     settings: course.settings,
-    session: booth.session,
+    session: session_store.session,
   }
 
   Files.download(File([json.encode(backup)], "course-backup.json"))
@@ -31,7 +33,7 @@ pub action start_over() {
 
   if not await may_erase("Start a new course?", "Erase and start") { return }
   sound_files.drop_all()
-  booth.replace_session(Session())
+  session_store.replace(Session(), booth.now)
   course.set_text("")
   course.set_cast("")
 }
@@ -69,7 +71,7 @@ fn restore(name: Str, text: Str) {
 
   if not await may_erase("Open this backup?", "Erase and open") { return }
   sound_files.drop_all()
-  booth.replace_session(upgraded(backup.session))
+  session_store.replace(upgraded(backup.session), booth.now)
   course.set_text(backup.script)
   course.set_cast(backup.cast)
   course.set_settings(backup.settings)
@@ -77,7 +79,7 @@ fn restore(name: Str, text: Str) {
 
 fn may_erase(question: Str, accept: Str) -> Bool {
   if not @has_work and course.cast_text.is_blank() { return true }
-  takes = booth.log.takes.size.with_noun("take", "takes")
+  takes = session_store.log.takes.size.with_noun("take", "takes")
   detail = "This erases the current script and the log of its {takes}."
   await dialog.confirm(question, detail: detail, accept: accept, is_destructive: true)
 }

@@ -1,9 +1,9 @@
 // The cut list, which follows from the script and the session.
-import ./booth
 import ./course
 import ./rules/cut_list { cut_list }
 import ./rules/report
+import ./session_store
 
-pub live all = cut_list(course.script, booth.log)
-pub live rows = report.rows(@all, course.cues, booth.session)
+pub live all = cut_list(course.script, session_store.log)
+pub live rows = report.rows(@all, course.cues, session_store.session)
 pub live missing_count = @all.count(cut => cut.chosen is none)

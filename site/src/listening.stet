@@ -1,9 +1,9 @@
 // What's playing. It's one thing at a time in all the windows, and nothing during a recording.
 import page
 import storage
-import ./booth
 import ./player { Player }
 import ./rules/clips { Excerpt }
+import ./session_store
 
 // Each window changes this as it starts to play, which stops the others.
 live latest_play = storage.slot<Text>("prompter-latest-play", "", on.outside_change: stop())
@@ -15,7 +15,7 @@ pub fn play(name: Str, excerpts: List<Excerpt>) {
   stop()
 
   // The microphone would hear it.
-  if booth.is_recording_now() { return }
+  if session_store.is_recording_now() { return }
   @latest_play.set(page.uuid())
   @playing = name
   Player.start(excerpts)
@@ -31,7 +31,7 @@ pub fn stop() {
 pub fn finish() { @playing = none }
 
 task keep_quiet_for_the_microphone {
-  run while booth.is_recording
+  run while session_store.is_recording
 
   stop()
 }

@@ -3,15 +3,16 @@ import browser
 import page
 import storage
 import widgets/toasts
-import ./booth
 import ./course
 import ./cuts
+import ./producer
 import ./rules/beep_finder
 import ./rules/clips { Excerpt }
 import ./rules/session { BeepOffset, Recording }
 import ./rules/timecode
 import ./rules/twins { Source, twins_of }
 import ./rules/wav { Refusal, Wav }
+import ./session_store
 
 // `id` is new each time that a file is attached.
 pub data SoundFile { id: Text, file: File, name: Text, size: Int, wav: Wav }
@@ -29,11 +30,11 @@ data Place { course_id: Text, index: Size, started_at: Int }
 
 var attached = Map<Place, SoundFile>()
 
-live places = List.filled_by(booth.session.recordings.size, index => {
+live places = List.filled_by(session_store.session.recordings.size, index => {
   Place {
     course_id: @course_id.value,
     index,
-    started_at: booth.session.recordings[index].started_at,
+    started_at: session_store.session.recordings[index].started_at,
   }
 })
 
@@ -43,13 +44,13 @@ pub live files: List<SoundFile?> = @places.map(place => copy @attached.get(place
 live wavs: List<Wav?> = @files.map(it => it?.wav)
 
 // What each line of the cut list gets as its clip.
-pub live line_sounds = clips.clips_for(cuts.all, course.cues, booth.session, @wavs)
+pub live line_sounds = clips.clips_for(cuts.all, course.cues, session_store.session, @wavs)
 
 live sources: List<Source?> = List.filled_by(@files.size, index => {
   @files[index].map(it => Source {
     name: it.name,
     size: it.size,
-    beep_at: booth.session.recordings[index].beep_at,
+    beep_at: session_store.session.recordings[index].beep_at,
   })
 })
 
@@ -66,7 +67,7 @@ var answers = Map<Question, BeepCheck>()
 live questions: List<Question?> = List.filled_by(@files.size, index => {
   @files[index].map(it => Question {
     file_id: it.id,
-    beep_at: booth.session.recordings[index].beep_at,
+    beep_at: session_store.session.recordings[index].beep_at,
   })
 })
 
@@ -99,7 +100,7 @@ task check_beeps {
 }
 
 pub fn excerpts_of(positions: [Size]) -> List<Excerpt> {
-  clips.excerpts_of(positions, booth.session, @wavs)
+  clips.excerpts_of(positions, session_store.session, @wavs)
 }
 
 pub fn file_of(index: Size) -> SoundFile? { try @files.get(index) }
@@ -150,7 +151,7 @@ action read_header(place: Place, file: File) {
 }
 
 fn recording_at(place: Place) -> Recording? {
-  if @places.has(place) { booth.session.recordings[place.index] } else { none }
+  if @places.has(place) { session_store.session.recordings[place.index] } else { none }
 }
 
 pub fn find_beep(index: Size) { search(@places[index]) }
@@ -177,7 +178,7 @@ action search(place: Place) {
   if now_at != near {
     toasts.show("“Beep at” was changed during the search of {name}, so it stays as it is.")
   } else if found is some(beep_at) {
-    booth.place_beep(place.index, beep_at)
+    producer.place_beep(place.index, beep_at)
     toasts.show("Found a beep at {timecode.in_seconds(beep_at)} s in {name}.", kind: :success)
   } else {
     message = "Found no beep in {name} within two minutes of {timecode.in_seconds(near)} s."

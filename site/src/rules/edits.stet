@@ -1,8 +1,5 @@
-// Changes to the session that are made outside the booth.
-//
-// A browser has no lock on its storage, so a window that saved the whole session could wipe out a
-// take that it hadn't yet heard of. Such a change is saved by itself instead, as an edit. Every
-// window shows the booth's last save with the edits made to it, and the booth's next has them in.
+// Changes to the session that are made outside the booth, and how each is made to it just once.
+// ../session_store.stet says how they're saved, and so how the windows agree.
 import format { Flat }
 import json { Json }
 import ./cues { Cue }

@@ -5,11 +5,12 @@ import ../booth_keys
 import ../course
 import ../cuts
 import ../rules/groups { part_of }
+import ../session_store
 import ./parts { NoScript }
 import ./stage { Stage }
 
 pub view BoothScreen() {
-  if course.order.is_empty() and not booth.is_recording {
+  if course.order.is_empty() and not session_store.is_recording {
     <NoScript/>
   } else {
     <div id="booth" class="booth" tabindex="-1">
@@ -23,7 +24,7 @@ pub view BoothScreen() {
 
 view Meters() {
   live covered = cuts.all.size - cuts.missing_count
-  live part = match booth.session.phase {
+  live part = match session_store.session.phase {
     :reading(prompt) => some(part_of(prompt.cue))
     else => booth.upcoming.first().map(cue => part_of(cue))
   }
@@ -34,7 +35,7 @@ view Meters() {
       <progress max={cuts.all.size} value={@covered}></progress>
     </label>
     if @part is some(part) {
-      spoken = booth.session.syllables_since_rest(part.voice, booth.now, course.settings)
+      spoken = session_store.session.syllables_since_rest(part.voice, booth.now, course.settings)
       limit = course.settings.syllables_between_rests
       <p class="part">{part.title()}</p>
       if course.settings.rest_seconds > 0 {
@@ -50,9 +51,9 @@ view Meters() {
 view Neighbors() {
   <div class="neighbors">
     <p class="last" role="status">
-      if booth.is_recording and booth.log.takes.last() is some(latest) {
+      if session_store.is_recording and session_store.log.takes.last() is some(latest) {
         <small class="verdict-{latest.verdict.name}">
-          "Take {booth.log.takes.size} {latest.verdict.name}"
+          "Take {session_store.log.takes.size} {latest.verdict.name}"
         </small>
         <bdi class="spoken">{latest.phrase.text}</bdi>
       }
@@ -77,7 +78,7 @@ view Controls() {
         {command.label}<shortcuts.KeyCaps keys={command.keys}/>
       </button>
     }
-    if booth.is_recording {
+    if session_store.is_recording {
       <button class="ghost finish" on.click={booth.press(:stop, event.time_stamp)}>
         "End recording"
       </button>

@@ -1,9 +1,9 @@
 // What the editor is handed.
 import browser
 import icons { Icon }
-import ../booth
 import ../cuts
 import ../rules/exports
+import ../session_store
 import ./clips_card { ClipsCard }
 import ./cuts_table { CutsTable }
 import ./parts { NoScript }
@@ -33,7 +33,7 @@ pub view CutsScreen() {
         <div>
           <dt>"Missing"</dt><dd class.danger={cuts.missing_count > 0}>"{cuts.missing_count}"</dd>
         </div>
-        <div><dt>"Takes read"</dt><dd>"{booth.log.takes.size}"</dd></div>
+        <div><dt>"Takes read"</dt><dd>"{session_store.log.takes.size}"</dd></div>
       </dl>
       <Recordings/>
       <ClipsCard/>

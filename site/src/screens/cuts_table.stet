@@ -1,12 +1,12 @@
 import fields
 import extra/data_table { DataTable, column }
-import ../booth
 import ../course
 import ../cuts
 import ../listening
 import ../rules/phrase { Phrase }
 import ../rules/report { Row }
 import ../rules/timecode
+import ../session_store
 import ../sound_files
 import ./play_button { PlayButton, wait_for_recording }
 import ./takes_dialog { TakesDialog }
@@ -47,7 +47,7 @@ pub view CutsTable() {
     @opened = phrase
   }
 
-  if booth.is_recording { <p class="alert">{wait_for_recording}</p> }
+  if session_store.is_recording { <p class="alert">{wait_for_recording}</p> }
   <DataTable table={@table} label="Cut list">
     view cell(entry, field) {
       row = entry.row

@@ -1,11 +1,11 @@
 // Warnings that a recording's clips may have the wrong sound. Each lasts as long as its cause.
-import ../booth
 import ../rules/timecode
+import ../session_store
 import ../sound_files { BeepCheck, Unreadable }
 
 pub view RowWarnings(index: Size) {
   file = sound_files.file_of(index) else return
-  beep_at = timecode.in_seconds(booth.session.recordings[index].beep_at)
+  beep_at = timecode.in_seconds(session_store.session.recordings[index].beep_at)
   twins = sound_files.twin_groups[index]
 
   match sound_files.beep_checks[index] {

@@ -7,6 +7,7 @@ import ../rules/cues { Cue }
 import ../rules/groups { Group, syllables_in }
 import ../rules/rests
 import ../rules/settings { Settings }
+import ../session_store
 import ./parts { CueText, NoScript }
 
 pub view OrderScreen() {
@@ -49,7 +50,7 @@ view GroupHeading(group: Group) {
       <h2>{group.part.title()}</h2>
       <small class="muted">"{phrases}, about {syllables}"</small>
     </div>
-    if group.cues.any(cue => booth.log.chosen_pass(cue) is none) {
+    if group.cues.any(cue => session_store.log.chosen_pass(cue) is none) {
       <button class="small end" aria-label="Record {group.part.title()}" on.click={record(group)}>
         <Icon name={icons.mic}/>"Record"
       </button>
@@ -66,7 +67,7 @@ fn record(group: Group) {
 
 view CueRow(cue: Cue) {
   live labels = cue.phrases.flat_map(phrase => course.labels_of(phrase))
-  live is_recorded = booth.log.chosen_pass(cue) is not none
+  live is_recorded = session_store.log.chosen_pass(cue) is not none
 
   <li class="cue" class.recorded={@is_recorded}>
     <span class="tick" role="img" aria-label={if @is_recorded { "Recorded" } else { "To record" }}>

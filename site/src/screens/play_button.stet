@@ -1,13 +1,13 @@
 import icons { Icon }
-import ../booth
 import ../listening
+import ../session_store
 import ../sound_files
 
 pub const wait_for_recording = "Nothing plays while a recording runs."
 
 // Why the takes at these positions in the log can't be played, if they can't.
 pub fn obstacle(positions: [Size]) -> Text? {
-  if booth.is_recording { return wait_for_recording }
+  if session_store.is_recording { return wait_for_recording }
   _ = sound_files.excerpts_of(positions) catch reason { return reason.label }
   none
 }

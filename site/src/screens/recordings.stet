@@ -4,12 +4,13 @@ import icons { Icon }
 import locale
 import uploads
 import widgets/toasts
-import ../booth
 import ../cuts
+import ../producer
 import ../rules/exports
 import ../rules/report { Clip }
 import ../rules/session { BeepOffset, Recording }
 import ../rules/timecode
+import ../session_store
 import ../sound_files
 import ./file_warnings { RowWarnings }
 
@@ -24,9 +25,9 @@ table Use | label: Str {
 live chosen_numbers = Set.of(cuts.rows.filter_map(row => row.clip?.number))
 
 pub view Recordings() {
-  if not booth.session.recordings.is_empty() {
+  if not session_store.session.recordings.is_empty() {
     <div class="card stack">
-      for index, recording in booth.session.recordings key index {
+      for index, recording in session_store.session.recordings key index {
         <RecordingRow index={index} recording={recording}/>
       }
       <footer class="row muted">
@@ -39,7 +40,7 @@ pub view Recordings() {
 
 view RecordingRow(index: Size, recording: Recording) {
   live number = index + 1
-  live clips = report.clips_in(booth.session, @number)
+  live clips = report.clips_in(session_store.session, @number)
 
   <div class="recording">
     <div class="row">
@@ -65,7 +66,7 @@ view RecordingRow(index: Size, recording: Recording) {
         <Icon name={icons.download}/>"Audacity labels"
       </button>
     </div>
-    if booth.is_recording and @number == booth.session.recordings.size {
+    if session_store.is_recording and @number == session_store.session.recordings.size {
       <small class="muted">"End this recording to attach its file."</small>
     } else {
       <FileRow index={index}/>
@@ -111,7 +112,7 @@ view FileRow(index: Size) {
 
 fn place_beep(index: Size, typed: Str) {
   if timecode.read_seconds(typed) is some(ms) and BeepOffset.of(ms) is some(beep_at) {
-    booth.place_beep(index, beep_at)
+    producer.place_beep(index, beep_at)
   } else {
     toasts.show(timecode.how_to_type, kind: :error)
   }
@@ -137,7 +138,7 @@ view Strip(clips: List<Clip>, length: Int) {
         width={(F64(clip.end - clip.start) * scale).to_fixed(2)}
         height="30"
       >
-        <title>"Take {clip.number}: {booth.log.takes[clip.number - 1].phrase.text}"</title>
+        <title>"Take {clip.number}: {session_store.log.takes[clip.number - 1].phrase.text}"</title>
       </rect>
     }
   </svg>
@@ -150,5 +151,5 @@ view Strip(clips: List<Clip>, length: Int) {
 
 fn use_of(clip: Clip) -> Use {
   if @chosen_numbers.has(clip.number) { return :chosen }
-  if booth.log.takes[clip.number - 1].verdict == :fluffed { :fluffed } else { :unused }
+  if session_store.log.takes[clip.number - 1].verdict == :fluffed { :fluffed } else { :unused }
 }

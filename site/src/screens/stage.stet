@@ -7,6 +7,7 @@ import ../navigation
 import ../rules/groups { part_of }
 import ../rules/queue
 import ../rules/session { Prompt }
+import ../session_store
 
 // Text that's longer than this is set smaller, so that it fits without scrolling.
 const longest_large_text = 60
@@ -16,16 +17,16 @@ const words_on_a_page = 8
 
 pub view Stage() {
   live next_part = booth.upcoming.first().map(cue => part_of(cue))
-  live is_stale = booth.session.is_stale(booth.now)
+  live is_stale = session_store.session.is_stale(booth.now)
 
   <div class="stage" aria-live="polite">
-    match (booth.session.phase, @next_part) {
+    match (session_store.session.phase, @next_part) {
       (:reading(prompt), _) => <Reading prompt={prompt}/>
       (_, none) => <Finished/>
       _ if @is_stale => <Stale/>
       (:resting(voice, _), _) => <Resting voice={voice}/>
       (:stopped, _) => {
-        <p class="slate">"Recording {booth.session.recordings.size + 1}"</p>
+        <p class="slate">"Recording {session_store.session.recordings.size + 1}"</p>
         <h1>"Start your recorder"</h1>
         <p class="hint">
           "This page keeps time, and records no sound. With the recorder running on a new file, "
@@ -58,8 +59,8 @@ view Reading(prompt: Prompt) {
   shown = cue.phrases[first..min(first + words_on_a_page, cue.phrases.size)]
 
   <p class="slate">
-    <span>"Take {booth.log.next_number()}"</span>
-    if queue.is_retake(cue, booth.log) { <span class="retake">"Retake"</span> }
+    <span>"Take {session_store.log.next_number()}"</span>
+    if queue.is_retake(cue, session_store.log) { <span class="retake">"Retake"</span> }
     if cue.is_contrast() {
       <span class="pair">"Contrast, {prompt.word + 1} of {cue.phrases.size}"</span>
     }
@@ -100,11 +101,11 @@ view Finished() {
     <p class="hint">"What’s left was skipped, or can’t be read from the script."</p>
   }
   <div class="row">
-    if not booth.session.skipped.is_empty() and booth.session.part is some(part) {
+    if not session_store.session.skipped.is_empty() and session_store.session.part is some(part) {
       <button on.click={booth.turn_to(part)}>"Bring back what was skipped"</button>
     }
     <button class="primary" on.click={wrap_up()}>
-      if booth.is_recording { "End recording and see the cuts" } else { "See the cuts" }
+      if session_store.is_recording { "End recording and see the cuts" } else { "See the cuts" }
     </button>
   </div>
 }

@@ -1,15 +1,16 @@
 // A take's In and Out, which the producer can type over.
 import widgets/toasts
-import ../booth
+import ../producer
 import ../rules/report
 import ../rules/session { Edge }
 import ../rules/takes { Refusal }
 import ../rules/timecode
+import ../session_store
 
 // `at` is the take's position in the log.
 pub view TakeTimes(at: Size) {
-  clip = report.clip_of(booth.session, at)
-  is_locked = not booth.session.has_ended(clip.recording)
+  clip = report.clip_of(session_store.session, at)
+  is_locked = not session_store.session.has_ended(clip.recording)
 
   <span class="take-times">
     for edge in Edge.all {
@@ -25,7 +26,7 @@ pub view TakeTimes(at: Size) {
         "s"
       </label>
     }
-    if booth.log.takes[at].is_corrected() {
+    if session_store.log.takes[at].is_corrected() {
       <button class="small" aria-label="Reset take {clip.number}" on.click={reset(at)}>
         "Reset"
       </button>
@@ -35,32 +36,34 @@ pub view TakeTimes(at: Size) {
 
 fn correct(at: Size, edge: Edge, typed: Str) {
   ms = timecode.read_seconds(typed) else return refuse("That isn’t a time. {timecode.how_to_type}")
-  booth.correct(at, edge, ms) catch refusal { refuse(reason_for(refusal, at)) }
+  producer.correct(at, edge, ms) catch refusal { refuse(reason_for(refusal, at)) }
 }
 
 fn reset(at: Size) {
-  booth.reset(at) catch refusal { refuse(reason_for(refusal, at)) }
+  producer.reset(at) catch refusal { refuse(reason_for(refusal, at)) }
 }
 
 fn refuse(reason: Str) { toasts.show(reason, kind: :error, duration: 10s) }
 
 fn reason_for(refusal: Refusal, at: Size) -> Text {
-  recording = booth.log.takes[at].recording
+  recording = session_store.log.takes[at].recording
   match refusal {
     :still_recording => "End recording {recording} to correct its takes."
     :before_beep => {
-      beep_at = timecode.in_seconds(booth.session.recordings[recording - 1].beep_at)
+      beep_at = timecode.in_seconds(session_store.session.recordings[recording - 1].beep_at)
       "That’s before the beep, which is at {beep_at} s in recording {recording}."
     }
     :too_short => "Take {at + 1} would last under 0.1 seconds."
     :too_long => "Take {at + 1} would last over five minutes."
-    :meets_earlier(other) => in_the_way(other, :end, report.clip_of(booth.session, other).end)
-    :meets_later(other) => in_the_way(other, :start, report.clip_of(booth.session, other).start)
+    :meets_earlier(other) =>
+      in_the_way(other, :end, report.clip_of(session_store.session, other).end)
+    :meets_later(other) =>
+      in_the_way(other, :start, report.clip_of(session_store.session, other).start)
   }
 }
 
 // The other take is usually another line's, so its words say where to find it.
 fn in_the_way(other: Size, edge: Edge, ms: Int) -> Text {
-  name = "take {other + 1}, “{booth.log.takes[other].phrase.text}”"
+  name = "take {other + 1}, “{session_store.log.takes[other].phrase.text}”"
   "That would run into {name}. Move its {edge.label} from {timecode.in_seconds(ms)} s first."
 }

@@ -1,15 +1,16 @@
 // Every reading of one cue, from which the producer picks one or asks for another.
 import widgets/dialog
-import ../booth
 import ../course
+import ../producer
 import ../rules/cues { Cue }
 import ../rules/readings { Reading, readings_of }
 import ../rules/report
+import ../session_store
 import ./play_button { PlayButton, obstacle, wait_for_recording }
 import ./take_times { TakeTimes }
 
 pub view TakesDialog(cue: Cue, on.close) {
-  live readings = readings_of(cue, booth.log)
+  live readings = readings_of(cue, session_store.log)
   live labels = cue.phrases.flat_map(phrase => course.labels_of(phrase))
 
   <dialog.Dialog class="takes-dialog" aria-label="Takes" on.close={on.close()}>
@@ -22,7 +23,7 @@ pub view TakesDialog(cue: Cue, on.close) {
         <p>"These words contrast, so they’re chosen and retaken together."</p>
       }
       if @readings.is_empty() { <p class="muted">"This hasn’t been read yet."</p> }
-      if booth.is_recording and not @readings.is_empty() {
+      if session_store.is_recording and not @readings.is_empty() {
         <p class="alert">
           <span class="obstacle">{wait_for_recording}</span>
           " Its own takes can be corrected once it has ended."
@@ -32,10 +33,10 @@ pub view TakesDialog(cue: Cue, on.close) {
         for reading in @readings { <ReadingRow cue={cue} reading={reading}/> }
       </ul>
       <footer class="row">
-        if booth.log.chosen_pass(cue) is none {
+        if session_store.log.chosen_pass(cue) is none {
           <span class="muted">"The booth will ask for it."</span>
         } else {
-          <button on.click={booth.reject(cue)}>"Ask for a retake"</button>
+          <button on.click={producer.reject(cue)}>"Ask for a retake"</button>
         }
         <button class="primary end" autofocus on.click={on.close()}>"Done"</button>
       </footer>
@@ -47,7 +48,8 @@ view ReadingRow(cue: Cue, reading: Reading) {
   <li>
     <div class="takes">
       for at in reading.positions {
-        (clip, text) = (report.clip_of(booth.session, at), booth.log.takes[at].phrase.text)
+        (clip, text) =
+          (report.clip_of(session_store.session, at), session_store.log.takes[at].phrase.text)
         <p class="take">
           <b>"Take {clip.number} "</b>
           if cue.is_contrast() { <bdi title={text}>"{text} "</bdi> }
@@ -64,7 +66,7 @@ view ReadingRow(cue: Cue, reading: Reading) {
       >
         {reading.outcome.label}
       </span>
-      if not booth.is_recording and obstacle(reading.positions) is some(reason) {
+      if not session_store.is_recording and obstacle(reading.positions) is some(reason) {
         <small class="obstacle muted">{reason}</small>
       }
     </span>
@@ -74,7 +76,7 @@ view ReadingRow(cue: Cue, reading: Reading) {
         <button
           class="small"
           aria-label="Use take {reading.positions[0] + 1}"
-          on.click={booth.choose(cue, reading.pass)}
+          on.click={producer.choose(cue, reading.pass)}
         >
           "Use"
         </button>
