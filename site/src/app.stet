@@ -15,6 +15,7 @@ import ./screens/cuts_screen { CutsScreen }
 import ./screens/order_screen { OrderScreen }
 import ./screens/script_screen { ScriptScreen }
 import ./session_store
+import ./timekeeper
 import ./wall_clock { ComputerClock, WallClock }
 
 const config = site.Config { base: "./" }
@@ -22,19 +23,19 @@ const config = site.Config { base: "./" }
 with Beep = Loudspeaker {}, Player = BrowserPlayer {}, WallClock = ComputerClock {}
 
 // Every time in the cut list is counted from a beep, so nothing else may sound one.
-claim never uses Beep except [booth.perform]
+claim never uses Beep except [booth.start_recording]
 
 // Only this checks that no recording is running.
 claim never uses Player.start except [listening.play]
 
 // Nothing can log a time that hasn't been checked for a jump.
-claim never uses WallClock except [booth.read_clocks]
+claim never uses WallClock except [timekeeper.read_clocks]
 claim never uses Clock.now except [ComputerClock.now]
 
 view Page() {
   live is_in_booth = navigation.screen == :booth
 
-  <div class.dark={@is_in_booth} on.keydown={if @is_in_booth { booth_keys.press(event) }}>
+  <div class.dark={@is_in_booth} on.keydown={if @is_in_booth { booth_keys.handle(event) }}>
     <header>
       <span class="wordmark"><Icon name={icons.mic_vocal}/>"Lesson Recording Prompter"</span>
       <tabs.Tabs
@@ -54,7 +55,7 @@ view Page() {
           "The takes that were saved in this browser couldn’t be read. Open a backup if you have one."
         </p>
       }
-      if booth.cut_short is some(recording) { <ClockNotice recording={recording}/> }
+      if timekeeper.cut_short is some(recording) { <ClockNotice recording={recording}/> }
       <tabs.Panel id="screens">
         match navigation.screen {
           :script => <ScriptScreen/>
@@ -75,12 +76,12 @@ view ClockNotice(recording: Int) {
       "Recording {recording} was ended because the computer’s clock jumped, so later times would "
       "have been wrong. Its takes are kept. Start a new file on the recorder, and sound a new beep."
     </p>
-    <button on.click={booth.dismiss_notice()}>"Dismiss"</button>
+    <button on.click={timekeeper.dismiss_notice()}>"Dismiss"</button>
   </div>
 }
 
 view OnAir() {
   <span class="on-air" role="timer">
-    "Recording {session_store.session.recordings.size} · {timecode.clock(session_store.session.elapsed(booth.now))}"
+    "Recording {session_store.session.recordings.size} · {timecode.clock(session_store.session.elapsed(timekeeper.now))}"
   </span>
 }

@@ -3,8 +3,10 @@ import json
 import random
 import test_tabs { BrowserTab, wait }
 import ./beep { Beep }
+import ./rules/clock_jumps { Clocks }
 import ./rules/session { Session }
 import ./visits { Silence, open_booth }
+import ./wall_clock { WallClock }
 
 with test_tabs, Beep = Silence {}, Clock = FakeClock()
 

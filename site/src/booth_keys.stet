@@ -29,7 +29,8 @@ pub live commands = if session_store.is_recording and booth.can_redo {
   @for_phase
 }
 
-pub fn press(event: KeyEvent) {
+// Finds the step that a key stands for, if any, and passes it to the booth.
+pub fn handle(event: KeyEvent) {
   step = step_for(event, @commands) else return
 
   // If the focus stayed on the row of tabs, a stray arrow key would leave the booth.

@@ -3,13 +3,13 @@ import browser
 import json { Json }
 import widgets/dialog
 import widgets/toasts
-import ./booth
 import ./course
 import ./rules/script { with_heading }
 import ./rules/session { Session, upgraded }
 import ./rules/settings { Settings }
 import ./session_store
 import ./sound_files
+import ./timekeeper
 
 data Backup { script: Text, cast: Text = "", settings: Settings, session: Session }
 Backup is Json { is_saved = true }
@@ -33,7 +33,7 @@ pub action start_over() {
 
   if not await may_erase("Start a new course?", "Erase and start") { return }
   sound_files.drop_all()
-  session_store.replace(Session(), booth.now)
+  session_store.replace(Session(), timekeeper.now)
   course.set_text("")
   course.set_cast("")
 }
@@ -71,7 +71,7 @@ fn restore(name: Str, text: Str) {
 
   if not await may_erase("Open this backup?", "Erase and open") { return }
   sound_files.drop_all()
-  session_store.replace(upgraded(backup.session), booth.now)
+  session_store.replace(upgraded(backup.session), timekeeper.now)
   course.set_text(backup.script)
   course.set_cast(backup.cast)
   course.set_settings(backup.settings)

@@ -6,6 +6,7 @@ import ../course
 import ../cuts
 import ../rules/groups { part_of }
 import ../session_store
+import ../timekeeper
 import ./parts { NoScript }
 import ./stage { Stage }
 
@@ -35,7 +36,8 @@ view Meters() {
       <progress max={cuts.all.size} value={@covered}></progress>
     </label>
     if @part is some(part) {
-      spoken = session_store.session.syllables_since_rest(part.voice, booth.now, course.settings)
+      spoken =
+        session_store.session.syllables_since_rest(part.voice, timekeeper.now, course.settings)
       limit = course.settings.syllables_between_rests
       <p class="part">{part.title()}</p>
       if course.settings.rest_seconds > 0 {

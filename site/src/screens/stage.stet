@@ -8,6 +8,7 @@ import ../rules/groups { part_of }
 import ../rules/queue
 import ../rules/session { Prompt }
 import ../session_store
+import ../timekeeper
 
 // Text that's longer than this is set smaller, so that it fits without scrolling.
 const longest_large_text = 60
@@ -17,7 +18,7 @@ const words_on_a_page = 8
 
 pub view Stage() {
   live next_part = booth.upcoming.first().map(cue => part_of(cue))
-  live is_stale = session_store.session.is_stale(booth.now)
+  live is_stale = session_store.session.is_stale(timekeeper.now)
 
   <div class="stage" aria-live="polite">
     match (session_store.session.phase, @next_part) {
@@ -111,6 +112,6 @@ view Finished() {
 }
 
 fn wrap_up() {
-  booth.perform(:stop)
+  booth.end_recording()
   navigation.show(:cuts)
 }
