@@ -54,6 +54,9 @@ pub live log = @session.log
 pub live is_recording = @session.phase is not :stopped
 pub live is_unreadable = @last_save.is_unreadable
 
+// This is new whenever the session is replaced, even by its own backup.
+pub live course_id = @last_save.value.course_id
+
 fn settled(take saved: Ledger, waiting: [Edit]) -> Ledger {
   saved.settle(waiting)
   saved
@@ -75,7 +78,7 @@ pub fn save_step(step: Step, time: Int) {
 pub fn save_edit(take change: Change) {
   catch_up()
   (id, turn) = (page.uuid(), (@heard_edits.map(it => it.turn).max() else 0) + 1)
-  added = Edit { id, course: @ledger.course, turn, change }
+  added = Edit { id, course_id: @course_id, turn, change }
   if Storage.set(:unsent, "{edit_prefix}{id}", json.encode(added)) {
     renew_spare_copy(id)
     @stored_edits.push(added)
@@ -91,7 +94,7 @@ pub fn save_edit(take change: Change) {
 pub fn replace(take next: Session, now: Int) {
   // Whatever recorder was running when a backup was made has stopped since.
   next.apply(:stop, course.plan, now)
-  @last_save.set(Ledger { session: Flat(next), course: page.uuid() })
+  @last_save.set(Ledger { session: Flat(next), course_id: page.uuid() })
   if not @last_save.has_failed { remove_edits(@heard_edits) }
 }
 

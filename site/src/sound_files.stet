@@ -1,7 +1,6 @@
 // The recorder's files that have been attached in this window. None is saved, or read all at once.
 import browser
 import page
-import storage
 import widgets/toasts
 import ./course
 import ./cuts
@@ -22,9 +21,6 @@ pub data Unreadable { name: Text }
 
 pub fn Unreadable.advice(self) -> Text { "{@name} can no longer be read. Attach it again." }
 
-// This is replaced whenever the course is, even by its own backup, so that every window hears.
-live course_id = storage.slot<Text>("prompter-course-id", "")
-
 // A file is kept under the recording that it was chosen for, so it can't turn up in another course.
 data Place { course_id: Text, index: Size, started_at: Int }
 
@@ -32,7 +28,7 @@ var attached = Map<Place, SoundFile>()
 
 live places = List.filled_by(session_store.session.recordings.size, index => {
   Place {
-    course_id: @course_id.value,
+    course_id: session_store.course_id,
     index,
     started_at: session_store.session.recordings[index].started_at,
   }
@@ -105,10 +101,8 @@ pub fn excerpts_of(positions: [Size]) -> List<Excerpt> {
 
 pub fn file_of(index: Size) -> SoundFile? { try @files.get(index) }
 
-pub fn drop_all() {
-  @attached.clear()
-  @course_id.set(page.uuid())
-}
+// Other windows lose theirs as they hear of the new course's id.
+pub fn drop_all() { @attached.clear() }
 
 pub fn read_between(file: File, from: Int, to: Int) -> List<u8> {
   bytes = await Files.read_bytes(Files.slice(file, from, to))

@@ -17,26 +17,32 @@ pub type Change =
   | pause
 
 // `turn` is later than that of every edit that its window knew of.
-pub data Edit { id: Text, course: Text, turn: Int, change: Change }
-pub Edit is Json { is_saved = true }
+pub data Edit { id: Text, course_id: Text, turn: Int, change: Change }
+
+pub Edit is Json {
+  is_saved = true
+  course_id as "course"
+}
 
 // What the booth saves.
 pub data Ledger {
   session: Flat<Session>,
   // This is new whenever the session is replaced, so that a late edit can't land in another.
-  course: Text = "",
+  course_id: Text = "",
   // The edits that have had their turn, and whether each was kept.
   settled: Map<Text, Bool> = Map(),
 }
 
-pub Ledger is Json
+pub Ledger is Json { course_id as "course" }
 
-pub fn Ledger.awaits(self, it: Edit) -> Bool { it.course == @course and not @settled.has(it.id) }
+pub fn Ledger.awaits(self, it: Edit) -> Bool {
+  it.course_id == @course_id and not @settled.has(it.id)
+}
 
 // Gives each edit its turn, in an order that's the same in every window.
 pub fn Ledger.settle(edit self, edits: [Edit]) {
   claim has_same_takes(@session.value, old @session.value)
-  claim @course == old @course
+  claim @course_id == old @course_id
   claim every it in edits { not @awaits(it) }
 
   for it in edits.sorted_by(it => (it.turn, it.id[..])) {

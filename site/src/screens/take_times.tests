@@ -147,7 +147,7 @@ test "a window that hasn't yet heard of another's correction doesn't undo it, or
   tab = with_file_b()
   tab.click("Takes of line 1.1")
   type_time(tab, "In of take 2", "5.4")
-  later = Edit { id: "other", course: "", turn: 9, change: :correct(1, :start, 5200) }
+  later = Edit { id: "other", course_id: "", turn: 9, change: :correct(1, :start, 5200) }
   tab.store(:unsent, "prompter-edit-other", json.encode(later), is_heard: false)
 
   type_time(tab, "Out of take 1", "5.3")
