@@ -35,7 +35,7 @@ live last_save = storage.slot(
   area: :unsent,
 )
 
-var stored_edits = read_edits()
+var stored_edits = stored_ids().filter_map(read_edit)
 
 // These didn't fit in the storage, and last no longer than the window.
 var unstored_edits: List<Edit> = []
@@ -104,7 +104,7 @@ pub fn catch_up_with_booth() { @last_save.read_again() }
 // Reads the edits as well.
 pub fn catch_up() {
   catch_up_with_booth()
-  @stored_edits = read_edits()
+  update_edits(stored_ids())
 }
 
 // This is right even if the window hasn't yet heard of another's beep.
@@ -116,12 +116,14 @@ pub fn is_recording_now() -> Bool {
 action hear_edits() {
   skip if running
 
+  var ids = stored_ids()
   if @session.phase is :reading(_)
-      and unheard_edits().any(it => it.change is :choose(_, _) | :reject(_)) {
+      and unheard_among(ids).any(it => it.change is :choose(_, _) | :reject(_)) {
     await sleep(notice_to_actor)
+    ids = stored_ids()
   }
 
-  @stored_edits = read_edits()
+  update_edits(ids)
 }
 
 task report_lost_edits {
@@ -139,18 +141,33 @@ fn read_ledger(text: Str) -> Ledger? {
   Ledger { ..found, session: Flat(upgraded(found.session.value)) }
 }
 
-fn read_edits() -> List<Edit> {
-  keys = Storage.keys(:unsent).filter(key => key.starts_with(edit_prefix))
-  keys.filter_map(key => json.try_decode<Edit>(try Storage.get(:unsent, key)))
+fn stored_ids() -> List<Text> {
+  Storage.keys(:unsent).filter_map(key => copy key.strip_prefix(edit_prefix))
 }
 
-fn unheard_edits() -> List<Edit> {
+fn read_edit(id: Text) -> Edit? {
+  json.try_decode<Edit>(try Storage.get(:unsent, "{edit_prefix}{id}"))
+}
+
+// An edit never changes, so only the new ones are read. That keeps a run of removals cheap to hear.
+fn unheard_among(ids: [Text]) -> List<Edit> {
   heard = Set.of(@stored_edits.map(it => it.id))
-  read_edits().filter(it => not heard.has(it.id))
+  ids.filter(id => not heard.has(id)).filter_map(read_edit)
 }
 
+fn update_edits(ids: [Text]) {
+  still_stored = Set.of(ids)
+  @stored_edits.retain(it => still_stored.has(it.id))
+  @stored_edits.append(unheard_among(ids))
+}
+
+// A window doesn't hear of its own removals, so it has to forget these itself.
 fn remove_edits(done: [Edit]) {
-  for it in done { _ = Storage.set(:unsent, "{edit_prefix}{it.id}", none) }
+  if done.is_empty() { return }
+  ids = Set.of(done.map(it => it.id))
+  for id in ids { _ = Storage.set(:unsent, "{edit_prefix}{id}", none) }
+  @stored_edits.retain(it => not ids.has(it.id))
+  @unstored_edits.retain(it => not ids.has(it.id))
 }
 
 // Any save in `:unsent` copies the whole area, as this window has it, against a crash. The edit's

@@ -1,5 +1,6 @@
 import test_tabs { BrowserTab, css }
 import ./beep { Beep }
+import ./clip_visits { type_beep }
 import ./visits { Silence, open_booth, press_each, take_numbers }
 
 with test_tabs, Beep = Silence {}
@@ -47,4 +48,20 @@ test "every kind of edit that an earlier page left waiting is made, and is then 
   expect tab.texts(css(".stage h1")) == ["Luis, at a natural pace"]
   settled = [0, 2, 3, 4, 5, 6, 7, 8].map(id => "\"{id}\":true").join(",")
   expect saved_text(tab).ends_with(`"course":"this","settled":{` + settled + `}}`)
+}
+
+test "each of the booth's saves removes twenty more of the edits that it has settled" {
+  set_time_limit(120s)
+  tab = open_booth("Ana: a")
+  for label in ["Beep and start the clock", "Cut list"] { tab.click(label) }
+  for seconds in 1..=45 { type_beep(tab, "{seconds}") }
+  tab.click("Booth")
+  for left in [45, 25, 5, 0] {
+    press_each(tab, if left == 45 { "space" } else { "f" })
+    expect tab.stored_keys(:unsent).count(key => key.starts_with(edit_prefix)) == left
+  }
+
+  tab.reload()
+  tab.click("Cut list")
+  expect tab.value("Beep at, in recording 1") == "45.000"
 }
