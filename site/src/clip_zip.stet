@@ -7,7 +7,8 @@ import ./rules/bundle { Bundle, Listing }
 import ./rules/clips { Excerpt }
 import ./rules/wav
 import ./rules/zip
-import ./sound_files { SoundFile }
+import ./sound_file { SoundFile }
+import ./sound_files
 
 const piece_size = 1 << 20
 
@@ -42,10 +43,10 @@ fn parts_of(contents: Bundle, files: [SoundFile?]) -> List<Blob> {
   @progress = 0.0
   total = F64(contents.clips.sum(clip => clip.excerpt.size()))
   var parts = List<Blob>(), entries = List<zip.Entry>()
-  var made = Map<Excerpt, Content>(), sources = Map<Int, File>()
+  var made = Map<Excerpt, Content>(), sources = Map<Int, SoundFile>()
   for clip in contents.clips {
     excerpt = clip.excerpt
-    file = files[excerpt.recording - 1]?.file else panic("a clip's recording has a file")
+    file = files[excerpt.recording - 1] else panic("a clip's recording has a file")
     sources[excerpt.recording] = file
     if made.has(excerpt) {
       // With no wait, a long run of repeats would freeze the page. A hidden tab slows a sleep, but
@@ -53,7 +54,7 @@ fn parts_of(contents: Bundle, files: [SoundFile?]) -> List<Blob> {
       await check_readable(file)
     } else {
       checksum = await checksum_of(file, excerpt)
-      made[excerpt] = Content { wav: sound_files.wav_of(file, [excerpt]), checksum }
+      made[excerpt] = Content { wav: file.wav_of([excerpt]), checksum }
     }
 
     entry = clip.entry(made[excerpt].checksum)
@@ -74,12 +75,12 @@ fn parts_of(contents: Bundle, files: [SoundFile?]) -> List<Blob> {
   parts
 }
 
-fn check_readable(file: File) { _ = await sound_files.read_between(file, 0, 1) }
+fn check_readable(file: SoundFile) { _ = await file.bytes_between(0, 1) }
 
-fn checksum_of(file: File, excerpt: Excerpt) -> u32 {
+fn checksum_of(file: SoundFile, excerpt: Excerpt) -> u32 {
   var sum = crc.crc32(0, excerpt.format.header(excerpt.size()))
   for from in excerpt.from..excerpt.to by piece_size {
-    piece = await sound_files.read_between(file, from, min(excerpt.to, from + piece_size))
+    piece = await file.bytes_between(from, min(excerpt.to, from + piece_size))
     sum = crc.crc32(sum, piece)
   }
 

@@ -23,7 +23,7 @@ action play_to_the_end(excerpts: List<Excerpt>) {
   restart if running
 
   source = sound_files.file_of(excerpts[0].recording - 1) else panic("an excerpt has a file")
-  if not await play(sound_files.wav_of(source.file, excerpts)) {
+  if not await play(source.wav_of(excerpts)) {
     advice = "{source.name} couldn’t be played. If it has been moved or changed, attach it again."
     toasts.show(advice, kind: :error, duration: 10s)
   }

@@ -1,6 +1,5 @@
 // The recorder's files that have been attached in this window. None is saved, or read all at once.
 import browser
-import page
 import widgets/toasts
 import ./course
 import ./cuts
@@ -12,14 +11,7 @@ import ./rules/timecode
 import ./rules/twins { Source, twins_of }
 import ./rules/wav { Refusal, Wav }
 import ./session_store
-
-// `id` is new each time that a file is attached.
-pub data SoundFile { id: Text, file: File, name: Text, size: Int, wav: Wav }
-
-// The file has been moved, changed or removed since it was attached.
-pub data Unreadable { name: Text }
-
-pub fn Unreadable.advice(self) -> Text { "{@name} can no longer be read. Attach it again." }
+import ./sound_file { SoundFile, Unreadable }
 
 // A file is kept under the recording that it was chosen for, so it can't turn up in another course.
 data Place { course_id: Text, index: Size, started_at: Int }
@@ -80,12 +72,12 @@ task check_beeps {
 
   index = @unchecked else return
   question = copy @questions[index] else return
-  SoundFile { file, wav: header, .. } = file_of(index) else return
+  file = file_of(index) else return
   answer: BeepCheck = {
     is_there = await beep_finder.has_beep_at(
-      header,
+      file.wav,
       question.beep_at,
-      (from, to) => await read_between(file, from, to),
+      (from, to) => await file.bytes_between(from, to),
     )
     if is_there { :present } else { :absent }
   } catch _ {
@@ -104,40 +96,21 @@ pub fn file_of(index: Size) -> SoundFile? { try @files.get(index) }
 // Other windows lose theirs as they hear of the new course's id.
 pub fn drop_all() { @attached.clear() }
 
-pub fn read_between(file: File, from: Int, to: Int) -> List<u8> {
-  bytes = await Files.read_bytes(Files.slice(file, from, to))
-  if bytes is some(all) and all.size == to - from { return all }
-  fail Unreadable { name: Files.name(file) }
-}
-
-// A WAV of these stretches of one file, in order. It reads and copies none of their sound.
-pub fn wav_of(file: File, excerpts: [Excerpt]) -> Blob {
-  size = excerpts.sum(it => it.size())
-  var parts: List<Blob> = [Blob([Uint8Array(excerpts[0].format.header(size))])]
-  for it in excerpts { parts.push(Files.slice(file, it.from, it.to)) }
-  parts.push(Blob([Uint8Array(wav.ending(size))]))
-  Blob(parts, type: "audio/wav")
-}
-
 pub fn attach(index: Size, file: File) { read_header(@places[index], file) }
 
 action read_header(place: Place, file: File) {
   queue if running for place
 
-  name = Files.name(file)
-  found = await wav.read(
-    Files.size(file),
-    (from, to) => await read_between(file, from, to),
-  ) catch e {
+  opened = await sound_file.open(file) catch e {
     reason = match e {
       Refusal(refusal) => refusal.reason()
       Unreadable(_) => "It couldn’t be read."
     }
 
-    return toasts.show("{name} wasn’t attached. {reason}", kind: :error, duration: 10s)
+    return toasts.show("{Files.name(file)} wasn’t attached. {reason}", kind: :error, duration: 10s)
   }
 
-  @attached[place] = SoundFile { id: page.uuid(), file, name, size: Files.size(file), wav: found }
+  @attached[place] = opened
 
   // A search of the earlier file says nothing about this one.
   search.stop_for(place)
@@ -157,12 +130,12 @@ pub fn is_finding_beep(index: Size) -> Bool {
 action search(place: Place) {
   restart if running for place
 
-  SoundFile { file, name, wav: header, .. } = copy @attached.get(place) else return
+  file = copy @attached.get(place) else return
   near = recording_at(place)?.beep_at else return
   found = await beep_finder.find(
-    header,
+    file.wav,
     near,
-    (from, to) => await read_between(file, from, to),
+    (from, to) => await file.bytes_between(from, to),
   ) catch e {
     return toasts.show(e.advice(), kind: :error, duration: 10s)
   }
@@ -170,12 +143,12 @@ action search(place: Place) {
   // The course may have been replaced meanwhile, or someone may have typed a time.
   now_at = recording_at(place)?.beep_at else return
   if now_at != near {
-    toasts.show("“Beep at” was changed during the search of {name}, so it stays as it is.")
+    toasts.show("“Beep at” was changed during the search of {file.name}, so it stays as it is.")
   } else if found is some(beep_at) {
     producer.place_beep(place.index, beep_at)
-    toasts.show("Found a beep at {timecode.in_seconds(beep_at)} s in {name}.", kind: :success)
+    toasts.show("Found a beep at {timecode.in_seconds(beep_at)} s in {file.name}.", kind: :success)
   } else {
-    message = "Found no beep in {name} within two minutes of {timecode.in_seconds(near)} s."
+    message = "Found no beep in {file.name} within two minutes of {timecode.in_seconds(near)} s."
     toasts.show(message, kind: :warning, duration: 10s)
   }
 }

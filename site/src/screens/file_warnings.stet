@@ -1,7 +1,8 @@
 // Warnings that a recording's clips may have the wrong sound. Each lasts as long as its cause.
 import ../rules/timecode
 import ../session_store
-import ../sound_files { BeepCheck, Unreadable }
+import ../sound_file { Unreadable }
+import ../sound_files { BeepCheck }
 
 pub view RowWarnings(index: Size) {
   file = sound_files.file_of(index) else return
