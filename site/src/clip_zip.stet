@@ -3,12 +3,12 @@
 import browser
 import crc
 import widgets/toasts
+import ./attachments { Attachment }
 import ./rules/bundle { Bundle, Listing }
 import ./rules/clips { Excerpt }
 import ./rules/wav
 import ./rules/zip
 import ./sound_file { SoundFile }
-import ./sound_files
 
 const piece_size = 1 << 20
 
@@ -28,8 +28,8 @@ pub action download(name: Text, lines: List<Listing>) {
     return toasts.show(advice, kind: :error, duration: 10s)
   }
 
-  files = copy sound_files.files
-  parts = await parts_of(contents, files) catch e {
+  attached = copy attachments.all
+  parts = await parts_of(contents, attached) catch e {
     return toasts.show("Nothing was downloaded. {e.advice()}", kind: :error, duration: 0s)
   }
 
@@ -39,14 +39,14 @@ pub action download(name: Text, lines: List<Listing>) {
 // The sound of a clip, which every line with that take shares.
 data Content { wav: Blob, checksum: u32 }
 
-fn parts_of(contents: Bundle, files: [SoundFile?]) -> List<Blob> {
+fn parts_of(contents: Bundle, attached: Map<Int, Attachment>) -> List<Blob> {
   @progress = 0.0
   total = F64(contents.clips.sum(clip => clip.excerpt.size()))
   var parts = List<Blob>(), entries = List<zip.Entry>()
   var made = Map<Excerpt, Content>(), sources = Map<Int, SoundFile>()
   for clip in contents.clips {
     excerpt = clip.excerpt
-    file = files[excerpt.recording - 1] else panic("a clip's recording has a file")
+    file = attached.get(excerpt.recording)?.file else panic("a clip's recording has a file")
     sources[excerpt.recording] = file
     if made.has(excerpt) {
       // With no wait, a long run of repeats would freeze the page. A hidden tab slows a sleep, but

@@ -3,12 +3,12 @@ import browser
 import json { Json }
 import widgets/dialog
 import widgets/toasts
+import ./attachments
 import ./course
 import ./rules/script { with_heading }
 import ./rules/session { Session, upgraded }
 import ./rules/settings { Settings }
 import ./session_store
-import ./sound_files
 import ./timekeeper
 
 data Backup { script: Text, cast: Text = "", settings: Settings, session: Session }
@@ -32,7 +32,7 @@ pub action start_over() {
   skip if running
 
   if not await may_erase("Start a new course?", "Erase and start") { return }
-  sound_files.drop_all()
+  attachments.drop_all()
   session_store.replace(Session(), timekeeper.now)
   course.set_text("")
   course.set_cast("")
@@ -70,7 +70,7 @@ fn restore(name: Str, text: Str) {
     read_backup(text) else return toasts.show("{name} isn’t a backup from this page.", kind: :error)
 
   if not await may_erase("Open this backup?", "Erase and open") { return }
-  sound_files.drop_all()
+  attachments.drop_all()
   session_store.replace(upgraded(backup.session), timekeeper.now)
   course.set_text(backup.script)
   course.set_cast(backup.cast)

@@ -1,9 +1,9 @@
 // Plays stretches of a recorder's file.
 import browser
 import widgets/toasts
+import ./attachments
 import ./listening
 import ./rules/clips { Excerpt }
-import ./sound_files
 
 // This is a port so that a test can hear it. The excerpts are all from one recording.
 pub port Player {
@@ -22,7 +22,7 @@ pub BrowserPlayer is Player {
 action play_to_the_end(excerpts: List<Excerpt>) {
   restart if running
 
-  source = sound_files.file_of(excerpts[0].recording - 1) else panic("an excerpt has a file")
+  source = copy attachments.all.get(excerpts[0].recording)?.file else panic("an excerpt has a file")
   if not await play(source.wav_of(excerpts)) {
     advice = "{source.name} couldn’t be played. If it has been moved or changed, attach it again."
     toasts.show(advice, kind: :error, duration: 10s)

@@ -24,17 +24,17 @@ pub fn Excerpt.size(self) -> Int { @to - @from }
 fn sample_at(ms: Int, rate: Rate) -> i128 { i128(ms) * rate / 1000 }
 
 // The take's file is attached, and ends before the take does.
-spec fn runs_past_the_end(it: Take, session: Session, wavs: [Wav?]) -> Bool {
+spec fn runs_past_the_end(it: Take, session: Session, wavs: Map<Int, Wav>) -> Bool {
   session.recordings.get(it.recording - 1) is some(file)
-    and wavs.get(it.recording - 1) is some(some(wav))
+    and wavs.get(it.recording) is some(wav)
     and (file.beep_at + it.span().end) * wav.format.rate / 1000 > wav.samples
 }
 
-spec fn has_file(it: Take, wavs: [Wav?]) -> Bool { wavs.get(it.recording - 1) is some(some(_)) }
+spec fn has_file(it: Take, wavs: Map<Int, Wav>) -> Bool { wavs.has(it.recording) }
 
 // The excerpt is the whole samples from the take's In up to its Out, which its own file really has.
-pub spec fn is_just(excerpt: Excerpt, it: Take, session: Session, wavs: [Wav?]) -> Bool {
-  some(some(wav)) = wavs.get(it.recording - 1) else return false
+pub spec fn is_just(excerpt: Excerpt, it: Take, session: Session, wavs: Map<Int, Wav>) -> Bool {
+  wav = wavs.get(it.recording) else return false
   file = session.recordings.get(it.recording - 1) else return false
   size = wav.format.channels * wav.format.encoding.width
   excerpt.recording == it.recording
@@ -44,8 +44,9 @@ pub spec fn is_just(excerpt: Excerpt, it: Take, session: Session, wavs: [Wav?]) 
     and wav.start <= excerpt.from <= excerpt.to <= wav.start + wav.samples * size
 }
 
-// The sound of the take at this position in the log. `wavs` has each recording's file, in order.
-pub fn sound_of(at: Size, session: Session, wavs: [Wav?]) -> Sound {
+// The sound of the take at this position in the log. `wavs` has each recording's file, by its
+// number.
+pub fn sound_of(at: Size, session: Session, wavs: Map<Int, Wav>) -> Sound {
   claim session.log.takes.get(at) is some(it) and match result {
     :ready(excerpt) =>
       is_just(excerpt, it, session, wavs) and not runs_past_the_end(it, session, wavs)
@@ -55,7 +56,7 @@ pub fn sound_of(at: Size, session: Session, wavs: [Wav?]) -> Sound {
   }
 
   clip = report.clip_of(session, at)
-  some(some(wav)) = wavs.get(clip.recording - 1) else return :lacking(:no_file)
+  wav = wavs.get(clip.recording) else return :lacking(:no_file)
   (first, end) = (sample_at(clip.start, wav.format.rate), sample_at(clip.end, wav.format.rate))
   if end > wav.samples { return :lacking(:too_short) }
   :ready(Excerpt {
@@ -67,7 +68,7 @@ pub fn sound_of(at: Size, session: Session, wavs: [Wav?]) -> Sound {
 }
 
 // The sound of several takes in order. It fails with the reason if any of them lacks its sound.
-pub fn excerpts_of(positions: [Size], session: Session, wavs: [Wav?]) -> List<Excerpt> {
+pub fn excerpts_of(positions: [Size], session: Session, wavs: Map<Int, Wav>) -> List<Excerpt> {
   claim succeeds == every at in positions {
     session.log.takes.get(at) is some(it)
       and has_file(it, wavs)
@@ -86,7 +87,7 @@ pub fn excerpts_of(positions: [Size], session: Session, wavs: [Wav?]) -> List<Ex
 }
 
 // What each line of the whole course gets as its clip.
-pub fn clips_for(cuts: [Cut], cues: Cues, session: Session, wavs: [Wav?]) -> List<Sound> {
+pub fn clips_for(cuts: [Cut], cues: Cues, session: Session, wavs: Map<Int, Wav>) -> List<Sound> {
   claim result.size == cuts.size
 
   // A clip is all of its line's chosen take, and nothing else.
@@ -135,7 +136,13 @@ pub fn clips_for(cuts: [Cut], cues: Cues, session: Session, wavs: [Wav?]) -> Lis
 spec fn take_of(cut: Cut, session: Session) -> Take? { session.log.takes.get(try cut.chosen) }
 
 // The chosen take of some line in this one's set runs past the end of its file.
-spec fn is_cut_short(cut: Cut, cuts: [Cut], cues: Cues, session: Session, wavs: [Wav?]) -> Bool {
+spec fn is_cut_short(
+  cut: Cut,
+  cuts: [Cut],
+  cues: Cues,
+  session: Session,
+  wavs: Map<Int, Wav>,
+) -> Bool {
   any other in cuts {
     set_of(other, cues) == set_of(cut, cues)
       and take_of(other, session) is some(it)
@@ -144,7 +151,7 @@ spec fn is_cut_short(cut: Cut, cuts: [Cut], cues: Cues, session: Session, wavs: 
 }
 
 // From the script to the clips: both words of a pair get clips from one reading, or neither does.
-pub proof fn keeps_pairs_together(script: Script, session: Session, wavs: [Wav?]) {
+pub proof fn keeps_pairs_together(script: Script, session: Session, wavs: Map<Int, Wav>) {
   claim if cut_list(script, session.log) returns cuts
       and Cues(script.phrases(), script.pairs) returns cues
       and clips_for(cuts, cues, session, wavs) returns sounds {
@@ -163,7 +170,7 @@ pub proof fn keeps_pairs_together(script: Script, session: Session, wavs: [Wav?]
   passes_are_in_order(session.log)
 }
 
-fn own_sound(cut: Cut, session: Session, wavs: [Wav?]) -> Sound {
+fn own_sound(cut: Cut, session: Session, wavs: Map<Int, Wav>) -> Sound {
   sound_of(cut.chosen else return :lacking(:missing), session, wavs)
 }
 

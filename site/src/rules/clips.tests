@@ -14,11 +14,15 @@ fn mono(samples: Size) -> Wav {
   Wav { format: Format { encoding: :int16, channels: 1, rate: 8000 }, start: 0, samples }
 }
 
+fn first_has(wav: Wav?) -> Map<Int, Wav> {
+  if wav is some(it) { Map.of([1], recording => (recording, it)) } else { Map() }
+}
+
 // The second at which each line's clip starts, or its reason.
 fn outcomes(text: Str, passes: Str, wav: Wav?) -> Text {
   (parsed, session) = (parse(text), session_of(passes))
   cuts = cut_list(parsed, session.log)
-  sounds = clips_for(cuts, Cues(parsed.phrases(), parsed.pairs), session, [wav])
+  sounds = clips_for(cuts, Cues(parsed.phrases(), parsed.pairs), session, first_has(wav))
   sounds
     .map(sound => match sound {
       :ready(it) => "{it.from / 16_000}"
@@ -49,12 +53,12 @@ test "words that were read together but no longer contrast don't share their fat
 test "In and Out are each rounded down to a sample" {
   format = Format { encoding: :int24, channels: 2, rate: 44_100 }
   wav = Wav { format, start: 100, samples: 176_620 }
-  expect sound_of(1, session_of("a, b", beep_at: 2005), [wav])
+  expect sound_of(1, session_of("a, b", beep_at: 2005), first_has(wav))
     == :ready(Excerpt { recording: 1, format, from: 100 + 132_520 * 6, to: 100 + 176_620 * 6 })
 }
 
 test "the latest time that a backup can have is just past the end" {
   saved = json.encode(session_of("a")).replace(`"end":1000`, `"end":1000000000000000`)
   wav = Wav { ..mono(1_000_000), format: Format { encoding: :float32, channels: 2, rate: 192_000 } }
-  expect sound_of(0, json.decode<Session>(saved), [wav]) == :lacking(:too_short)
+  expect sound_of(0, json.decode<Session>(saved), first_has(wav)) == :lacking(:too_short)
 }

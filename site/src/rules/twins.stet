@@ -2,35 +2,30 @@
 import ./beep_finder { tolerance_ms }
 import ./session { BeepOffset }
 
-// Where a recording's sound comes from. Files with the same name and size are taken for one.
-pub data Source { name: Text, size: Int, beep_at: BeepOffset }
+// Where a recording's sound comes from. A file has a new id each time that it's attached, so files
+// with the same name and size are taken for one.
+pub data Source { file_id: Text, name: Text, size: Int, beep_at: BeepOffset }
 
-// The positions of this recording and of those that share its file and its beep, or none at all if
-// no other does. A recording with no file has no source.
-pub fn twins_of(index: Size, sources: [Source?]) -> List<Int> {
-  own = sources[index] else return []
-  alike = List.filled_by(sources.size, at => at).filter(at => {
-    sources[at] is some(it)
-      and it.name == own.name
-      and it.size == own.size
-      and (it.beep_at - own.beep_at).abs() <= tolerance_ms
+// This recording and those that share its file and its beep, or none at all if no other does.
+// `sources` goes by the recording's number, and one with no file isn't in it.
+pub fn twins_of(recording: Int, sources: Map<Int, Source>) -> List<Int> {
+  own = sources.get(recording) else return []
+  alike = sources.keys().filter(other => {
+    it = sources[other]
+    it.name == own.name and it.size == own.size and (it.beep_at - own.beep_at).abs() <= tolerance_ms
   })
 
   if alike.size > 1 { alike } else { [] }
 }
 
 test "twins have a file of one name and size, and beeps within 0.1 seconds" {
-  own = Source { name: "a.wav", size: 100, beep_at: 2000 }
-  sources: List<Source?> = [
-    own,
-    none,
-    Source { ..own, beep_at: 2100 },
-    Source { ..own, beep_at: 2101 },
-    Source { ..own, name: "A.wav" },
-    Source { ..own, size: 101 },
-    none,
-  ]
-
-  expect List.filled_by(7, it => twins_of(it, sources))
-    == [[0, 2], [], [0, 2, 3], [2, 3], [], [], []]
+  own = Source { file_id: "a", name: "a.wav", size: 100, beep_at: 2000 }
+  var sources = Map<Int, Source>()
+  sources[1] = own
+  sources[3] = Source { ..own, file_id: "b", beep_at: 2100 }
+  sources[4] = Source { ..own, beep_at: 2101 }
+  sources[5] = Source { ..own, name: "A.wav" }
+  sources[6] = Source { ..own, size: 101 }
+  expect [1, 2, 3, 4, 5, 6, 7].map(it => twins_of(it, sources))
+    == [[1, 3], [], [1, 3, 4], [3, 4], [], [], []]
 }

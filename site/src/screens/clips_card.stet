@@ -4,7 +4,6 @@ import ../clip_zip
 import ../cuts
 import ../rules/bundle
 import ../rules/clips { Reason }
-import ../sound_files
 import ./file_warnings { DownloadWarnings }
 
 live lessons = Map.of(cuts.all, cut => (cut.line.lesson.number, cut.line.lesson.title))
@@ -14,7 +13,7 @@ pub view ClipsCard() {
 
   // The script may lose the lesson that was picked, in another window.
   live lesson: Int? = if @lessons.has(@picked) { @picked } else { none }
-  live lines = bundle.listings(cuts.all, cuts.rows, sound_files.line_sounds, @lesson)
+  live lines = bundle.listings(cuts.all, cuts.rows, cuts.sounds, @lesson)
   live ready = @lines.count(it => it.sound is :ready(_))
   live name = if @lesson is some(number) { "lesson-{number}-clips.zip" } else { "course-clips.zip" }
 

@@ -7,7 +7,6 @@ import ../rules/phrase { Phrase }
 import ../rules/report { Row }
 import ../rules/timecode
 import ../session_store
-import ../sound_files
 import ./play_button { PlayButton, wait_for_recording }
 import ./takes_dialog { TakesDialog }
 
@@ -17,7 +16,7 @@ Entry is fields.Fields
 
 live entries = cuts.rows.map(row => Entry {
   row,
-  clip_state: match sound_files.line_sounds[row.position] {
+  clip_state: match cuts.sounds[row.position] {
     :ready(_) => "Ready"
     :lacking(reason) => reason.label
   },

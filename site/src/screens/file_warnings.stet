@@ -1,23 +1,22 @@
 // Warnings that a recording's clips may have the wrong sound. Each lasts as long as its cause.
+import ../file_checks { BeepCheck, Findings }
 import ../rules/timecode
-import ../session_store
 import ../sound_file { Unreadable }
-import ../sound_files { BeepCheck }
 
-pub view RowWarnings(index: Size) {
-  file = sound_files.file_of(index) else return
-  beep_at = timecode.in_seconds(session_store.session.recordings[index].beep_at)
-  twins = sound_files.twin_groups[index]
+pub view RowWarnings(recording: Int) {
+  Findings { source, beep, twins } = file_checks.findings.get(recording) else return
+  beep_at = timecode.in_seconds(source.beep_at)
 
-  match sound_files.beep_checks[index] {
+  match beep {
     some(:absent) => {
       <p class="alert warning" role="alert">
-        <bdi>{file.name}</bdi>" has no beep at {beep_at} s, so its clips may have the wrong sound. "
+        <bdi>{source.name}</bdi>
+        " has no beep at {beep_at} s, so its clips may have the wrong sound. "
         "Press Find the beep, type where the beep is in “Beep at”, or attach the right file."
       </p>
     }
     some(:unreadable) => {
-      <p class="alert warning" role="alert">{Unreadable { name: file.name }.advice()}</p>
+      <p class="alert warning" role="alert">{Unreadable { name: source.name }.advice()}</p>
     }
     some(:present) | none => {}
   }
@@ -36,7 +35,7 @@ pub view DownloadWarnings() {
     recordings={those_with(:unreadable)}
     reason="a file couldn’t be read to look for its beep"
   />
-  for twins in Set.of(sound_files.twin_groups) key twins {
+  for twins in Set.of(file_checks.findings.map((_, it) => it.twins)) key twins {
     <Check recordings={twins} reason="they have the same file and beep"/>
   }
 }
@@ -48,13 +47,12 @@ view Check(recordings: List<Int>, reason: Str) {
 }
 
 fn those_with(check: BeepCheck) -> List<Int> {
-  indexes = List.filled_by(sound_files.beep_checks.size, index => index)
-  indexes.filter(index => sound_files.beep_checks[index] == check)
+  file_checks.findings.keys().filter(recording => file_checks.findings[recording].beep == check)
 }
 
 // Such as "recordings 1, 2 and 4".
-fn named(indexes: [Int]) -> Text {
-  var numbers = indexes.map(index => "{index + 1}")
+fn named(recordings: [Int]) -> Text {
+  var numbers = recordings.map(number => "{number}")
   last = numbers.pop() else panic("a warning names a recording")
   if numbers.is_empty() { "recording {last}" } else { "recordings {numbers.join(", ")} and {last}" }
 }

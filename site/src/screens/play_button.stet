@@ -1,20 +1,25 @@
 import icons { Icon }
+import ../attachments
 import ../listening
+import ../rules/clips { Excerpt }
 import ../session_store
-import ../sound_files
 
 pub const wait_for_recording = "Nothing plays while a recording runs."
+
+fn excerpts_of(positions: [Size]) -> List<Excerpt> {
+  clips.excerpts_of(positions, session_store.session, attachments.wavs)
+}
 
 // Why the takes at these positions in the log can't be played, if they can't.
 pub fn obstacle(positions: [Size]) -> Text? {
   if session_store.is_recording { return wait_for_recording }
-  _ = sound_files.excerpts_of(positions) catch reason { return reason.label }
+  _ = excerpts_of(positions) catch reason { return reason.label }
   none
 }
 
 // `name` is what it plays, such as "line 2.2".
 pub view PlayButton(name: Text, positions: List<Size>) {
-  live excerpts = sound_files.excerpts_of(positions) catch _ { [] }
+  live excerpts = excerpts_of(positions) catch _ { [] }
   live is_playing = listening.playing == name
   live verb = if @is_playing { "Stop" } else { "Play" }
 

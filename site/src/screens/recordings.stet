@@ -4,6 +4,8 @@ import icons { Icon }
 import locale
 import uploads
 import widgets/toasts
+import ../attachments
+import ../beep_search
 import ../cuts
 import ../producer
 import ../rules/exports
@@ -11,7 +13,6 @@ import ../rules/report { Clip }
 import ../rules/session { BeepOffset, Recording }
 import ../rules/timecode
 import ../session_store
-import ../sound_files
 import ./file_warnings { RowWarnings }
 
 const strip_width = 1000.0
@@ -69,8 +70,8 @@ view RecordingRow(index: Size, recording: Recording) {
     if session_store.is_recording and @number == session_store.session.recordings.size {
       <small class="muted">"End this recording to attach its file."</small>
     } else {
-      <FileRow index={index}/>
-      <RowWarnings index={index}/>
+      <FileRow recording={@number}/>
+      <RowWarnings recording={@number}/>
     }
     if @clips.last() is some(last) {
       <Strip clips={@clips} length={last.end}/>
@@ -80,30 +81,30 @@ view RecordingRow(index: Size, recording: Recording) {
   </div>
 }
 
-view FileRow(index: Size) {
-  live is_finding = sound_files.is_finding_beep(index)
+view FileRow(recording: Int) {
+  live attached = copy attachments.all.get(recording)
 
   <div class="row">
     <uploads.FileButton
       class="small"
-      aria-label="Attach WAV to recording {index + 1}"
+      aria-label="Attach WAV to recording {recording}"
       accept=".wav,.bwf"
       multiple={false}
-      on.files={for file in value { sound_files.attach(index, file) }}
+      on.files={for file in value { attachments.attach(recording, file) }}
     >
       <Icon name={icons.paperclip}/>"Attach WAV"
     </uploads.FileButton>
-    if sound_files.file_of(index) is some(it) {
+    if @attached?.file is some(it) {
       <span class="sound-file"><bdi>{it.name}</bdi>" · {timecode.exact(it.wav.length_ms())}"</span>
     } else {
       <span class="sound-file muted">"No file attached"</span>
     }
     <button
       class="small end"
-      aria-label="Find the beep in recording {index + 1}"
-      aria-busy={@is_finding}
-      disabled={sound_files.file_of(index) is none}
-      on.click={sound_files.find_beep(index)}
+      aria-label="Find the beep in recording {recording}"
+      aria-busy={@attached is some(it) and beep_search.is_running(it.id)}
+      disabled={@attached is none}
+      on.click={if @attached is some(it) { beep_search.start(it.id) }}
     >
       <Icon name={icons.audio_lines}/>"Find the beep"
     </button>
