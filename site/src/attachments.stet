@@ -3,7 +3,7 @@ import browser
 import widgets/toasts
 import ./beep_search
 import ./rules/session { BeepOffset }
-import ./rules/wav { Refusal, Wav }
+import ./rules/wav { FileRefusal, Wav }
 import ./session_store
 import ./sound_file { SoundFile, Unreadable }
 
@@ -52,7 +52,7 @@ action open_for(id: RecordingId, file: File) {
 
   opened = await sound_file.open(file) catch e {
     reason = match e {
-      Refusal(refusal) => refusal.reason()
+      FileRefusal(refusal) => refusal.reason()
       Unreadable(_) => "It couldn’t be read."
     }
 

@@ -8,7 +8,7 @@ const shortest_ms = 150
 const longest_ms = 500
 
 // A beep is at a time if it starts this close to it.
-pub const tolerance_ms = 100
+pub const beep_leeway_ms = 100
 
 // How far out a tone's measured length may be.
 const slack_ms = 10
@@ -69,7 +69,7 @@ pub fn has_beep_at<E>(
   bytes_between: fn(Int, Int) -> List<u8> fails E,
 ) -> Bool fails E {
   nearest = find(wav, time, bytes_between, reach_ms: 2000)
-  nearest is some(it) and (it - time).abs() <= tolerance_ms
+  nearest is some(it) and (it - time).abs() <= beep_leeway_ms
 }
 
 // `levels` begins on a whole second, and is at most a second long.

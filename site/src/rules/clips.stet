@@ -55,12 +55,12 @@ pub fn sound_of(at: Size, session: Session, wavs: Map<Int, Wav>) -> Sound {
     :lacking(:too_short) => runs_past_the_end(it, session, wavs)
   }
 
-  clip = report.clip_of(session, at)
-  wav = wavs.get(clip.recording) else return :lacking(:no_file)
-  (first, end) = (sample_at(clip.start, wav.format.rate), sample_at(clip.end, wav.format.rate))
+  place = report.place_of(session, at)
+  wav = wavs.get(place.recording) else return :lacking(:no_file)
+  (first, end) = (sample_at(place.start, wav.format.rate), sample_at(place.end, wav.format.rate))
   if end > wav.samples { return :lacking(:too_short) }
   :ready(Excerpt {
-    recording: clip.recording,
+    recording: place.recording,
     format: wav.format,
     from: wav.offset_of(Int(first)),
     to: wav.offset_of(Int(end)),

@@ -1,7 +1,7 @@
 // Notices that the computer's clock has been changed under a recording. Times are in milliseconds.
 import ./session { Session }
 
-const tolerance_ms = 1000
+const largest_ignored_jump_ms = 1000
 
 // The wall clock can be set. The steady one can't, but each window has its own, until it's
 // reloaded.
@@ -37,14 +37,15 @@ pub fn has_jumped(session: Session, last: Look?, now: Clocks) -> Bool {
   if session.phase is :stopped { return false }
 
   // No clock is needed to see this, so it also catches a session that comes back after a crash.
-  latest = now.wall + tolerance_ms
+  latest = now.wall + largest_ignored_jump_ms
   if is_logged_after(session, latest) or is_prompted_after(session, latest) { return true }
 
   look = last else return is_logged_after(session, now.wall)
 
   // A hidden window may look late, when another has already seen the jump and beeped again.
   if look.beeps != beeps_of(session) { return false }
-  ((now.wall - now.steady) - (look.clocks.wall - look.clocks.steady)).abs() > tolerance_ms
+  ((now.wall - now.steady) - (look.clocks.wall - look.clocks.steady)).abs()
+    > largest_ignored_jump_ms
 }
 
 // Whether the latest recording's beep, or its last take, comes after this time.

@@ -1,6 +1,6 @@
 // The files that go to the editor.
 import csv
-import ./report { Clip, Row }
+import ./report { Row, TakePlace }
 import ./timecode
 
 const headings: List<Text> = [
@@ -37,40 +37,40 @@ fn cells_of(row: Row) -> List<Text> {
     phrase.text,
     row.status.name,
   ]
-  place: List<Text> = match row.clip {
-    some(clip) => [
-      "{clip.number}",
-      "{clip.recording}",
-      timecode.exact(clip.start),
-      timecode.exact(clip.end),
+  whereabouts: List<Text> = match row.place {
+    some(place) => [
+      "{place.number}",
+      "{place.recording}",
+      timecode.exact(place.start),
+      timecode.exact(place.end),
     ]
     none => ["", "", "", ""]
   }
 
   // A spreadsheet may hide the hour of a time, but it shows a plain number whole.
-  seconds: List<Text> = match row.clip {
-    some(clip) => [timecode.in_seconds(clip.start), timecode.in_seconds(clip.end)]
+  seconds: List<Text> = match row.place {
+    some(place) => [timecode.in_seconds(place.start), timecode.in_seconds(place.end)]
     none => ["", ""]
   }
 
-  line + place + [row.remark] + seconds
+  line + whereabouts + [row.remark] + seconds
 }
 
 // A label track for Audacity, with a region for each chosen take in one recording.
 pub fn label_track(rows: [Row], recording: Int) -> Text {
-  var served = Map<Clip, List<Row>>()
+  var served = Map<TakePlace, List<Row>>()
   for row in rows {
-    if row.clip is some(clip) and clip.recording == recording {
-      served.get_or_insert(clip, []).push(row)
+    if row.place is some(place) and place.recording == recording {
+      served.get_or_insert(place, []).push(row)
     }
   }
 
-  regions = served.map((clip, lines) => (clip.number, region(clip, lines)))
+  regions = served.map((place, lines) => (place.number, region(place, lines)))
   regions.sorted().map(((_, text)) => text).join("")
 }
 
-fn region(clip: Clip, lines: [Row]) -> Text {
+fn region(place: TakePlace, lines: [Row]) -> Text {
   labels = lines.map(row => row.label).join(", ")
-  name = "Take {clip.number} ({labels}) {lines[0].phrase.text.replace("\t", " ")}"
-  "{timecode.in_seconds(clip.start)}\t{timecode.in_seconds(clip.end)}\t{name}\n"
+  name = "Take {place.number} ({labels}) {lines[0].phrase.text.replace("\t", " ")}"
+  "{timecode.in_seconds(place.start)}\t{timecode.in_seconds(place.end)}\t{name}\n"
 }

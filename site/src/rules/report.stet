@@ -9,8 +9,8 @@ import ./session { Session }
 
 pub type Status = chosen | missing
 
-// Where a take is. Its times are in milliseconds.
-pub data Clip { number: Int, recording: Int, start: Int, end: Int }
+// Where a take lies. Its times are in milliseconds.
+pub data TakePlace { number: Int, recording: Int, start: Int, end: Int }
 
 pub data Row {
   position: Int,
@@ -18,16 +18,16 @@ pub data Row {
   lesson: Text,
   phrase: Phrase,
   status: Status,
-  clip: Clip?,
+  place: TakePlace?,
   remark: Text,
 }
 
 pub Row is fields.Fields
 
-pub fn clip_of(session: Session, at: Size) -> Clip {
+pub fn place_of(session: Session, at: Size) -> TakePlace {
   found = session.log.takes[at]
   beep_at = session.recordings[found.recording - 1].beep_at
-  Clip {
+  TakePlace {
     number: at + 1,
     recording: found.recording,
     start: beep_at + found.span().start,
@@ -35,17 +35,17 @@ pub fn clip_of(session: Session, at: Size) -> Clip {
   }
 }
 
-pub fn clips_in(session: Session, recording: Int) -> List<Clip> {
-  clips = List.filled_by(session.log.takes.size, at => clip_of(session, at))
-  clips.filter(clip => clip.recording == recording)
+pub fn places_in(session: Session, recording: Int) -> List<TakePlace> {
+  places = List.filled_by(session.log.takes.size, at => place_of(session, at))
+  places.filter(place => place.recording == recording)
 }
 
 pub fn rows(cuts: [Cut], cues: Cues, session: Session) -> List<Row> {
   claim result.size == cuts.size
   claim every i, row in result {
     match cuts[i].chosen {
-      some(at) => row.status == :chosen and row.clip is some(clip) and clip.number == at + 1
-      none => row.status == :missing and row.clip is none
+      some(at) => row.status == :chosen and row.place is some(place) and place.number == at + 1
+      none => row.status == :missing and row.place is none
     }
   }
 
@@ -57,12 +57,12 @@ pub fn rows(cuts: [Cut], cues: Cues, session: Session) -> List<Row> {
 
   // Its times are those of its take, moved by the beep in that take's own file.
   claim every row in result {
-    if row.clip is some(clip) {
-      session.log.takes.get(clip.number - 1) is some(it)
+    if row.place is some(place) {
+      session.log.takes.get(place.number - 1) is some(it)
         and session.recordings.get(it.recording - 1) is some(file)
-        and clip.recording == it.recording
-        and clip.start == file.beep_at + it.span().start
-        and clip.end == file.beep_at + it.span().end
+        and place.recording == it.recording
+        and place.start == file.beep_at + it.span().start
+        and place.end == file.beep_at + it.span().end
     }
   }
 
@@ -79,7 +79,7 @@ fn row_for(position: Int, cut: Cut, cues: Cues, session: Session) -> Row {
       :unreadable(text, _) => Phrase { text, voice: "" }
     },
     status: if cut.chosen is none { :missing } else { :chosen },
-    clip: cut.chosen.map(at => clip_of(session, at)),
+    place: cut.chosen.map(at => place_of(session, at)),
     remark: remark_on(cut, cues, session),
   }
 }

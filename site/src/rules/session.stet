@@ -9,15 +9,15 @@ import ./rests { Strain }
 import ./settings { Settings }
 import ./syllables
 import ./takes {
-  Refusal, Span, Take, TakeLog, Verdict, differs_only_in_correction, differs_only_in_verdicts,
-  has_room,
+  CorrectionRefusal, Span, Take, TakeLog, Verdict, differs_only_in_correction,
+  differs_only_in_verdicts, has_room,
 }
 
 // Nobody reads a phrase this fast, so a key that comes sooner is a double press.
-const shortest_take_ms = 300
+const double_press_ms = 300
 
 // A prompt that has shown for this long has been left behind.
-const longest_take_ms = 5 * 60 * 1000
+const longest_prompt_ms = 5 * 60 * 1000
 
 // After this long without a take, the recorder may well have been switched off.
 const longest_lull_ms = 15 * 60 * 1000
@@ -168,7 +168,7 @@ pub fn Session.syllables_since_rest(self, voice: Str, now: Int, settings: Settin
 }
 
 pub fn Session.is_abandoned(self, now: Int) -> Bool {
-  @phase is :reading(prompt) and @elapsed(now) - prompt.start >= longest_take_ms
+  @phase is :reading(prompt) and @elapsed(now) - prompt.start >= longest_prompt_ms
 }
 
 pub fn Session.is_stale(self, now: Int) -> Bool {
@@ -193,7 +193,7 @@ pub fn Session.apply(edit self, step: Step, plan: Plan, now: Int) {
   // A take is logged just when a prompt is answered, and it has the words that were showing.
   spec is_answered = step is :keep | :fluff
     and old @phase is :reading(prompt)
-    and old @elapsed(now) - prompt.start >= shortest_take_ms
+    and old @elapsed(now) - prompt.start >= double_press_ms
   claim @log.takes.size == old @log.takes.size + if is_answered { 1 } else { 0 }
   claim if is_answered and old @phase is :reading(prompt) and @log.takes.last() is some(added) {
     added.phrase == prompt.phrase() and (added.verdict == :kept) == (step == :keep)
@@ -255,7 +255,7 @@ pub fn Session.apply(edit self, step: Step, plan: Plan, now: Int) {
   }
 
   // A doubled key never prompts over the beep, or runs through the wait for a new voice or speed.
-  spec is_doubled = old @since_beep(now) - old @latest_end() < shortest_take_ms
+  spec is_doubled = old @since_beep(now) - old @latest_end() < double_press_ms
   claim if is_doubled and step is :go | :keep | :fluff { identical(self, old self) }
 
   spec is_ready = old @phase is :standby or (old @phase is :resting(_, until) and now >= until)
@@ -343,7 +343,7 @@ spec fn Session.is_due_a_rest(self, voice: Str, now: Int, settings: Settings) ->
 // Whether this is too soon after the beep or the key that ended a take, or even before it.
 fn Session.is_double_press(self, now: Int) -> Bool {
   file = @recordings.last() else return false
-  now - file.started_at - @latest_end() < shortest_take_ms
+  now - file.started_at - @latest_end() < double_press_ms
 }
 
 fn Session.start(edit self, now: Int) {
@@ -357,7 +357,7 @@ fn Session.start(edit self, now: Int) {
 fn Session.end_take(edit self, verdict: Verdict, plan: Plan, now: Int) {
   :reading(prompt) = copy @phase else return
   (phrase, start, end) = (prompt.phrase(), prompt.start, @elapsed(now))
-  if end - start < shortest_take_ms { return }
+  if end - start < double_press_ms { return }
 
   @phase = :standby
   @strain.add(phrase, now - (end - start), now, plan.settings)
@@ -515,8 +515,8 @@ pub fn Session.correct(edit self, at: Size, edge: Edge, ms: Int) {
   proof takes_never_overlap(self)
   found = @log.takes[at]
   beep_at = @recordings[found.recording - 1].beep_at
-  if not @has_ended(found.recording) { fail Refusal.still_recording }
-  time = ms.checked_sub(beep_at) else fail Refusal.before_beep
+  if not @has_ended(found.recording) { fail CorrectionRefusal.still_recording }
+  time = ms.checked_sub(beep_at) else fail CorrectionRefusal.before_beep
   span = match edge {
     :start => Span { ..found.span(), start: time }
     :end => Span { ..found.span(), end: time }

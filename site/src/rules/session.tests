@@ -267,32 +267,36 @@ fn two_recordings() -> Booth {
 }
 
 fn Booth.times(self) -> List<(Int, Int)> {
-  clips = List.filled_by(@session.log.takes.size, at => report.clip_of(@session, at))
-  clips.map(it => (it.start, it.end))
+  places = List.filled_by(@session.log.takes.size, at => report.place_of(@session, at))
+  places.map(it => (it.start, it.end))
 }
 
 test "a corrected take lasts from 0.1 seconds to five minutes, and starts no sooner than the beep" {
   var session = two_recordings().session
-  expect session.correct(0, :start, each(1999, -Int.max_value())) fails Refusal.before_beep
-  expect session.correct(0, :end, 1999) fails Refusal.before_beep
-  expect session.correct(0, :start, each(3901, Int.max_value())) fails Refusal.too_short
-  expect session.correct(0, :end, 3099) fails Refusal.too_short
-  expect session.correct(2, :end, each(307_001, Int.max_value())) fails Refusal.too_long
+  expect session.correct(
+    0,
+    :start,
+    each(1999, -Int.max_value()),
+  ) fails CorrectionRefusal.before_beep
+  expect session.correct(0, :end, 1999) fails CorrectionRefusal.before_beep
+  expect session.correct(0, :start, each(3901, Int.max_value())) fails CorrectionRefusal.too_short
+  expect session.correct(0, :end, 3099) fails CorrectionRefusal.too_short
+  expect session.correct(2, :end, each(307_001, Int.max_value())) fails CorrectionRefusal.too_long
   expect session == two_recordings().session
 
   for ms in [2000, 3900] { session.correct(0, :start, ms) }
   session.correct(2, :end, 307_000)
-  expect report.clips_in(session, 1).map(it => it.end - it.start) == [100, 1000, 300_000]
+  expect report.places_in(session, 1).map(it => it.end - it.start) == [100, 1000, 300_000]
 }
 
 test "a take can't be corrected or reset into its neighbor, until that has made room" {
   var booth = two_recordings()
-  expect booth.session.correct(0, :end, 4001) fails Refusal.meets_later(1)
-  expect booth.session.correct(2, :start, 4999) fails Refusal.meets_earlier(1)
+  expect booth.session.correct(0, :end, 4001) fails CorrectionRefusal.meets_later(1)
+  expect booth.session.correct(2, :start, 4999) fails CorrectionRefusal.meets_earlier(1)
 
   booth.session.correct(1, :start, 4300)
   booth.session.correct(0, :end, 4300)
-  expect booth.session.reset(1) fails Refusal.meets_earlier(0)
+  expect booth.session.reset(1) fails CorrectionRefusal.meets_earlier(0)
   expect booth.times() == [(3000, 4300), (4300, 5000), (7000, 8000), (1000, 2000)]
 
   for at in [0, 1] { booth.session.reset(at) }

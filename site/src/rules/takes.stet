@@ -11,9 +11,9 @@ import ./script { with_note_split }
 // A take is `rejected` if it was kept at first, and someone later asked for another.
 pub type Verdict = kept | fluffed | rejected
 
-// The limits on a take whose times have been corrected.
-pub const shortest_span_ms = 100
-pub const longest_span_ms = 5 * 60 * 1000
+// The limits on how long a take may be corrected to last.
+pub const shortest_corrected_ms = 100
+pub const longest_corrected_ms = 5 * 60 * 1000
 
 // A stretch of a recording, in milliseconds after its beep.
 pub data Span { start: Int, end: Int }
@@ -53,7 +53,8 @@ pub type TakeLog { pub readonly takes: List<Take> = [] }
   }
   claim every it in @takes {
     if it.corrected is some(span) {
-      0 <= span.start < span.end and shortest_span_ms <= span.end - span.start <= longest_span_ms
+      0 <= span.start < span.end
+        and shortest_corrected_ms <= span.end - span.start <= longest_corrected_ms
     }
   }
   // However they're corrected, the takes of a recording stay apart and in order.
@@ -178,7 +179,7 @@ pub fn TakeLog.choose(edit self, cue: Cue, pass: Int) {
 }
 
 // Why a take can't have new times. The last two have the position of the take that's in the way.
-pub type Refusal =
+pub type CorrectionRefusal =
   | still_recording
   | before_beep
   | too_short
@@ -187,9 +188,9 @@ pub type Refusal =
   | meets_later(Size)
 
 pub fn TakeLog.correct(edit self, at: Size, span: Span) {
-  if span.start < 0 or span.end < 0 { fail Refusal.before_beep }
-  if span.end - span.start < shortest_span_ms { fail Refusal.too_short }
-  if span.end - span.start > longest_span_ms { fail Refusal.too_long }
+  if span.start < 0 or span.end < 0 { fail CorrectionRefusal.before_beep }
+  if span.end - span.start < shortest_corrected_ms { fail CorrectionRefusal.too_short }
+  if span.end - span.start > longest_corrected_ms { fail CorrectionRefusal.too_long }
   @check_room(at, span)
   @takes[at].corrected = span
 }
@@ -202,11 +203,11 @@ pub fn TakeLog.reset(edit self, at: Size) {
 fn TakeLog.check_room(self, at: Size, span: Span) {
   recording = @takes[at].recording
   if @takes.get(at - 1) is some(it) and it.recording == recording and span.start < it.span().end {
-    fail Refusal.meets_earlier(at - 1)
+    fail CorrectionRefusal.meets_earlier(at - 1)
   }
 
   if @takes.get(at + 1) is some(it) and it.recording == recording and span.end > it.span().start {
-    fail Refusal.meets_later(at + 1)
+    fail CorrectionRefusal.meets_later(at + 1)
   }
 }
 

@@ -1,5 +1,5 @@
 // Finds recordings that would be cut from the same sound, as when the recorder ran on through both.
-import ./beep_finder { tolerance_ms }
+import ./beep_finder { beep_leeway_ms }
 import ./session { BeepOffset }
 
 // Where a recording's sound comes from. A file has a new id each time that it's attached, so files
@@ -12,7 +12,9 @@ pub fn twins_of(recording: Int, sources: Map<Int, Source>) -> List<Int> {
   own = sources.get(recording) else return []
   alike = sources.keys().filter(other => {
     it = sources[other]
-    it.name == own.name and it.size == own.size and (it.beep_at - own.beep_at).abs() <= tolerance_ms
+    it.name == own.name
+      and it.size == own.size
+      and (it.beep_at - own.beep_at).abs() <= beep_leeway_ms
   })
 
   if alike.size > 1 { alike } else { [] }

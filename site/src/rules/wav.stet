@@ -15,7 +15,7 @@ pub data Format { encoding: Encoding, channels: Channels, rate: Rate }
 // The sound begins `start` bytes into the file, which really has this many whole samples of it.
 pub data Wav { format: Format, start: Size, samples: Size }
 
-pub type Refusal =
+pub type FileRefusal =
   | empty
   | not_wav
   | damaged
@@ -24,7 +24,7 @@ pub type Refusal =
   | channels(Int)
   | rate(Int)
 
-pub fn Refusal.reason(self) -> Text {
+pub fn FileRefusal.reason(self) -> Text {
   depths = "Use 16-bit, 24-bit or 32-bit floating-point sound."
   match self {
     :empty => "It’s empty."
@@ -67,15 +67,17 @@ const guid_ending: [u8] = [0, 0, 0, 0, 0x10, 0, 0x80, 0, 0, 0xaa, 0, 0x38, 0x9b,
 
 // Reads the header of a file of `size` bytes, which `bytes_between` fetches a block at a time.
 pub fn read<E>(size: Size, bytes_between: fn(Int, Int) -> List<u8> fails E) -> Wav
-    fails Refusal | E {
+    fails FileRefusal | E {
   // Whatever the header says, no sound is counted that the file doesn't have.
   claim if succeeds {
     result.start + result.samples * result.format.sample_size() <= size
   }
 
-  if size == 0 { fail Refusal.empty }
+  if size == 0 { fail FileRefusal.empty }
   var block = bytes_between(0, min(size, block_size)), block_start = 0
-  if not block.starts_with("RIFF") or block.slice(8, 12) != "WAVE".bytes { fail Refusal.not_wav }
+  if not block.starts_with("RIFF") or block.slice(8, 12) != "WAVE".bytes {
+    fail FileRefusal.not_wav
+  }
 
   var found_format: Format? = none, found_sound: (Size, Size)? = none
   var at = 12
@@ -99,29 +101,29 @@ pub fn read<E>(size: Size, bytes_between: fn(Int, Int) -> List<u8> fails E) -> W
     at += 8 + length + length % 2
   }
 
-  fail Refusal.damaged
+  fail FileRefusal.damaged
 }
 
 fn read_format(chunk: [u8]) -> Format {
-  if chunk.size < 16 { fail Refusal.damaged }
+  if chunk.size < 16 { fail FileRefusal.damaged }
   var tag = chunk.load_le16(0)
   if tag == extensible {
-    if chunk.size < longest_format { fail Refusal.damaged }
-    if chunk[26..40] != guid_ending { fail Refusal.compressed }
+    if chunk.size < longest_format { fail FileRefusal.damaged }
+    if chunk[26..40] != guid_ending { fail FileRefusal.compressed }
     tag = chunk.load_le16(24)
   }
 
-  if not Encoding.all.any(it => it.tag == tag) { fail Refusal.compressed }
+  if not Encoding.all.any(it => it.tag == tag) { fail FileRefusal.compressed }
   (count, rate, bits) = (chunk.load_le16(2), chunk.load_le32(4), chunk.load_le16(14))
   encoding = Encoding.all.first_where(it => it.tag == tag and it.width * 8 == bits)
-    else fail Refusal.bits(bits, tag == Encoding.float32.tag)
+    else fail FileRefusal.bits(bits, tag == Encoding.float32.tag)
   format = Format {
     encoding,
-    channels: Channels.of(count) else fail Refusal.channels(count),
-    rate: Rate.of(rate) else fail Refusal.rate(rate),
+    channels: Channels.of(count) else fail FileRefusal.channels(count),
+    rate: Rate.of(rate) else fail FileRefusal.rate(rate),
   }
 
-  if chunk.load_le16(12) != format.sample_size() { fail Refusal.damaged }
+  if chunk.load_le16(12) != format.sample_size() { fail FileRefusal.damaged }
   format
 }
 

@@ -2,7 +2,7 @@ import ./wav_files { Kind, chunk, format_chunk, noise, riff, wav_file }
 
 fn read_all(file: [u8]) -> Wav { read(file.size, (from, to) => concat([file[from..to]])) }
 
-fn refusal_of(file: [u8]) -> Refusal? {
+fn refusal_of(file: [u8]) -> FileRefusal? {
   _ = read_all(file) catch refusal { return refusal }
   none
 }
@@ -49,7 +49,7 @@ test "anything else is refused with its reason" {
   expect refusal_of(each("ID3 and then an MP3", "RIFF", "RIFF....AVI LIST", "RF64....WAVEds64"))
     == :not_wav
 
-  (kind, refusal): (Kind, Refusal) = each(
+  (kind, refusal): (Kind, FileRefusal) = each(
     (Kind { bits: 8 }, :bits(8, false)),
     (Kind { bits: 32 }, :bits(32, false)),
     (Kind { tag: 3, bits: 64 }, :bits(64, true)),

@@ -31,10 +31,10 @@ pub view CutsTable() {
     column("row.phrase.text", "Text", cell_class: "wrap", also_shows: ["row.label", "row.remark"]),
     column("row.phrase.voice", "Voice", filter: true, also_shows: ["row.phrase.note"]),
     column("row.status", "Status", filter: true, cell_class: "card-top"),
-    column("row.clip.number", "Take"),
-    column("row.clip.recording", "Recording"),
-    column("row.clip.start", "In", searchable: false),
-    column("row.clip.end", "Out", searchable: false),
+    column("row.place.number", "Take"),
+    column("row.place.recording", "Recording"),
+    column("row.place.start", "In", searchable: false),
+    column("row.place.end", "Out", searchable: false),
     column("clip_state", "Clip", filter: true, searchable: false),
     data_table.actions_column("Takes", width: 80),
   ]
@@ -52,8 +52,8 @@ pub view CutsTable() {
       row = entry.row
       if field == "clip_state" {
         <span class="clip">
-          if row.clip is some(clip) {
-            <PlayButton name="line {row.label}" positions={[clip.number - 1]}/>
+          if row.place is some(place) {
+            <PlayButton name="line {row.label}" positions={[place.number - 1]}/>
           }
           <span class="clip-state">{entry.clip_state}</span>
         </span>
@@ -76,7 +76,7 @@ pub view CutsTable() {
 }
 
 view Cell(row: Row, field: Str) {
-  match (field, row.clip) {
+  match (field, row.place) {
     ("row.position", _) => "{row.label}"
     ("row.lesson", _) => "{row.lesson}"
     ("row.phrase.text", _) => {
@@ -86,10 +86,10 @@ view Cell(row: Row, field: Str) {
     ("row.phrase.voice", _) => "{row.phrase.speaker()}"
     ("row.status", some(_)) => <span class="badge success">"Chosen"</span>
     ("row.status", none) => <span class="badge danger">"Missing"</span>
-    ("row.clip.number", some(clip)) => <b>"{clip.number}"</b>
-    ("row.clip.recording", some(clip)) => "{clip.recording}"
-    ("row.clip.start", some(clip)) => "{timecode.exact(clip.start)}"
-    ("row.clip.end", some(clip)) => "{timecode.exact(clip.end)}"
+    ("row.place.number", some(place)) => <b>"{place.number}"</b>
+    ("row.place.recording", some(place)) => "{place.recording}"
+    ("row.place.start", some(place)) => "{timecode.exact(place.start)}"
+    ("row.place.end", some(place)) => "{timecode.exact(place.end)}"
     else => "–"
   }
 }

@@ -9,7 +9,7 @@ import ../beep_search
 import ../cuts
 import ../producer
 import ../rules/exports
-import ../rules/report { Clip }
+import ../rules/report { TakePlace }
 import ../rules/session { BeepOffset, Recording }
 import ../rules/timecode
 import ../session_store
@@ -23,7 +23,7 @@ table Use | label: Str {
   unused  | "Not used"
 }
 
-live chosen_numbers = Set.of(cuts.rows.filter_map(row => row.clip?.number))
+live chosen_numbers = Set.of(cuts.rows.filter_map(row => row.place?.number))
 
 pub view Recordings() {
   if not session_store.session.recordings.is_empty() {
@@ -41,7 +41,7 @@ pub view Recordings() {
 
 view RecordingRow(index: Size, recording: Recording) {
   live number = index + 1
-  live clips = report.clips_in(session_store.session, @number)
+  live places = report.places_in(session_store.session, @number)
 
   <div class="recording">
     <div class="row">
@@ -61,7 +61,7 @@ view RecordingRow(index: Size, recording: Recording) {
       </label>
       <button
         aria-label="Audacity labels for recording {@number}"
-        disabled={@clips.is_empty()}
+        disabled={@places.is_empty()}
         on.click={download_labels(@number)}
       >
         <Icon name={icons.download}/>"Audacity labels"
@@ -73,8 +73,8 @@ view RecordingRow(index: Size, recording: Recording) {
       <FileRow recording={@number}/>
       <RowWarnings recording={@number}/>
     }
-    if @clips.last() is some(last) {
-      <Strip clips={@clips} length={last.end}/>
+    if @places.last() is some(last) {
+      <Strip places={@places} length={last.end}/>
     } else {
       <small class="muted">"It has no takes."</small>
     }
@@ -123,7 +123,7 @@ fn download_labels(number: Int) {
   Files.download(File([exports.label_track(cuts.rows, number)], "recording-{number}-labels.txt"))
 }
 
-view Strip(clips: List<Clip>, length: Int) {
+view Strip(places: List<TakePlace>, length: Int) {
   scale = strip_width / F64(length)
 
   <svg
@@ -132,25 +132,27 @@ view Strip(clips: List<Clip>, length: Int) {
     role="img"
     aria-label="Where the takes lie"
   >
-    for clip in clips key clip.number {
+    for place in places key place.number {
       <rect
-        class="use-{use_of(clip).name}"
-        x={(F64(clip.start) * scale).to_fixed(2)}
-        width={(F64(clip.end - clip.start) * scale).to_fixed(2)}
+        class="use-{use_of(place).name}"
+        x={(F64(place.start) * scale).to_fixed(2)}
+        width={(F64(place.end - place.start) * scale).to_fixed(2)}
         height="30"
       >
-        <title>"Take {clip.number}: {session_store.log.takes[clip.number - 1].phrase.text}"</title>
+        <title>
+          "Take {place.number}: {session_store.log.takes[place.number - 1].phrase.text}"
+        </title>
       </rect>
     }
   </svg>
   <small class="axis muted">
     <span>"0:00"</span>
-    <span>{clips.size.with_noun("take", "takes")}</span>
+    <span>{places.size.with_noun("take", "takes")}</span>
     <span>{timecode.clock(length)}</span>
   </small>
 }
 
-fn use_of(clip: Clip) -> Use {
-  if @chosen_numbers.has(clip.number) { return :chosen }
-  if session_store.log.takes[clip.number - 1].verdict == :fluffed { :fluffed } else { :unused }
+fn use_of(place: TakePlace) -> Use {
+  if @chosen_numbers.has(place.number) { return :chosen }
+  if session_store.log.takes[place.number - 1].verdict == :fluffed { :fluffed } else { :unused }
 }

@@ -3,31 +3,31 @@ import widgets/toasts
 import ../producer
 import ../rules/report
 import ../rules/session { Edge }
-import ../rules/takes { Refusal }
+import ../rules/takes { CorrectionRefusal }
 import ../rules/timecode
 import ../session_store
 
 // `at` is the take's position in the log.
 pub view TakeTimes(at: Size) {
-  clip = report.clip_of(session_store.session, at)
-  is_locked = not session_store.session.has_ended(clip.recording)
+  place = report.place_of(session_store.session, at)
+  is_locked = not session_store.session.has_ended(place.recording)
 
   <span class="take-times">
     for edge in Edge.all {
       <label title={if is_locked { some(reason_for(:still_recording, at)) } else { none }}>
         {edge.label}
         <input
-          aria-label="{edge.label} of take {clip.number}"
+          aria-label="{edge.label} of take {place.number}"
           inputmode="decimal"
           disabled={is_locked}
-          value={timecode.in_seconds(if edge == :start { clip.start } else { clip.end })}
+          value={timecode.in_seconds(if edge == :start { place.start } else { place.end })}
           on.change={correct(at, edge, value)}
         />
         "s"
       </label>
     }
     if session_store.log.takes[at].is_corrected() {
-      <button class="small" aria-label="Reset take {clip.number}" on.click={reset(at)}>
+      <button class="small" aria-label="Reset take {place.number}" on.click={reset(at)}>
         "Reset"
       </button>
     }
@@ -45,7 +45,7 @@ fn reset(at: Size) {
 
 fn refuse(reason: Str) { toasts.show(reason, kind: :error, duration: 10s) }
 
-fn reason_for(refusal: Refusal, at: Size) -> Text {
+fn reason_for(refusal: CorrectionRefusal, at: Size) -> Text {
   recording = session_store.log.takes[at].recording
   match refusal {
     :still_recording => "End recording {recording} to correct its takes."
@@ -56,9 +56,9 @@ fn reason_for(refusal: Refusal, at: Size) -> Text {
     :too_short => "Take {at + 1} would last under 0.1 seconds."
     :too_long => "Take {at + 1} would last over five minutes."
     :meets_earlier(other) =>
-      in_the_way(other, :end, report.clip_of(session_store.session, other).end)
+      in_the_way(other, :end, report.place_of(session_store.session, other).end)
     :meets_later(other) =>
-      in_the_way(other, :start, report.clip_of(session_store.session, other).start)
+      in_the_way(other, :start, report.place_of(session_store.session, other).start)
   }
 }
 

@@ -48,12 +48,12 @@ view ReadingRow(cue: Cue, reading: Reading) {
   <li>
     <div class="takes">
       for at in reading.positions {
-        (clip, text) =
-          (report.clip_of(session_store.session, at), session_store.log.takes[at].phrase.text)
+        (place, text) =
+          (report.place_of(session_store.session, at), session_store.log.takes[at].phrase.text)
         <p class="take">
-          <b>"Take {clip.number} "</b>
+          <b>"Take {place.number} "</b>
           if cue.is_contrast() { <bdi title={text}>"{text} "</bdi> }
-          <span class="muted">"in recording {clip.recording}"</span>
+          <span class="muted">"in recording {place.recording}"</span>
         </p>
         <TakeTimes at={at}/>
       }
