@@ -24,7 +24,7 @@ fn attachments_now() -> Map<Int, Attachment> {
   for number in 1..=session_store.session.recordings.size {
     id = id_of(number)
     file = @files.get(id) else continue
-    beep_at = session_store.session.recordings[number - 1].beep_at
+    beep_at = session_store.session.recording(number).beep_at
     found[number] = Attachment { id, file, beep_at }
   }
 
@@ -32,7 +32,7 @@ fn attachments_now() -> Map<Int, Attachment> {
 }
 
 fn id_of(number: Int) -> RecordingId {
-  started_at = session_store.session.recordings[number - 1].started_at
+  started_at = session_store.session.recording(number).started_at
   RecordingId { course_id: session_store.course_id, number, started_at }
 }
 

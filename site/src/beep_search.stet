@@ -28,7 +28,7 @@ action search(id: RecordingId) {
   if now_at != near {
     toasts.show("“Beep at” was changed during the search of {file.name}, so it stays as it is.")
   } else if found is some(beep_at) {
-    producer.place_beep(id.number - 1, beep_at)
+    producer.place_beep(id.number, beep_at)
     toasts.show("Found a beep at {timecode.in_seconds(beep_at)} s in {file.name}.", kind: :success)
   } else {
     message = "Found no beep in {file.name} within two minutes of {timecode.in_seconds(near)} s."

@@ -252,7 +252,7 @@ test "a backup with a 19-digit pass is refused, and the open course is untouched
 fn Backup.work(edit self, steps: [Step], time: Int) {
   plan = Plan { order: groups_of(@script), settings: @settings }
   for i, step in steps { @session.apply(step, plan, time + i * 1000) }
-  @session.place_beep(0, 86_400_000)
+  @session.place_beep(1, 86_400_000)
 
   parsed = parse(@script)
   cuts = cut_list(parsed, @session.log)

@@ -95,7 +95,7 @@ type Act = type_in | type_out | reset | place_beep | use | ask_for_retake
 fn act_on(tab: BrowserTab, edit model: Session, act: Act, tenths: Int) {
   if act == :place_beep {
     type_beep(tab, timecode.in_seconds(tenths * 100))
-    return model.place_beep(0, BeepOffset(tenths * 100))
+    return model.place_beep(1, BeepOffset(tenths * 100))
   }
 
   cue = Cue { phrases: [by_ana("1")] }

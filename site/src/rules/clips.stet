@@ -13,7 +13,7 @@ pub table Reason | label: Str {
   too_short      | "File too short"
 }
 
-// The bytes of a recording's file from `from` up to `to`. Recordings count from 1.
+// The bytes of a recording's file from `from` up to `to`.
 pub data Excerpt { recording: Int, format: Format, from: Int, to: Int }
 
 pub type Sound = ready(Excerpt) | lacking(Reason)

@@ -16,6 +16,11 @@ pub type Change =
   | turn_to(Part)
   | pause
 
+// Saved edits count recordings from 0. Only this and `make` know that.
+pub fn beep_change(recording: Int, beep_at: BeepOffset) -> Change {
+  :place_beep(Size(recording - 1), beep_at)
+}
+
 // `turn` is later than that of every edit that its window knew of.
 pub data Edit { id: Text, course_id: Text, turn: Int, change: Change }
 
@@ -58,7 +63,7 @@ fn make(edit session: Session, change: Change) -> Bool {
     :place_beep(index, _) if index >= session.recordings.size => return false
     :correct(at, edge, ms) => session.correct(at, edge, ms)
     :reset(at) => session.reset(at)
-    :place_beep(index, beep_at) => session.place_beep(index, beep_at)
+    :place_beep(index, beep_at) => session.place_beep(index + 1, beep_at)
     :choose(cue, pass) => session.choose(cue, pass)
     :reject(cue) => session.reject(cue)
     :turn_to(part) => session.turn_to(part)

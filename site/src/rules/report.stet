@@ -26,7 +26,7 @@ pub Row is fields.Fields
 
 pub fn place_of(session: Session, at: Size) -> TakePlace {
   found = session.log.takes[at]
-  beep_at = session.recordings[found.recording - 1].beep_at
+  beep_at = session.recording(found.recording).beep_at
   TakePlace {
     number: at + 1,
     recording: found.recording,

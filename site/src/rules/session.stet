@@ -30,7 +30,7 @@ pub data Plan { order: List<Group>, settings: Settings }
 // How many milliseconds into a file its beep is heard, which is within a day.
 pub type BeepOffset = Int where 0 <= it <= 86_400_000
 
-// One file on the recorder.
+// One file on the recorder. Wherever one is named, it's by its number, which counts from 1.
 pub data Recording { started_at: Int, beep_at: BeepOffset = 0 }
 
 // The take that's being read.
@@ -139,7 +139,8 @@ pub fn Session.is_workable(self) -> Bool {
   numbers.all(number => -limit <= number <= limit)
 }
 
-// Recordings count from 1.
+pub fn Session.recording(self, number: Int) -> read Recording { @recordings[number - 1] }
+
 pub fn Session.has_ended(self, recording: Int) -> Bool {
   @phase is :stopped or recording < @recordings.size
 }
@@ -514,7 +515,7 @@ pub fn Session.correct(edit self, at: Size, edge: Edge, ms: Int) {
 
   proof takes_never_overlap(self)
   found = @log.takes[at]
-  beep_at = @recordings[found.recording - 1].beep_at
+  beep_at = @recording(found.recording).beep_at
   if not @has_ended(found.recording) { fail CorrectionRefusal.still_recording }
   time = ms.checked_sub(beep_at) else fail CorrectionRefusal.before_beep
   span = match edge {
@@ -544,6 +545,6 @@ spec fn Session.is_same_but_for_log(self, was: Session) -> Bool {
     and @skipped == was.skipped
 }
 
-pub fn Session.place_beep(edit self, index: Size, beep_at: BeepOffset) {
-  @recordings[index].beep_at = beep_at
+pub fn Session.place_beep(edit self, recording: Int, beep_at: BeepOffset) {
+  @recordings[recording - 1].beep_at = beep_at
 }

@@ -262,7 +262,7 @@ test "a saved session can't go back to an earlier recording" {
 fn two_recordings() -> Booth {
   var booth = Booth("Ana:\na | b\nc\nd\ne")
   booth.press([:keep, :keep, :pause, :go, :fluff, :stop, :start, :go, :keep])
-  booth.session.place_beep(0, 2000)
+  booth.session.place_beep(1, 2000)
   booth
 }
 
@@ -331,7 +331,7 @@ test "corrections agree with a plain list of each take's times in its file" (
       }
 
       beep += shift
-      booth.session.place_beep(0, BeepOffset(beep))
+      booth.session.place_beep(1, BeepOffset(beep))
     } else {
       var wanted = copy times
       wanted[at] = match change {

@@ -29,7 +29,7 @@ pub view Recordings() {
   if not session_store.session.recordings.is_empty() {
     <div class="card stack">
       for index, recording in session_store.session.recordings key index {
-        <RecordingRow index={index} recording={recording}/>
+        <RecordingRow number={index + 1} recording={recording}/>
       }
       <footer class="row muted">
         for use in Use.all { <small class="legend use-{use.name}">{use.label}</small> }
@@ -39,39 +39,38 @@ pub view Recordings() {
   }
 }
 
-view RecordingRow(index: Size, recording: Recording) {
-  live number = index + 1
-  live places = report.places_in(session_store.session, @number)
+view RecordingRow(number: Int, recording: Recording) {
+  live places = report.places_in(session_store.session, number)
 
   <div class="recording">
     <div class="row">
-      <h2>"Recording {@number}"</h2>
+      <h2>"Recording {number}"</h2>
       if Moment.checked_from_ms(recording.started_at) is some(started) {
         <small class="muted">{locale.date_time(started)}</small>
       }
       <label class="end">
         "Beep at"
         <input
-          aria-label="Beep at, in recording {@number}"
+          aria-label="Beep at, in recording {number}"
           inputmode="decimal"
           value={timecode.in_seconds(recording.beep_at)}
-          on.change={place_beep(index, value)}
+          on.change={place_beep(number, value)}
         />
         "s"
       </label>
       <button
-        aria-label="Audacity labels for recording {@number}"
+        aria-label="Audacity labels for recording {number}"
         disabled={@places.is_empty()}
-        on.click={download_labels(@number)}
+        on.click={download_labels(number)}
       >
         <Icon name={icons.download}/>"Audacity labels"
       </button>
     </div>
-    if session_store.is_recording and @number == session_store.session.recordings.size {
+    if not session_store.session.has_ended(number) {
       <small class="muted">"End this recording to attach its file."</small>
     } else {
-      <FileRow recording={@number}/>
-      <RowWarnings recording={@number}/>
+      <FileRow recording={number}/>
+      <RowWarnings recording={number}/>
     }
     if @places.last() is some(last) {
       <Strip places={@places} length={last.end}/>
@@ -111,9 +110,9 @@ view FileRow(recording: Int) {
   </div>
 }
 
-fn place_beep(index: Size, typed: Str) {
+fn place_beep(recording: Int, typed: Str) {
   if timecode.read_seconds(typed) is some(ms) and BeepOffset.of(ms) is some(beep_at) {
-    producer.place_beep(index, beep_at)
+    producer.place_beep(recording, beep_at)
   } else {
     toasts.show(timecode.how_to_type, kind: :error)
   }

@@ -50,7 +50,7 @@ fn reason_for(refusal: CorrectionRefusal, at: Size) -> Text {
   match refusal {
     :still_recording => "End recording {recording} to correct its takes."
     :before_beep => {
-      beep_at = timecode.in_seconds(session_store.session.recordings[recording - 1].beep_at)
+      beep_at = timecode.in_seconds(session_store.session.recording(recording).beep_at)
       "That’s before the beep, which is at {beep_at} s in recording {recording}."
     }
     :too_short => "Take {at + 1} would last under 0.1 seconds."
