@@ -2,7 +2,7 @@
 import ./cast { Cast }
 import ./cues { Cue, Cues, is_whole, keeps_apart }
 import ./phrase { Phrase }
-import ./script { Line, Pair, Script, is_paired_by_row, pair_at, parse }
+import ./script { Line, Pair, Script, parse }
 import ./takes { TakeLog, differs_only_in_correction, is_clean }
 
 // `chosen` is a position in the log, or none if the line is missing.

@@ -34,7 +34,7 @@ pub data Pair { first: Phrase, second: Phrase }
 
 pub data Script { lines: List<Line> = [], pairs: List<Pair> = [] }
 
-data Speaker { voice: Text, note: Text = "" }
+pub data Speaker { voice: Text, note: Text = "" }
 
 pub fn Line.phrase(self) -> Phrase? {
   if @content is :spoken(phrase) { phrase } else { none }
@@ -61,7 +61,7 @@ pub fn Script.voices(self) -> Map<Text, Int> {
 }
 
 // The rows are in order, each word of a row is paired with the next, and nothing else is paired.
-pub spec fn is_paired_by_row(lines: [Line], pairs: [Pair]) -> Bool {
+spec fn is_paired_by_row(lines: [Line], pairs: [Pair]) -> Bool {
   (every i in 1..lines.size {
     if lines[i - 1].row == lines[i].row {
       pair_at(lines, i) is some(pair) and pairs.has(pair)
@@ -76,7 +76,7 @@ pub spec fn is_paired_by_row(lines: [Line], pairs: [Pair]) -> Bool {
     }
 }
 
-pub spec fn pair_at(lines: [Line], i: Int) -> Pair? {
+spec fn pair_at(lines: [Line], i: Int) -> Pair? {
   :spoken(first) = (try lines.get(i - 1)).content else return none
   :spoken(second) = (try lines.get(i)).content else return none
   Pair { first, second }
@@ -290,7 +290,7 @@ fn cut_at_colon(text: Str, cast: Cast) -> (Str, Str)? {
 // This is only for finding a note, since the spoken words keep the brackets that were typed.
 fn with_ordinary_brackets(text: Str) -> Text { text.replace("（", "(").replace("）", ")") }
 
-fn read_speaker(text: Str, cast: Cast) -> Speaker {
+pub fn read_speaker(text: Str, cast: Cast) -> Speaker {
   plain = with_ordinary_brackets(text)
   (name, rest) = plain.cut('(')
   voice = unicode.trim(name)
@@ -302,17 +302,6 @@ fn read_speaker(text: Str, cast: Cast) -> Speaker {
   note = bracketed.strip_suffix(")") else fail Problem.broken_note
   if note.has('(') or note.has(')') { fail Problem.broken_note }
   Speaker { voice, note: unicode.trim(note) }
-}
-
-// The page used to take a note in full-width brackets for part of the voice. This gives a phrase
-// that was saved then as its row reads now.
-pub fn with_note_split(saved: Phrase) -> Phrase {
-  claim result.text == saved.text
-  claim saved.voice.contains("（") or result == saved
-
-  if not saved.voice.contains("（") or not saved.note.is_empty() { return saved }
-  speaker = read_speaker(saved.voice, Cast {}) catch _ { return saved }
-  Phrase { ..saved, voice: speaker.voice, note: speaker.note }
 }
 
 fn read_phrases(words: Str, speaker: Speaker) -> List<Phrase> {

@@ -6,7 +6,6 @@
 import json { Json }
 import ./cues { Cue }
 import ./phrase { Phrase }
-import ./script { with_note_split }
 
 // A take is `rejected` if it was kept at first, and someone later asked for another.
 pub type Verdict = kept | fluffed | rejected
@@ -95,8 +94,8 @@ pub fn TakeLog.can_add(self, pass: Int, recording: Int, start: Int) -> Bool {
 
 pub fn TakeLog.new() -> TakeLog { TakeLog {} }
 
-pub fn TakeLog.with_notes_split(self) -> TakeLog {
-  TakeLog { takes: @takes.map(it => Take { ..it, phrase: with_note_split(it.phrase) }) }
+pub fn TakeLog.with_phrases(self, reworded: pure fn(Phrase) -> Phrase) -> TakeLog {
+  TakeLog { takes: @takes.map(it => Take { ..it, phrase: reworded(it.phrase) }) }
 }
 
 pub fn TakeLog.next_number(self) -> Int { @takes.size + 1 }
