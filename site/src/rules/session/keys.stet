@@ -164,7 +164,7 @@ pub fn Session.apply(edit self, step: Step, plan: Plan, now: Int) {
 
   match (step, copy @phase) {
     (:start, :stopped) => @start(now)
-    (:go, _) if @is_double_press(now) => {}
+    (:go | :keep | :fluff, _) if @is_double_press(now) => {}
     (:go, :standby) => @prompt_next(plan, now)
     (:go, :resting(_, until)) if now >= until => @prompt_next(plan, now)
     (:keep, :reading(_)) => @end_take(:kept, plan, now)
@@ -203,10 +203,12 @@ spec fn Session.is_due_a_rest(self, voice: Str, now: Int, settings: Settings) ->
     and now - stint.last_spoke < settings.rest_seconds * 1000
 }
 
-// Whether this is too soon after the beep or the key that ended a take, or even before it.
+// Whether this is too soon after the key that brought the prompt, or even before it. With no
+// prompt, it's counted from the beep or the key that ended the latest take.
 fn Session.is_double_press(self, now: Int) -> Bool {
   file = @recordings.last() else return false
-  now - file.started_at - @latest_end() < double_press_ms
+  earlier_press = if @phase is :reading(prompt) { prompt.start } else { @latest_end() }
+  now - file.started_at - earlier_press < double_press_ms
 }
 
 fn Session.start(edit self, now: Int) {
@@ -218,10 +220,10 @@ fn Session.start(edit self, now: Int) {
 }
 
 fn Session.end_take(edit self, verdict: Verdict, plan: Plan, now: Int) {
+  proved require not @is_double_press(now)
+
   :reading(prompt) = copy @phase else return
   (phrase, start, end) = (prompt.phrase(), prompt.start, @elapsed(now))
-  if end - start < double_press_ms { return }
-
   @phase = :standby
   @strain.add(phrase, now - (end - start), now, plan.settings)
   @log.add(Take { phrase, pass: prompt.pass, recording: @recordings.size, start, end, verdict })
