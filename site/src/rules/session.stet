@@ -16,7 +16,7 @@ import ./takes {
   differs_only_in_verdicts, has_room,
 }
 
-part session/keys, session/changes, session/saved
+part session/keys, session/key_claims, session/changes, session/saved
 
 // How many milliseconds into a file its beep is heard, which is within a day.
 pub type BeepOffset = Int where 0 <= it <= 86_400_000

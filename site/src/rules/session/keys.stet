@@ -41,126 +41,33 @@ pub fn Session.is_stale(self, now: Int) -> Bool {
 // A step that makes no sense in the current phase does nothing. `now` is when its key was pressed,
 // which on a busy page can be before the beep that an earlier key asked for.
 pub fn Session.apply(edit self, step: Step, plan: Plan, now: Int) {
-  // No key loses a take, or changes its number, its words or its time.
-  claim every i, was in old @log.takes {
-    @log.takes[i] == Take { ..was, verdict: @log.takes[i].verdict }
-  }
+  // key_claims.stet spells these out, under the same headings.
+  spec stroke = Keystroke { before: old self, step, plan, now }
 
-  // Only taking one back changes a verdict, and then just those of the latest take's cue.
-  claim if step == :redo_last and old @last_kept(plan) is some(cue) {
-    @log.chosen_pass(cue) is none and differs_only_in_verdicts(@log.takes, old @log.takes, cue)
-  } else {
-    (old @log.takes).is_prefix_of(@log.takes)
-  }
+  // Takes
+  claim stroke.keeps_every_take(self)
+  claim stroke.changes_verdicts_only_to_take_back(self)
+  claim stroke.logs_a_take_just_when_answered(self)
+  claim stroke.logs_what_was_prompted(self)
 
-  // A take is logged just when a prompt is answered, and it has the words that were showing.
-  spec is_answered = step is :keep | :fluff
-    and old @phase is :reading(prompt)
-    and old @elapsed(now) - prompt.start >= double_press_ms
-  claim @log.takes.size == old @log.takes.size + if is_answered { 1 } else { 0 }
-  claim if is_answered and old @phase is :reading(prompt) and @log.takes.last() is some(added) {
-    added.phrase == prompt.phrase() and (added.verdict == :kept) == (step == :keep)
-  }
+  // Times
+  claim stroke.starts_the_clock_and_never_moves_it(self)
+  claim stroke.times_a_prompt_from_its_key(self)
+  claim stroke.times_a_take_from_prompt_to_key(self)
+  claim stroke.ignores_a_double_press(self)
 
-  // Each take adds its syllables to its voice's count, and only ending a rest early clears that.
-  claim every voice: Text {
-    match old @phase {
-      :reading(prompt) if is_answered and prompt.phrase().voice == voice => {
-        @strain.stints.get(voice) is some(stint)
-          and stint.last_spoke == now
-          and stint.syllables
-            == old @syllables_since_rest(voice, now, plan.settings)
-              + syllables.count(prompt.phrase().text)
-      }
-      :resting(resting, _) if step == :cut_rest_short and resting == voice =>
-        not @strain.stints.has(voice)
-      :stopped if step == :start and old @strain.stints.get(voice) is some(was) => {
-        @strain.stints.get(voice) is some(stint)
-          and stint.syllables == was.syllables
-          and stint.last_spoke == min(was.last_spoke, now)
-      }
-      else => @strain.stints.get(voice) == old @strain.stints.get(voice)
-    }
-  }
+  // Prompts
+  claim stroke.leads_on_through_a_set(self)
+  claim stroke.asks_only_for_what_is_wanted(self)
+  claim stroke.changes_group_only_on_go(self)
+  claim stroke.goes_on_while_anything_is_wanted(self)
+  claim stroke.remembers_what_was_skipped(self)
 
-  // A word that's kept leads straight to the next of its set, even if a rest is due.
-  spec goes_on = is_answered
-    and step == :keep
-    and old @phase is :reading(prompt)
-    and prompt.word + 1 < prompt.cue.phrases.size
-  claim if goes_on and old @phase is :reading(was) {
-    @phase is :reading(next)
-      and next.cue == was.cue
-      and next.pass == was.pass
-      and next.word == was.word + 1
-  }
-
-  // Any other new prompt begins a cue, and a voice that's due a rest is never given one.
-  claim if @phase != old @phase and not goes_on and @phase is :reading(prompt) {
-    prompt.word == 0 and not @is_due_a_rest(prompt.phrase().voice, now, plan.settings)
-  }
-
-  // Only such a voice is told to rest, and for the full time since it last spoke.
-  claim if @phase != old @phase and @phase is :resting(voice, until) {
-    @is_due_a_rest(voice, now, plan.settings)
-      and @strain.stints.get(voice) is some(stint)
-      and until == stint.last_spoke + plan.settings.rest_seconds * 1000
-  }
-
-  // The booth never asks for what already has a take, and will go on until nothing else is left.
-  claim if @phase != old @phase and not goes_on and @phase is :reading(prompt) {
-    @is_wanted(prompt.cue, plan)
-  }
-
-  // Only Start reading changes the voice or the speed, so nobody runs on into another's lines.
-  claim if @phase != old @phase and not goes_on and @phase is :reading(prompt) {
-    @part == part_of(prompt.cue) and (step == :go or @part == old @part)
-  }
-
-  // A doubled key never prompts over the beep, or runs through the wait for a new voice or speed.
-  spec is_doubled = old @since_beep(now) - old @latest_end() < double_press_ms
-  claim if is_doubled and step is :go | :keep | :fluff { identical(self, old self) }
-
-  spec is_ready = old @phase is :standby or (old @phase is :resting(_, until) and now >= until)
-  claim if step == :go and is_ready and not is_doubled {
-    @phase is :reading(_)
-      or (@phase is :resting(_, until) and until > now)
-      or every cue: Cue { not @is_wanted(cue, plan) }
-  }
-
-  claim @skipped == match (step, old @phase) {
-    (:skip, :reading(prompt)) => old @skipped + [prompt.cue.first()]
-    (:stop, _) => []
-    else => old @skipped
-  }
-
-  // A recording's clock starts at its key and is never moved.
-  claim if step == :start and old @phase is :stopped {
-    @phase is :standby and @recordings == old @recordings + [Recording { started_at: now }]
-  } else {
-    @recordings == old @recordings
-      and (@phase is :stopped) == (step == :stop or old @phase is :stopped)
-  }
-
-  // However the clock has been set, no voice's rest runs on for more than its length after a beep.
-  claim if step == :start and old @phase is :stopped {
-    every voice: Text {
-      not @is_due_a_rest(voice, now + plan.settings.rest_seconds * 1000, plan.settings)
-    }
-  }
-
-  // By that clock, a take runs from its prompt to its key. Only a clock that's been set back makes
-  // it start anywhere else.
-  claim if @phase != old @phase and @phase is :reading(prompt) {
-    prompt.start == max(@since_beep(now), @latest_end())
-  }
-
-  claim if is_answered and old @phase is :reading(prompt) and @log.takes.last() is some(added) {
-    added.recording == @recordings.size
-      and added.corrected is none
-      and added.start == prompt.start
-      and added.end == @since_beep(now)
-  }
+  // Rests
+  claim stroke.counts_syllables(self)
+  claim stroke.begins_cues_only_for_rested_voices(self)
+  claim stroke.rests_only_a_tired_voice(self)
+  claim stroke.bounds_rests_at_the_beep(self)
 
   match (step, copy @phase) {
     (:start, :stopped) => @start(now)
@@ -187,22 +94,6 @@ pub fn Session.apply(edit self, step: Step, plan: Plan, now: Int) {
   }
 }
 
-spec fn Session.since_beep(self, now: Int) -> Int {
-  now - (@recordings.last()?.started_at else now)
-}
-
-spec fn Session.is_wanted(self, cue: Cue, plan: Plan) -> Bool {
-  @log.chosen_pass(cue) is none
-    and not @skipped.has(cue.first())
-    and any group in plan.order { group.cues.has(cue) }
-}
-
-spec fn Session.is_due_a_rest(self, voice: Str, now: Int, settings: Settings) -> Bool {
-  @strain.stints.get(voice) is some(stint)
-    and stint.syllables >= settings.syllables_between_rests
-    and now - stint.last_spoke < settings.rest_seconds * 1000
-}
-
 // Whether this is too soon after the key that brought the prompt, or even before it. With no
 // prompt, it's counted from the beep or the key that ended the latest take.
 fn Session.is_double_press(self, now: Int) -> Bool {
@@ -220,7 +111,7 @@ fn Session.start(edit self, now: Int) {
 }
 
 fn Session.end_take(edit self, verdict: Verdict, plan: Plan, now: Int) {
-  proved require not @is_double_press(now)
+  require not @is_double_press(now)
 
   :reading(prompt) = copy @phase else return
   (phrase, start, end) = (prompt.phrase(), prompt.start, @elapsed(now))
