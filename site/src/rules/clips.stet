@@ -168,6 +168,13 @@ pub proof fn keeps_pairs_together(script: Script, session: Session, wavs: Map<In
   }
 
   passes_are_in_order(session.log)
+
+  // Takes of one pass are in one recording, so either both have a file or neither does.
+  prove every a in session.log.takes {
+    every b in session.log.takes {
+      if a.pass == b.pass { a.recording == b.recording }
+    }
+  }
 }
 
 fn own_sound(cut: Cut, session: Session, wavs: Map<Int, Wav>) -> Sound {
