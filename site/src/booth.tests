@@ -1,11 +1,9 @@
 import clock { FakeClock }
-import json
 import random
-import test_tabs { BrowserTab, wait }
+import test_tabs { wait }
 import ./beep { Beep }
 import ./rules/clock_jumps { Clocks }
-import ./rules/session { Session }
-import ./visits { Silence, open_booth }
+import ./visits { Silence, open_booth, saved_session }
 import ./wall_clock { WallClock }
 
 with test_tabs, Beep = Silence {}, Clock = FakeClock()
@@ -19,10 +17,6 @@ LateClock is WallClock {
     wall = Clock.now().ms()
     Clocks { wall, steady: wall - @opened_at }
   }
-}
-
-fn saved_session(tab: BrowserTab) -> Session {
-  json.decode<Session>(tab.stored(:unsent, "prompter-session") else panic("nothing is saved"))
 }
 
 type Control = space | f | main_button | fluff_button

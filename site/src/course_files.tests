@@ -7,7 +7,7 @@ import ./rules/fixtures { groups_of }
 import ./rules/report
 import ./rules/script { parse }
 import ./rules/session { Plan, Step }
-import ./visits { open_with, press_each, start_reading, take_numbers }
+import ./visits { column, open_with, press_each, start_reading, take_numbers }
 
 with test_tabs
 
@@ -39,7 +39,7 @@ test "a remark above a file's heading doesn't use up a lesson's number" {
   drop(tab, "a.txt", "// Draft\n# Food\nAna: Pan.")
   drop(tab, "b.txt", "// Draft\n# Drinks\nAna: Té.")
   tab.click("Cut list")
-  expect tab.texts(css("tbody tr > :first-child")) == ["1.1", "2.1"]
+  expect column(tab, "Line") == ["1.1", "2.1"]
 }
 
 test "a file whose rows end in carriage returns keeps its lines" {

@@ -5,7 +5,7 @@ import ./clip_visits {
   attach_file, correct_take, file_a, recorded, type_time, with_corrected_pair, with_file_a,
   with_file_b,
 }
-import ./visits { Silence, saves_of, take_numbers }
+import ./visits { Silence, saved_text, saves_of, take_numbers }
 
 // Its sounds never end.
 shared data EndlessPlayer {}
@@ -75,7 +75,7 @@ test "a beep in a second window stops the sound, and nothing plays until that re
 
 test "a window that hasn't yet heard of a recording plays nothing" {
   tab = with_file_a()
-  saved = tab.stored(:unsent, "prompter-session") else panic("nothing is saved")
+  saved = saved_text(tab)
   tab.store(:unsent, "prompter-session", saved.replace(`"stopped"`, `"standby"`), is_heard: false)
   tab.click("Play line 1.1")
   expect Player.start.calls.size == 0 and tab.is_disabled("Play line 1.1")

@@ -1,7 +1,7 @@
-import test_tabs { BrowserTab, css }
+import test_tabs { css }
 import ./beep { Beep }
 import ./clip_visits { type_beep }
-import ./visits { Silence, open_booth, press_each, take_numbers }
+import ./visits { Silence, open_booth, press_each, saved_text, take_numbers }
 
 with test_tabs, Beep = Silence {}
 
@@ -27,10 +27,6 @@ const earlier_edits: List<Text> = [
   `{"id":"7","course":"this","turn":7,"change":{"turn_to":{"voice":"Luis","speed":"natural"}}}`,
   `{"id":"8","course":"this","turn":8,"change":"pause"}`,
 ]
-
-fn saved_text(tab: BrowserTab) -> Text {
-  tab.stored(:unsent, "prompter-session") else panic("nothing is saved")
-}
 
 test "every kind of edit that an earlier page left waiting is made, and is then saved" {
   tab = open_booth("Ana: a\nAna: b\nLuis: c")

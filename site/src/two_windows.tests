@@ -15,7 +15,9 @@ import ./rules/script { parse }
 import ./rules/session { BeepOffset, Edge, Plan, Session, Step }
 import ./rules/settings { Settings }
 import ./rules/timecode
-import ./visits { Silence, open_booth, press_each, prompted, saves_of, start_reading, take_numbers }
+import ./visits {
+  Silence, column, open_booth, press_each, prompted, saves_of, start_reading, take_numbers,
+}
 
 with test_tabs, Beep = Silence {}, Clock = FakeClock()
 
@@ -243,7 +245,7 @@ test "thirty corrections and the takes that follow them all outlast a reload" {
   tab.reload()
   tab.click("Cut list")
   expect tab.texts(css(".stats dd"))[3] == "4"
-  expect tab.texts(css("tbody tr > :nth-child(7)"))[..5] == ["1", "2", "2", "2", "–"]
+  expect column(tab, "Recording")[..5] == ["1", "2", "2", "2", "–"]
   tab.click("Takes of line 1.1")
   expect tab.value("In of take 1") == "1.300" and tab.value("Out of take 1") == "2.000"
 }

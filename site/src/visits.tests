@@ -2,6 +2,7 @@
 import json
 import test_tabs { BrowserTab, css, open_blank_tab, open_tab, wait }
 import ./beep { Beep }
+import ./rules/session { Session }
 
 // The real tone needs Chromium.
 pub shared data Silence {}
@@ -49,7 +50,23 @@ pub fn saves_of(tab: BrowserTab) -> Map<Text, Text> {
   Map.of(tab.stored_keys(:unsent), key => (key, tab.stored(:unsent, key) else panic("it's listed")))
 }
 
-// The cut list's Take column.
-pub fn take_numbers(tab: BrowserTab) -> Text {
-  tab.texts(css("tbody tr > :nth-child(6)")).join(" ")
+pub fn saved_text(tab: BrowserTab) -> Text {
+  tab.stored(:unsent, "prompter-session") else panic("nothing is saved")
 }
+
+// As the booth last saved it, without the edits that are waiting.
+pub fn saved_session(tab: BrowserTab) -> Session { json.decode<Session>(saved_text(tab)) }
+
+// The cut list's cells under this heading.
+pub fn column(tab: BrowserTab, heading: Str) -> List<Text> {
+  at = tab.texts(css("thead th")).find(heading) else panic("no column has that heading")
+  tab.texts(css("tbody tr > :nth-child({at + 1})"))
+}
+
+// Each row of the cut list, with just its cells under these headings.
+pub fn rows_under(tab: BrowserTab, headings: [Str], between: Str = " ") -> List<Text> {
+  columns = headings.map(heading => column(tab, heading))
+  List.filled_by(columns[0].size, row => columns.map(cells => cells[row]).join(between))
+}
+
+pub fn take_numbers(tab: BrowserTab) -> Text { column(tab, "Take").join(" ") }

@@ -2,9 +2,11 @@ import clock { FakeClock }
 import json
 import test_tabs { BrowserTab, css, open_blank_tab, wait }
 import ./beep { Beep }
-import ./rules/session { Plan, Session, Step }
+import ./rules/session { Plan, Step }
 import ./rules/settings { Settings }
-import ./visits { Silence, open_booth, press_each, prompted, start_reading }
+import ./visits {
+  Silence, open_booth, press_each, prompted, rows_under, saved_session, start_reading,
+}
 
 // Provided here, ComputerClock reads the test's Clock, whose jumps the page's own doesn't follow.
 // That only moves at the end of each wait.
@@ -20,10 +22,9 @@ fn reading_dos() -> BrowserTab {
 
 fn has_notice(tab: BrowserTab) -> Bool { tab.count(css(".alert"), showing: "clock") == 1 }
 
-// The cut list's Take, Recording, In and Out.
 fn places(tab: BrowserTab) -> List<Text> {
   tab.click("Cut list")
-  tab.texts(css("tbody tr > :nth-child(n+6):nth-child(-n+9)")).chunks(4).map(row => row.join(" "))
+  rows_under(tab, ["Take", "Recording", "In", "Out"])
 }
 
 test "a jump of the clock ends the recording, and reading goes on after a new beep" {
@@ -37,10 +38,6 @@ test "a jump of the clock ends the recording, and reading goes on after a new be
   start_reading(tab)
   press_each(tab, "space")
   expect places(tab) == ["1 1 0:00:01.00 0:00:02.00", "2 2 0:00:01.00 0:00:02.00"]
-}
-
-fn saved_session(tab: BrowserTab) -> Session {
-  json.decode<Session>(tab.stored(:unsent, "prompter-session") else panic("nothing is saved"))
 }
 
 // These leave the booth standing by, on a pair's first word, on its second, and resting.

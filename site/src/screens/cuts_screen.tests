@@ -1,6 +1,6 @@
 import csv
 import test_tabs { BrowserTab, css }
-import ../visits { open_with, press_each, prompted, start_reading, take_numbers }
+import ../visits { column, open_with, press_each, prompted, start_reading, take_numbers }
 
 with test_tabs
 
@@ -17,24 +17,22 @@ fn record_lessons() -> BrowserTab {
   tab
 }
 
-fn cells(tab: BrowserTab, column: Int) -> List<Text> {
-  tab.texts(css("tbody tr > :nth-child({column})"))
-}
-
 test "every line is listed with its take and time, or as missing" {
   tab = record_lessons()
   expect tab.texts(css(".stats dd")) == ["7", "5", "2", "6"]
-  expect cells(tab, 1) == ["1.1", "1.2a", "1.2b", "1.3", "2.1", "2.2", "2.3"]
-  expect cells(tab, 2) == ["One", "One", "One", "One", "Two", "Two", "Two"]
-  expect cells(tab, 3) == [
+  expect tab.texts(css("thead th")).join(" ")
+    == "Line Lesson Text Voice Status Take Recording In Out Clip Takes"
+  expect column(tab, "Line") == ["1.1", "1.2a", "1.2b", "1.3", "2.1", "2.2", "2.3"]
+  expect column(tab, "Lesson") == ["One", "One", "One", "One", "Two", "Two", "Two"]
+  expect column(tab, "Text") == [
     "Hola.", "pero Contrasts with perro", "perro Contrasts with pero", "Sí. Retake due", "Hola.",
     "perro Contrasts with pero", "¿Qué? Mend row 8 of the script",
   ]
-  expect cells(tab, 4)[2..4] == ["Ana", "Luis (dry)"]
-  expect cells(tab, 5).join(" ") == "Chosen Chosen Chosen Missing Chosen Chosen Missing"
+  expect column(tab, "Voice")[2..4] == ["Ana", "Luis (dry)"]
+  expect column(tab, "Status").join(" ") == "Chosen Chosen Chosen Missing Chosen Chosen Missing"
   expect take_numbers(tab) == "1 4 5 – 1 5 –"
-  expect cells(tab, 8)[..4] == ["0:00:01.00", "0:00:04.00", "0:00:05.00", "–"]
-  expect cells(tab, 9)[..4] == ["0:00:02.00", "0:00:05.00", "0:00:06.00", "–"]
+  expect column(tab, "In")[..4] == ["0:00:01.00", "0:00:04.00", "0:00:05.00", "–"]
+  expect column(tab, "Out")[..4] == ["0:00:02.00", "0:00:05.00", "0:00:06.00", "–"]
 }
 
 test "an edited line goes missing, and is picked up in a second recording" {
@@ -49,16 +47,16 @@ test "an edited line goes missing, and is picked up in a second recording" {
   press_each(tab, "space")
   tab.click("End recording and see the cuts")
   expect take_numbers(tab) == "4 5 7" and tab.count(css(".on-air")) == 0
-  expect cells(tab, 7) == ["1", "1", "2"]
-  expect cells(tab, 8)[2] == "0:00:01.00"
+  expect column(tab, "Recording") == ["1", "1", "2"]
+  expect column(tab, "In")[2] == "0:00:01.00"
 }
 
 test "a search finds a line by its number, and the missing lines by their status" {
   tab = record_lessons()
   tab.type(css("input[type=search]"), "missing")
-  expect cells(tab, 1) == ["1.3", "2.3"]
+  expect column(tab, "Line") == ["1.3", "2.3"]
   tab.type(css("input[type=search]"), "1.2b")
-  expect cells(tab, 1) == ["1.2b"]
+  expect column(tab, "Line") == ["1.2b"]
 }
 
 test "the spreadsheet has every line, whatever the table is showing" {
@@ -144,5 +142,5 @@ test "a pair that's written with full-width marks is merged and retaken as any o
   start_reading(tab)
   press_each(tab, "space f space space")
   tab.click("Cut list")
-  expect cells(tab, 1) == ["1.1a", "1.1b", "1.2a", "1.2b"] and take_numbers(tab) == "3 4 3 4"
+  expect column(tab, "Line") == ["1.1a", "1.1b", "1.2a", "1.2b"] and take_numbers(tab) == "3 4 3 4"
 }

@@ -1,6 +1,6 @@
 import test_tabs { BrowserTab, css, open_blank_tab, wait }
 import ../clip_visits { correct_take, last_toast, type_beep }
-import ../visits { open_with, press_each, start_reading }
+import ../visits { column, open_with, press_each, rows_under, start_reading }
 
 with test_tabs
 
@@ -43,8 +43,7 @@ test "placing a beep moves the times of that recording alone" {
     tab.press("enter")
   }
 
-  expect tab.texts(css("tbody tr > :is(:nth-child(8), :nth-child(9))"))
-    == ["0:00:01.00", "0:00:02.00", "0:01:02.50", "0:01:03.50"]
+  expect rows_under(tab, ["In", "Out"]) == ["0:00:01.00 0:00:02.00", "0:01:02.50 0:01:03.50"]
   expect tab.texts(css(".axis span")) == ["0:00", "1 take", "0:02", "0:00", "1 take", "1:03"]
 }
 
@@ -110,7 +109,7 @@ test "a beep can be a whole day into its file, but no later, and not before its 
     type_beep(tab, refused, recording: 2)
     expect last_toast(tab) == "Enter the seconds from the start of the file, as in 12.345."
     expect tab.value("Beep at, in recording 2") == "86400.000"
-    expect tab.texts(css("tbody tr > :nth-child(8)")) == ["24:00:01.00", "–"]
+    expect column(tab, "In") == ["24:00:01.00", "–"]
     tab.click(css(".toast button"))
     wait(1s)
   }

@@ -1,5 +1,5 @@
 import test_tabs { BrowserTab, css, open_tab }
-import ../visits { open_with, press_each, start_reading, take_numbers }
+import ../visits { open_with, press_each, rows_under, start_reading, take_numbers }
 
 with test_tabs
 
@@ -34,11 +34,9 @@ test "the script outlasts a reload, and reaches another window" {
 
 const narrated = "Narrator:\nWelcome.\nListen and repeat:\nGood morning.\nNow say: thank you"
 
-// The cut list's Line, Text and Voice.
 fn cut_lines(tab: BrowserTab) -> List<Text> {
   tab.click("Cut list")
-  cells = tab.texts(css("tbody tr > :is(:nth-child(1), :nth-child(3), :nth-child(4))"))
-  cells.chunks(3).map(row => row.join("/"))
+  rows_under(tab, ["Line", "Text", "Voice"], between: "/")
 }
 
 test "with a cast, a row that names another voice is missing until it's mended" {

@@ -3,7 +3,9 @@ import test_tabs { BrowserTab, css, open_tab }
 import ../beep { Beep }
 import ../clip_visits { correct_take, last_toast, type_beep, type_time, with_file_b }
 import ../rules/edits { Edit }
-import ../visits { Silence, press_each, start_reading, prompted, saves_of, take_numbers }
+import ../visits {
+  Silence, press_each, prompted, rows_under, saves_of, start_reading, take_numbers,
+}
 
 with test_tabs, Beep = Silence {}
 
@@ -13,10 +15,7 @@ fn shown(tab: BrowserTab, number: Int) -> Text {
   "{tab.value("In of take {number}")} {tab.value("Out of take {number}")}{reset}"
 }
 
-// The cut list's In and Out columns.
-fn listed_times(tab: BrowserTab) -> Text {
-  tab.texts(css("tbody tr > :is(:nth-child(8), :nth-child(9))")).join(" ")
-}
+fn listed_times(tab: BrowserTab) -> Text { rows_under(tab, ["In", "Out"]).join(" ") }
 
 test "a take's In and Out can be typed over, and no other take's change" {
   tab = with_file_b()
