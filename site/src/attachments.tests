@@ -1,28 +1,30 @@
 import test_tabs { BrowserTab, css, open_tab }
 import ./beep { Beep }
-import ./clip_visits { attach_file, file_a, file_labels, last_toast, with_file_a }
+import ./clip_visits {
+  attach_file, beep_at, file_labels, last_toast, noise_file, retaken_pair_with_file,
+}
 import ./rules/wav_files { Kind, wav_file }
 import ./visits { Silence, press_each, start_reading }
 
 with test_tabs, Beep = Silence {}
 
 test "each ended recording takes a file, and shows its name and real length" {
-  tab = with_file_a()
+  tab = retaken_pair_with_file()
   start_reading(tab)
   tab.click("Cut list")
-  expect file_labels(tab) == ["A.wav · 0:00:10.00"]
+  expect file_labels(tab) == ["noise.wav · 0:00:10.00"]
   expect tab.is_visible("End this recording to attach its file.")
 
   tab.click("Booth")
   tab.click("End recording")
   tab.click("Cut list")
-  expect file_labels(tab) == ["A.wav · 0:00:10.00", "No file attached"]
-  attach_file(tab, "B.wav", file_a()[..44 + 40_000], recording: 2)
-  expect file_labels(tab) == ["A.wav · 0:00:10.00", "B.wav · 0:00:02.50"]
+  expect file_labels(tab) == ["noise.wav · 0:00:10.00", "No file attached"]
+  attach_file(tab, "B.wav", noise_file(10)[..44 + 40_000], recording: 2)
+  expect file_labels(tab) == ["noise.wav · 0:00:10.00", "B.wav · 0:00:02.50"]
 }
 
 test "a file that's refused leaves the earlier one" {
-  tab = with_file_a()
+  tab = retaken_pair_with_file()
   (contents, reason): (List<u8>, Str) = each(
     (
       concat(["ID3", [4, 0, 0, 0, 0, 0, 0, 0xff, 0xfb, 0x90, 0x64]]),
@@ -36,14 +38,14 @@ test "a file that's refused leaves the earlier one" {
 
   attach_file(tab, "a.wav", contents)
   expect last_toast(tab).starts_with("a.wav wasn’t attached. {reason}")
-  expect file_labels(tab) == ["A.wav · 0:00:10.00"]
+  expect file_labels(tab) == ["noise.wav · 0:00:10.00"]
 }
 
 test "a reload drops the files, and keeps the beep's place" {
-  tab = with_file_a()
+  tab = retaken_pair_with_file()
   tab.reload()
   expect file_labels(tab) == ["No file attached"]
-  expect tab.value("Beep at, in recording 1") == "2.000"
+  expect beep_at(tab) == "2.000"
 }
 
 fn this_or_another(tab: BrowserTab) -> BrowserTab {
@@ -54,13 +56,14 @@ fn this_or_another(tab: BrowserTab) -> BrowserTab {
 
 test "opening a backup of the same course drops the files in every window, once it's confirmed" {
   set_time_limit(120s)
-  tab = with_file_a()
+  tab = retaken_pair_with_file()
   window = this_or_another(tab)
   window.click("Back up")
-  expect not window.downloads()[0].text().contains("A.wav")
+  expect not window.downloads()[0].text().contains("noise.wav")
   window.add_file("course.json", "application/json", window.downloads()[0].body)
   for (answer, label) in [
-    ("Cancel", "A.wav · 0:00:10.00"), ("Erase and open", "No file attached"),
+    ("Cancel", "noise.wav · 0:00:10.00"),
+    ("Erase and open", "No file attached"),
   ] {
     window.click("Script")
     window.drop_files(css(".drop-zone"), ["course.json"])
@@ -72,7 +75,7 @@ test "opening a backup of the same course drops the files in every window, once 
 
 test "a new course's first recording doesn't get the old one's file, in any window" {
   set_time_limit(120s)
-  tab = with_file_a()
+  tab = retaken_pair_with_file()
   window = this_or_another(tab)
   window.click("New course")
   window.click("Erase and start")

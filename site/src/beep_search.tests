@@ -1,6 +1,6 @@
-import test_tabs { BrowserTab }
+import test_tabs
 import ./beep { Beep }
-import ./clip_visits { attach_file, last_toast, recorded, type_beep }
+import ./clip_visits { attach_file, beep_at, beep_ms, last_toast, retaken_pair, type_beep }
 import ./rules/wav_files { Kind, Tone, tones_file }
 import ./visits { Silence }
 
@@ -11,13 +11,11 @@ fn file_with_tones(hertz: F64) -> List<u8> {
   tones_file(Kind {}, 10, times.map(((from, to)) => Tone { from, to, hertz }))
 }
 
-fn beep_at(tab: BrowserTab) -> Text { tab.value("Beep at, in recording 1") }
-
 test "attaching finds the first beep, and the button finds the one nearest what's typed" {
-  tab = recorded()
+  tab = retaken_pair()
   expect tab.is_disabled("Find the beep in recording 1")
   attach_file(tab, "tones.wav", file_with_tones(1000.0))
-  first = timecode.read_seconds(beep_at(tab)) else panic("the field has a time")
+  first = beep_ms(tab)
   expect 1990 <= first <= 2010
   expect last_toast(tab) == "Found a beep at {beep_at(tab)} s in tones.wav."
   tab.click("Download CSV")
@@ -26,18 +24,18 @@ test "attaching finds the first beep, and the button finds the one nearest what'
 
   tab.type("Beep at, in recording 1", "8")
   tab.click("Find the beep in recording 1")
-  expect timecode.read_seconds(beep_at(tab)) is some(8990..=9010)
+  expect 8990 <= beep_ms(tab) <= 9010
 }
 
 test "attaching leaves a time that's been typed" {
-  tab = recorded()
+  tab = retaken_pair()
   type_beep(tab, "2.005")
   attach_file(tab, "tones.wav", file_with_tones(1000.0))
   expect beep_at(tab) == "2.005" and last_toast(tab) == ""
 }
 
 test "with no beep, the page says so and changes nothing" {
-  tab = recorded()
+  tab = retaken_pair()
   attach_file(tab, "low.wav", file_with_tones(440.0))
   expect last_toast(tab) == "Found no beep in low.wav within two minutes of 0.000 s."
   expect beep_at(tab) == "0.000"

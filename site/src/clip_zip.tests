@@ -1,22 +1,13 @@
-import test_tabs { BrowserTab }
+import test_tabs
 import ./beep { Beep }
 import ./clip_visits {
-  attach_file, correct_take, file_a, recorded, sound_a, sound_b, type_beep, with_corrected_pair,
-  with_file_a, with_file_b,
+  attach_file, correct_take, corrected_pair_with_file, noise_file, retaken_line_with_file,
+  retaken_pair, retaken_pair_with_file, samples_of, type_beep, zip_from,
 }
-import ./rules/unzip { unzipped }
 import ./rules/wav_files { Kind, chunk, format_chunk, noise, riff, wav_file }
 import ./visits { Silence, press_each, start_reading, take_numbers }
 
 with test_tabs, Beep = Silence {}
-
-fn zip_from(tab: BrowserTab) -> Map<Text, List<u8>> {
-  tab.click("Download clips")
-  unzipped(tab.downloads().last()?.body else panic("nothing was downloaded"))
-}
-
-// A second of file A, as a file of its own.
-fn clip_of_a(first: Int) -> List<u8> { wav_file(Kind {}, sound_a()[2 * first..2 * (first + 8000)]) }
 
 fn sheet_of(files: Map<Text, List<u8>>) -> List<Text> {
   files["clips.csv"].utf8_lossy().lines().map(line => copy line)
@@ -26,17 +17,22 @@ fn clip_column(files: Map<Text, List<u8>>) -> Text {
   sheet_of(files)[1..].map(line => copy (line.cut_last(',').1 else "")).join(", ")
 }
 
-fn expect_clips_of_a(files: Map<Text, List<u8>>, pair_at: Int) {
-  for name in ["L1.1.wav", "L2.1.wav"] { expect files[name] == clip_of_a(24_000) }
-  for name in ["L1.2a.wav", "L2.2.wav"] { expect files[name] == clip_of_a(pair_at) }
-  expect files["L1.2b.wav"] == clip_of_a(pair_at + 8000)
+// `pair_at` is the first sample of the pair's chosen reading.
+fn expect_pair_clips(files: Map<Text, List<u8>>, pair_at: Int) {
+  file = noise_file(10)
+  for name in ["L1.1.wav", "L2.1.wav"] { expect files[name] == samples_of(file, 24_000, 32_000) }
+  for name in ["L1.2a.wav", "L2.2.wav"] {
+    expect files[name] == samples_of(file, pair_at, pair_at + 8000)
+  }
+
+  expect files["L1.2b.wav"] == samples_of(file, pair_at + 8000, pair_at + 16_000)
 }
 
 test "the course's ZIP has a clip for each chosen line, and the CSV with a last column" {
-  tab = with_file_a()
+  tab = retaken_pair_with_file()
   files = zip_from(tab)
   expect tab.downloads()[0].name == "course-clips.zip" and files.size == 6
-  expect_clips_of_a(files, 48_000)
+  expect_pair_clips(files, 48_000)
 
   tab.click("Download CSV")
   plain = tab.downloads()[1].body.utf8_lossy().lines()
@@ -45,27 +41,28 @@ test "the course's ZIP has a clip for each chosen line, and the CSV with a last 
 }
 
 test "a file that's a sample short costs the whole pair, even in a lesson with just its first word" {
-  tab = with_file_a()
-  attach_file(tab, "short.wav", file_a()[..44 + 2 * 63_999])
+  tab = retaken_pair_with_file()
+  attach_file(tab, "short.wav", noise_file(10)[..44 + 2 * 63_999])
   tab.type("Clips for", "2. Two")
   files = zip_from(tab)
   expect tab.downloads()[0].name == "lesson-2-clips.zip"
-  expect files.keys() == ["L2.1.wav", "clips.csv"] and files["L2.1.wav"] == clip_of_a(24_000)
+  expect files.keys() == ["L2.1.wav", "clips.csv"]
+    and files["L2.1.wav"] == samples_of(noise_file(10), 24_000, 32_000)
   expect clip_column(files) == "L2.1.wav, File too short, Missing"
   expect sheet_of(files)[2].starts_with("L2.2,Two,Ana,,pero,chosen,4,")
 }
 
 test "a file that ends with the last take is long enough" {
-  tab = with_file_a()
-  attach_file(tab, "enough.wav", file_a()[..44 + 2 * 64_000])
-  expect_clips_of_a(zip_from(tab), 48_000)
+  tab = retaken_pair_with_file()
+  attach_file(tab, "enough.wav", noise_file(10)[..44 + 2 * 64_000])
+  expect_pair_clips(zip_from(tab), 48_000)
 }
 
 test "an earlier reading can be used when the chosen one is past the end" {
-  tab = with_file_a()
-  attach_file(tab, "short.wav", file_a()[..44 + 2 * 63_999])
+  tab = retaken_pair_with_file()
+  attach_file(tab, "short.wav", noise_file(10)[..44 + 2 * 63_999])
   for button in ["Takes of line 1.2a", "Use take 2", "Done"] { tab.click(button) }
-  expect_clips_of_a(zip_from(tab), 32_000)
+  expect_pair_clips(zip_from(tab), 32_000)
 }
 
 test "a clip keeps both channels of 24-bit or floating-point sound" {
@@ -73,7 +70,7 @@ test "a clip keeps both channels of 24-bit or floating-point sound" {
   (tag, bits, size): (u16, u16, Int) = each((1, 24, 264_600), (3, 32, 352_800))
   kind = Kind { tag, bits, channels: 2, rate: 44_100, is_extensible: true }
   sound = noise(kind, 441_000)
-  tab = recorded()
+  tab = retaken_pair()
   type_beep(tab, "2.005")
   chunks = [format_chunk(kind), chunk("bext", "odd"), chunk("data", sound), chunk("LIST", "INFO")]
   attach_file(tab, "B.wav", riff(chunks))
@@ -87,7 +84,7 @@ test "a clip keeps both channels of 24-bit or floating-point sound" {
 }
 
 test "each recording's clips come from its own file, at its own rate" {
-  tab = with_file_a()
+  tab = retaken_pair_with_file()
   start_reading(tab)
   press_each(tab, "space")
   tab.click("End recording and see the cuts")
@@ -99,18 +96,16 @@ test "each recording's clips come from its own file, at its own rate" {
   type_beep(tab, "0.5", recording: 2)
   files = zip_from(tab)
   expect files["L2.3.wav"] == wav_file(kind, sound[2 * 72_000..2 * 120_000])
-  expect_clips_of_a(files, 48_000)
-}
-
-fn clip_of_b(first: Int, last: Int) -> List<u8> {
-  wav_file(Kind {}, sound_b()[2 * first..2 * (last + 1)])
+  expect_pair_clips(files, 48_000)
 }
 
 test "every line that has a corrected take gets its new times in the CSV, the labels and its clip" {
-  tab = with_file_b()
+  tab = retaken_line_with_file()
   correct_take(tab, "1.1", 2, "5.4", "7,25")
   files = zip_from(tab)
-  for name in ["L1.1.wav", "L2.1.wav"] { expect files[name] == clip_of_b(43_200, 57_999) }
+  for name in ["L1.1.wav", "L2.1.wav"] {
+    expect files[name] == samples_of(noise_file(15), 43_200, 58_000)
+  }
 
   tab.click("Download CSV")
   rows = tab.downloads()[1].text().lines().map(line => copy line)
@@ -127,9 +122,9 @@ test "every line that has a corrected take gets its new times in the CSV, the la
 }
 
 test "an Out past the file's end costs a line its clip, but not its take" {
-  tab = with_file_b()
+  tab = retaken_line_with_file()
   correct_take(tab, "2.2", 3, "9.5", "15")
-  expect zip_from(tab)["L2.2.wav"] == clip_of_b(76_000, 119_999)
+  expect zip_from(tab)["L2.2.wav"] == samples_of(noise_file(15), 76_000, 120_000)
 
   for (typed, kept) in [("15.001", "15.001"), ("309.5", "309.500"), ("309.501", "309.500")] {
     correct_take(tab, "2.2", 3, "9.5", typed)
@@ -139,9 +134,9 @@ test "an Out past the file's end costs a line its clip, but not its take" {
 }
 
 test "each word of a pair gets the clip of its own corrected take" {
-  tab = with_corrected_pair()
+  tab = corrected_pair_with_file()
   tab.click("Done")
   files = zip_from(tab)
-  expect files["L1.1a.wav"] == clip_of_b(10_400, 15_999)
-  expect files["L1.1b.wav"] == clip_of_b(16_000, 27_199)
+  expect files["L1.1a.wav"] == samples_of(noise_file(15), 10_400, 16_000)
+  expect files["L1.1b.wav"] == samples_of(noise_file(15), 16_000, 27_200)
 }

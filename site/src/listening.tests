@@ -2,8 +2,8 @@ import json
 import test_tabs { BrowserTab, css, open_blank_tab }
 import ./beep { Beep }
 import ./clip_visits {
-  attach_file, correct_take, file_a, recorded, type_time, with_corrected_pair, with_file_a,
-  with_file_b,
+  attach_file, correct_take, corrected_pair_with_file, noise_file, retaken_line_with_file,
+  retaken_pair, retaken_pair_with_file, type_time,
 }
 import ./visits { Silence, saved_text, saves_of, take_numbers }
 
@@ -18,7 +18,7 @@ EndlessPlayer is Player {
 
 with test_tabs, Beep = Silence {}, Player = EndlessPlayer {}
 
-// The milliseconds of file A or B that were last played.
+// The milliseconds that were last played, of a file of 16-bit mono at 8,000 Hz.
 fn last_played() -> List<(Int, Int)> {
   excerpts = Player.start.calls.last()?.args.excerpts else []
   excerpts.map(it => ((it.from - 44) / 16, (it.to - 44) / 16))
@@ -38,7 +38,7 @@ fn second_window(screen: Str) -> BrowserTab {
 }
 
 test "a chosen line plays its take, until it's stopped" {
-  tab = with_file_a()
+  tab = retaken_pair_with_file()
   expect tab.count(css("tbody button", text: "Play")) == 5
   tab.click("Play line 2.2")
   expect last_played() == [(6000, 7000)] and stops(tab) == 1
@@ -47,7 +47,7 @@ test "a chosen line plays its take, until it's stopped" {
 }
 
 test "a fluffed reading plays all its words, and no choice changes" {
-  tab = with_file_a()
+  tab = retaken_pair_with_file()
   before = saves_of(tab)
   tab.click("Takes of line 1.2a")
   tab.click("Play take 2")
@@ -58,7 +58,7 @@ test "a fluffed reading plays all its words, and no choice changes" {
 }
 
 test "a beep in a second window stops the sound, and nothing plays until that recording ends" {
-  tab = with_file_a()
+  tab = retaken_pair_with_file()
   actor = second_window("booth")
   tab.click("Takes of line 1.2a")
   tab.click("Play take 2")
@@ -74,7 +74,7 @@ test "a beep in a second window stops the sound, and nothing plays until that re
 }
 
 test "a window that hasn't yet heard of a recording plays nothing" {
-  tab = with_file_a()
+  tab = retaken_pair_with_file()
   saved = saved_text(tab)
   tab.store(:unsent, "prompter-session", saved.replace(`"stopped"`, `"standby"`), is_heard: false)
   tab.click("Play line 1.1")
@@ -82,9 +82,9 @@ test "a window that hasn't yet heard of a recording plays nothing" {
 }
 
 test "one thing plays at a time, even in two windows" {
-  tab = with_file_a()
+  tab = retaken_pair_with_file()
   other = second_window("cuts")
-  attach_file(other, "A.wav", file_a())
+  attach_file(other, "noise.wav", noise_file(10))
   tab.click("Play line 1.1")
   tab.click("Play line 2.1")
   expect sounds_playing() == 1 and stops(tab) == 1 and tab.is_visible("Stop line 2.1")
@@ -93,7 +93,7 @@ test "one thing plays at a time, even in two windows" {
 }
 
 test "the sound stops when its button goes, as on leaving the Cut list" {
-  tab = with_file_a()
+  tab = retaken_pair_with_file()
   tab.click("Play line 1.1")
   for button in each(["Booth", "Cut list"], ["Takes of line 1.2a", "Done"]) { tab.click(button) }
   expect is_quiet(tab)
@@ -106,11 +106,11 @@ test "the sound stops when its button goes, as on leaving the Cut list" {
 }
 
 test "Play is unavailable, with the reason, just when the file lacks some of its sound" {
-  tab = recorded()
+  tab = retaken_pair()
   expect tab.is_disabled("Play line 1.1") and tab.attribute("Play line 1.1", "title") == "No file"
 
   // This ends a sample before take 5 does, with the beep at 0.
-  attach_file(tab, "short.wav", file_a()[..44 + 2 * 47_999])
+  attach_file(tab, "short.wav", noise_file(10)[..44 + 2 * 47_999])
   expect tab.is_enabled("Play line 1.2a") and tab.is_disabled("Play line 1.2b")
   tab.click("Takes of line 1.2a")
   expect tab.is_enabled("Play take 2") and tab.is_disabled("Play take 4")
@@ -118,7 +118,7 @@ test "Play is unavailable, with the reason, just when the file lacks some of its
 }
 
 test "every line that has a corrected take plays its new times" {
-  tab = with_file_b()
+  tab = retaken_line_with_file()
   correct_take(tab, "1.1", 2, "5.4", "7,25")
   for line in ["1.1", "2.1"] {
     tab.click("Play line {line}")
@@ -127,7 +127,7 @@ test "every line that has a corrected take plays its new times" {
 }
 
 test "a reading plays its words' corrected takes, and stops when one is corrected again" {
-  tab = with_corrected_pair()
+  tab = corrected_pair_with_file()
   tab.click("Play take 1")
   expect last_played() == [(1300, 2000), (2000, 3400)]
   type_time(tab, "In of take 2", "2.2")

@@ -1,6 +1,6 @@
 import test_tabs { css }
 import ./beep { Beep }
-import ./clip_visits { type_beep }
+import ./clip_visits { beep_at, type_beep }
 import ./visits { Silence, open_booth, press_each, saved_text, take_numbers }
 
 with test_tabs, Beep = Silence {}
@@ -35,7 +35,7 @@ test "every kind of edit that an earlier page left waiting is made, and is then 
   tab.reload()
   tab.click("Cut list")
   expect take_numbers(tab) == "1 – –"
-  expect [1, 2].map(it => tab.value("Beep at, in recording {it}")) == ["0.000", "7.000"]
+  expect [1, 2].map(it => beep_at(tab, recording: it)) == ["0.000", "7.000"]
   tab.click("Takes of line 1.1")
   expect tab.value("In of take 1") == "1.000" and tab.value("Out of take 1") == "1.800"
 
@@ -59,5 +59,5 @@ test "each of the booth's saves removes twenty more of the edits that it has set
 
   tab.reload()
   tab.click("Cut list")
-  expect tab.value("Beep at, in recording 1") == "45.000"
+  expect beep_at(tab) == "45.000"
 }

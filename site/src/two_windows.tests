@@ -5,7 +5,7 @@ import json
 import random
 import test_tabs { BrowserTab, css, open_blank_tab, wait }
 import ./beep { Beep }
-import ./clip_visits { last_toast, type_beep, type_time }
+import ./clip_visits { beep_at, last_toast, type_beep, type_time }
 import ./rules/cues { Cue, Cues }
 import ./rules/cut_list { cut_list }
 import ./rules/exports
@@ -216,7 +216,7 @@ test "a change that arrives after its course was replaced by a backup doesn't la
   actor.click("Erase and open")
   type_beep(producer, "2")
   windows.share([0, 1])
-  expect producer.value("Beep at, in recording 1") == "0.000"
+  expect beep_at(producer) == "0.000"
 }
 
 test "the booth's saves take in the changes, which then give their room back" {
@@ -229,7 +229,7 @@ test "the booth's saves take in the changes, which then give their room back" {
   windows.share([0])
   producer.reload()
   expect actor.stored_keys(:unsent).count(key => key.starts_with("prompter-edit-")) == 0
-  expect producer.value("Beep at, in recording 1") == "2.000"
+  expect beep_at(producer) == "2.000"
 }
 
 test "thirty corrections and the takes that follow them all outlast a reload" {
@@ -261,9 +261,9 @@ test "with the storage full, a change lasts in its window, which says so, and no
     tab.click("Booth")
     press_each(tab, "space space")
     tab.click("Cut list")
-    expect [1, 2].map(it => tab.value("Beep at, in recording {it}")) == ["2.000", "3.000"]
+    expect [1, 2].map(it => beep_at(tab, recording: it)) == ["2.000", "3.000"]
   }
 
   tab.reload()
-  expect [1, 2].map(it => tab.value("Beep at, in recording {it}")) == ["2.000", "0.000"]
+  expect [1, 2].map(it => beep_at(tab, recording: it)) == ["2.000", "0.000"]
 }

@@ -1,7 +1,7 @@
 import json
 import test_tabs { BrowserTab, css }
 import ../beep { Beep }
-import ../clip_visits { attach_file, file_a, recorded, with_file_a }
+import ../clip_visits { attach_file, noise_file, retaken_pair, retaken_pair_with_file }
 import ../visits { Silence, take_numbers }
 
 with test_tabs, Beep = Silence {}
@@ -11,11 +11,11 @@ fn counts(tab: BrowserTab) -> Text { tab.texts(css(".clip-counts li")).join(", "
 fn reasons(tab: BrowserTab) -> Text { tab.texts(css("tbody .clip-state")).join(", ") }
 
 test "each line says whether it will get a clip, and the reasons are counted" {
-  tab = with_file_a()
+  tab = retaken_pair_with_file()
   expect reasons(tab) == "Ready, Ready, Ready, Ready, Ready, Missing"
   expect counts(tab) == "Ready 5, Missing 1, No file 0, File too short 0"
 
-  attach_file(tab, "short.wav", file_a()[..44 + 2 * 63_999])
+  attach_file(tab, "short.wav", noise_file(10)[..44 + 2 * 63_999])
   expect reasons(tab) == "Ready, File too short, File too short, Ready, File too short, Missing"
   expect counts(tab) == "Ready 2, Missing 1, No file 0, File too short 3"
   expect take_numbers(tab) == "1 4 5 1 4 –"
@@ -28,7 +28,7 @@ test "each line says whether it will get a clip, and the reasons are counted" {
 }
 
 test "a search for a word doesn't find the reasons" {
-  tab = recorded()
+  tab = retaken_pair()
   tab.type(css("input[type=search]"), "file")
   expect reasons(tab) == ""
   tab.type(css("input[type=search]"), "perro")
@@ -36,7 +36,7 @@ test "a search for a word doesn't find the reasons" {
 }
 
 test "the counts and the download follow the lesson that's picked" {
-  tab = with_file_a()
+  tab = retaken_pair_with_file()
   tab.type("Clips for", "2. Two")
   expect counts(tab) == "Ready 2, Missing 1, No file 0, File too short 0"
 

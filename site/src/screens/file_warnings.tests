@@ -1,16 +1,15 @@
 import random
 import test_tabs { BrowserTab, css, open_tab, wait }
 import ../beep { Beep }
-import ../clip_visits { attach_file, type_beep }
+import ../clip_visits { attach_file, beep_ms, samples_of, type_beep, zip_from }
 import ../rules/timecode
-import ../rules/unzip { unzipped }
-import ../rules/wav_files { Kind, Tone, tones_file, wav_file }
+import ../rules/wav_files { Kind, Tone, tones_file }
 import ../visits { Silence, open_booth, press_each, start_reading }
 
 with test_tabs, Beep = Silence {}
 
 // Each line is kept from 1 s to 2 s after the beep, in a recording of its own.
-fn recorded(lines: [Str]) -> BrowserTab {
+fn recording_for_each(lines: [Str]) -> BrowserTab {
   tab = open_booth("Ana:\n{lines.join("\n")}")
   for _ in lines {
     start_reading(tab)
@@ -26,10 +25,6 @@ fn file_with_beeps(seconds: Int, starts: [F64]) -> List<u8> {
   tones_file(Kind {}, seconds, starts.map(from => Tone { from, to: from + 0.25 }), hiss: 0.0)
 }
 
-fn beep_at(tab: BrowserTab, recording: Int = 1) -> Int {
-  timecode.read_seconds(tab.value("Beep at, in recording {recording}")) else panic("it's a time")
-}
-
 fn in_row(tab: BrowserTab, recording: Int) -> List<Text> {
   tab.texts(css(".recording:nth-child({recording}) .alert"))
 }
@@ -39,25 +34,16 @@ fn by_download(tab: BrowserTab) -> List<Text> { tab.texts(css(".clips-card .aler
 // How many are in recording 1's row, and how many beside Download clips.
 fn warnings(tab: BrowserTab) -> (Int, Int) { (in_row(tab, 1).size, by_download(tab).size) }
 
-fn clip(tab: BrowserTab, name: Str) -> List<u8> {
-  tab.click("Download clips")
-  unzipped(tab.downloads().last()?.body else panic("nothing was downloaded"))[name]
-}
-
-fn second_of(file: [u8], first_sample: Int) -> List<u8> {
-  wav_file(Kind {}, file[44 + 2 * first_sample..44 + 2 * (first_sample + 8000)])
-}
-
 test "the right file is warned of while it has the wrong file's beep" {
   set_time_limit(120s)
-  tab = recorded(["Uno."])
+  tab = recording_for_each(["Uno."])
   attach_file(tab, "wrong.wav", file_with_beeps(30, [7.3]))
-  wrong = beep_at(tab)
+  wrong = beep_ms(tab)
   expect 7290 <= wrong <= 7310 and warnings(tab) == (0, 0)
 
   attach_file(tab, "right.wav", file_with_beeps(30, [2.0]))
   for screen in ["Booth", "Cut list"] { tab.click(screen) }
-  expect beep_at(tab) == wrong and tab.texts(css(".clip-counts li"))[0] == "Ready 1"
+  expect beep_ms(tab) == wrong and tab.texts(css(".clip-counts li"))[0] == "Ready 1"
   expect in_row(tab, 1) == [
     "right.wav has no beep at {timecode.in_seconds(wrong)} s, so its clips may have the wrong sound. "
       + "Press Find the beep, type where the beep is in “Beep at”, or attach the right file.",
@@ -66,7 +52,7 @@ test "the right file is warned of while it has the wrong file's beep" {
   expect tab.count(css(".alert button")) == 0
 
   tab.click("Find the beep in recording 1")
-  expect 1990 <= beep_at(tab) <= 2010 and warnings(tab) == (0, 0)
+  expect 1990 <= beep_ms(tab) <= 2010 and warnings(tab) == (0, 0)
   type_beep(tab, "2.3")
   expect warnings(tab) == (1, 1)
   type_beep(tab, "2.05")
@@ -75,27 +61,27 @@ test "the right file is warned of while it has the wrong file's beep" {
 
 test "a beep that's too far in to be found is warned of until it's typed, and the ZIP still comes" {
   set_time_limit(120s)
-  tab = recorded(["Uno."])
+  tab = recording_for_each(["Uno."])
   file = file_with_beeps(150, [130.0])
   attach_file(tab, "late.wav", file)
-  expect beep_at(tab) == 0 and warnings(tab) == (1, 1)
-  expect clip(tab, "L1.1.wav") == second_of(file, 8000)
+  expect beep_ms(tab) == 0 and warnings(tab) == (1, 1)
+  expect zip_from(tab)["L1.1.wav"] == samples_of(file, 8000, 16_000)
 
   type_beep(tab, "130")
   expect warnings(tab) == (0, 0)
   type_beep(tab, "60")
   expect warnings(tab) == (1, 1)
   tab.reload()
-  expect beep_at(tab) == 60_000 and warnings(tab) == (0, 0)
+  expect beep_ms(tab) == 60_000 and warnings(tab) == (0, 0)
 }
 
 test "one file for two recordings is warned of until each has its own beep" {
   set_time_limit(120s)
-  tab = recorded(["Uno.", "Dos."])
+  tab = recording_for_each(["Uno.", "Dos."])
   file = file_with_beeps(60, [2.0, 42.0])
   for recording in [1, 2] {
     attach_file(tab, "both.wav", file, recording: recording)
-    expect 1990 <= beep_at(tab, recording: recording) <= 2010
+    expect 1990 <= beep_ms(tab, recording: recording) <= 2010
   }
 
   expect in_row(tab, 1) == in_row(tab, 2)
@@ -107,21 +93,22 @@ test "one file for two recordings is warned of until each has its own beep" {
   expect tab.texts(css(".clip-counts li"))[0] == "Ready 2"
 
   type_beep(tab, "42", recording: 2)
-  expect tab.count(css(".alert")) == 0 and clip(tab, "L1.2.wav") == second_of(file, 344_000)
+  expect tab.count(css(".alert")) == 0
+    and zip_from(tab)["L1.2.wav"] == samples_of(file, 344_000, 352_000)
 }
 
 test "two files with different names can have their beeps at the same time" {
-  tab = recorded(["Uno.", "Dos."])
+  tab = recording_for_each(["Uno.", "Dos."])
   for it in [1, 2] {
     attach_file(tab, "{it}.wav", file_with_beeps(5, [2.0]), recording: it)
   }
 
-  expect beep_at(tab) == beep_at(tab, recording: 2) and tab.count(css(".alert")) == 0
+  expect beep_ms(tab) == beep_ms(tab, recording: 2) and tab.count(css(".alert")) == 0
 }
 
 test "three recordings with one file are warned of together, whichever lesson is picked" {
   set_time_limit(120s)
-  tab = recorded(["Uno.", "Dos.", "Tres.", "# Two\nAna: Cuatro."])
+  tab = recording_for_each(["Uno.", "Dos.", "Tres.", "# Two\nAna: Cuatro."])
   file = file_with_beeps(10, [2.0])
   for it in [1, 2, 3] { attach_file(tab, "same.wav", file, recording: it) }
   attach_file(tab, "other.wav", file, recording: 4)
@@ -157,7 +144,7 @@ fn named_as_twins(shown: [Text]) -> List<Int> {
 test "however files and times have come together, just the recordings that are amiss are warned of" {
   set_time_limit(120s)
   var rng = random.new(each(1..=4))
-  tab = recorded(["Uno.", "Dos.", "Tres."])
+  tab = recording_for_each(["Uno.", "Dos.", "Tres."])
   other = open_tab("/")
   other.click("Cut list")
 
@@ -177,7 +164,7 @@ test "however files and times have come together, just the recordings that are a
       :come_back => for screen in ["Booth", "Cut list"] { tab.click(screen) }
     }
 
-    shown = [1, 2, 3].map(number => beep_at(tab, recording: number))
+    shown = [1, 2, 3].map(number => beep_ms(tab, recording: number))
     beepless = [1, 2, 3].filter(number => {
       attached[number - 1] is some(it) and it.beeps.all(ms => (ms - shown[number - 1]).abs() > 100)
     })

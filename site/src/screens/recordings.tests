@@ -1,5 +1,5 @@
 import test_tabs { BrowserTab, css, open_blank_tab, wait }
-import ../clip_visits { correct_take, last_toast, type_beep }
+import ../clip_visits { beep_at, correct_take, last_toast, type_beep }
 import ../visits { column, open_with, press_each, rows_under, start_reading }
 
 with test_tabs
@@ -108,7 +108,7 @@ test "a beep can be a whole day into its file, but no later, and not before its 
     expect last_toast(tab) == ""
     type_beep(tab, refused, recording: 2)
     expect last_toast(tab) == "Enter the seconds from the start of the file, as in 12.345."
-    expect tab.value("Beep at, in recording 2") == "86400.000"
+    expect beep_at(tab, recording: 2) == "86400.000"
     expect column(tab, "In") == ["24:00:01.00", "–"]
     tab.click(css(".toast button"))
     wait(1s)

@@ -1,7 +1,7 @@
 import json
 import test_tabs { BrowserTab, css, open_tab }
 import ../beep { Beep }
-import ../clip_visits { correct_take, last_toast, type_beep, type_time, with_file_b }
+import ../clip_visits { correct_take, last_toast, retaken_line_with_file, type_beep, type_time }
 import ../rules/edits { Edit }
 import ../visits {
   Silence, press_each, prompted, rows_under, saves_of, start_reading, take_numbers,
@@ -18,7 +18,7 @@ fn shown(tab: BrowserTab, number: Int) -> Text {
 fn listed_times(tab: BrowserTab) -> Text { rows_under(tab, ["In", "Out"]).join(" ") }
 
 test "a take's In and Out can be typed over, and no other take's change" {
-  tab = with_file_b()
+  tab = retaken_line_with_file()
   tab.click("Takes of line 1.1")
   expect shown(tab, 1) == "3.000 5.000" and shown(tab, 2) == "5.000 7.000"
   type_time(tab, "In of take 2", "5.4")
@@ -34,7 +34,7 @@ test "a take's In and Out can be typed over, and no other take's change" {
 
 test "an entry is refused with its reason, and changes nothing" {
   not_a_time = "That isn’t a time. Enter the seconds from the start of the file, as in 12.345."
-  tab = with_file_b()
+  tab = retaken_line_with_file()
   before = saves_of(tab)
   tab.click("Takes of line 1.1")
   for (field, typed, reason) in [
@@ -61,7 +61,7 @@ test "an entry is refused with its reason, and changes nothing" {
 }
 
 test "a Reset waits until a neighbor has given the logged times back" {
-  tab = with_file_b()
+  tab = retaken_line_with_file()
   tab.click("Takes of line 1.1")
   type_time(tab, "In of take 2", "5.3")
   type_time(tab, "Out of take 1", "5.3")
@@ -73,7 +73,7 @@ test "a Reset waits until a neighbor has given the logged times back" {
 }
 
 test "a fluff can be corrected with no file, and stays a fluff until it's used" {
-  tab = with_file_b()
+  tab = retaken_line_with_file()
   tab.reload()
   tab.click("Takes of line 1.1")
   type_time(tab, "Out of take 1", "4.5")
@@ -84,7 +84,7 @@ test "a fluff can be corrected with no file, and stays a fluff until it's used" 
 }
 
 test "a take's times can't be changed until its recording has ended" {
-  tab = with_file_b()
+  tab = retaken_line_with_file()
   for button in ["Takes of line 2.2", "Ask for a retake", "Done"] { tab.click(button) }
   start_reading(tab)
   press_each(tab, "space")
@@ -100,7 +100,7 @@ test "a take's times can't be changed until its recording has ended" {
 
 test "corrected times move with the beep, and outlast a reload and a backup, until they're reset" {
   set_time_limit(120s)
-  tab = with_file_b()
+  tab = retaken_line_with_file()
   other = open_tab("/")
   for button in ["Cut list", "Takes of line 2.1"] { other.click(button) }
   correct_take(tab, "1.1", 2, "5.4", "7,25")
@@ -122,7 +122,7 @@ test "corrected times move with the beep, and outlast a reload and a backup, unt
 
 test "two producers can correct one take at once, while the actor reads on in a third window" {
   set_time_limit(120s)
-  actor = with_file_b()
+  actor = retaken_line_with_file()
   for button in ["Takes of line 2.2", "Ask for a retake", "Done"] { actor.click(button) }
   (first, second) = (open_tab("/"), open_tab("/"))
   for window in [first, second] {
@@ -143,7 +143,7 @@ test "two producers can correct one take at once, while the actor reads on in a 
 }
 
 test "a window that hasn't yet heard of another's correction doesn't undo it, or overlap it" {
-  tab = with_file_b()
+  tab = retaken_line_with_file()
   tab.click("Takes of line 1.1")
   type_time(tab, "In of take 2", "5.4")
   later = Edit { id: "other", course_id: "", turn: 9, change: :correct(1, :start, 5200) }
