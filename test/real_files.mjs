@@ -1,24 +1,21 @@
 #!/usr/bin/env node
 // Playing and downloading from files on the disk, which may change or go while they're in use.
 import assert from "node:assert/strict"
-import { execFileSync } from "node:child_process"
-import { randomBytes } from "node:crypto"
 import fs from "node:fs"
-import { until, wavHeader, withBrowser } from "./helpers/browser.mjs"
+import { until, withBrowser } from "./helpers/browser.mjs"
+import { backup, take } from "./helpers/courses.mjs"
+import { clipOf, mono, soundOf, writeNoise } from "./helpers/wavs.mjs"
+import { openZip } from "./helpers/zips.mjs"
 
 const script = "# One\nAna: Hola.\nAna: pero | perro\n# Two\nAna: Hola.\nAna: pero\nLuis: Sí.\nLuis: No."
-const take = (text, voice, pass, recording, start, end, verdict = "kept") =>
-  ({ phrase: { text, voice }, pass, recording, start, end, verdict })
 const takes = [
-  take("Hola.", "Ana", 1, 1, 1000, 2000),
-  take("pero", "Ana", 2, 1, 2000, 3000),
-  take("perro", "Ana", 2, 1, 3000, 4000, "fluffed"),
-  take("pero", "Ana", 3, 1, 4000, 5000),
-  take("perro", "Ana", 3, 1, 5000, 6000),
-  take("Sí.", "Luis", 4, 2, 0, 200_000), // This doesn't end by itself while the test runs.
+  take("Hola.", 1, 1000, 2000),
+  take("pero", 2, 2000, 3000),
+  take("perro", 2, 3000, 4000, { verdict: "fluffed" }),
+  take("pero", 3, 4000, 5000),
+  take("perro", 3, 5000, 6000),
+  take("Sí.", 4, 0, 200_000, { voice: "Luis", recording: 2 }), // This doesn't end by itself while the test runs.
 ]
-const recordings = [{ started_at: 0, beep_at: 2000 }, { started_at: 0, beep_at: 1000 }]
-const mono = { bits: 16, channels: 1, rate: 8000 }
 
 // Keeps what's played.
 function spy() {
@@ -33,17 +30,15 @@ function spy() {
 }
 
 await withBrowser(async ({ folder, downloads, open }) => {
-  const page = await open("Cut list", { script, session: { recordings, log: { takes } } })
+  const page = await open("Cut list", backup(script, takes, { beeps: [2000, 1000] }))
   await page.run(spy)
 
   let files = 0
   async function attach(recording, format, seconds) {
-    const sound = randomBytes(seconds * format.rate * format.channels * format.bits / 8)
-    const file = `${folder}/${++files}.wav`
-    fs.writeFileSync(file, Buffer.concat([wavHeader(format, sound.length), sound]))
-    await page.choose(file, `.recording:nth-child(${recording}) input[type=file]`)
+    const wav = writeNoise(`${folder}/${++files}.wav`, format, seconds * 1000)
+    await page.choose(wav.file, `.recording:nth-child(${recording}) input[type=file]`)
     await page.waitFor(`${files}.wav has no beep`) // The page has then stopped reading it.
-    return { file, between: (from, to) => sound.subarray(sound.length / seconds * from, sound.length / seconds * to) }
+    return wav
   }
 
   async function playToTheEnd(label, expected) {
@@ -60,13 +55,13 @@ await withBrowser(async ({ folder, downloads, open }) => {
 
   // Each kind of sound plays, and so does a whole reading.
   for (const format of [{ bits: 24, channels: 2, rate: 44_100 }, { bits: 32, channels: 2, rate: 192_000 }]) {
-    await playToTheEnd("Play line 2.2", (await attach(1, format, 8)).between(6, 7))
+    await playToTheEnd("Play line 2.2", soundOf(await attach(1, format, 8), 6000, 7000))
   }
 
   const a = await attach(1, mono, 10)
   await attach(2, mono, 201)
   await page.click("Takes of line 1.2a")
-  await playToTheEnd("Play take 2", a.between(4, 6))
+  await playToTheEnd("Play take 2", soundOf(a, 4000, 6000))
   await page.click("Done")
 
   // A ZIP that's cancelled never arrives, and the next follows the cut list as it was at its click.
@@ -79,11 +74,9 @@ await withBrowser(async ({ folder, downloads, open }) => {
   const replacement = await attach(1, mono, 10)
   await resume()
   await until("the ZIP", () => downloads.length > 0)
-  execFileSync("unzip", ["-t", downloads[0]])
-  assert.equal(execFileSync("unzip", ["-Z1", downloads[0]]).toString().trim().replaceAll("\n", " "),
-    "L1.1.wav L1.2a.wav L1.2b.wav L2.1.wav L2.2.wav L2.3.wav clips.csv")
-  assert.deepEqual(execFileSync("unzip", ["-p", downloads[0], "L2.2.wav"]),
-    Buffer.concat([wavHeader(mono, 16_000), a.between(6, 7)]))
+  const zip = openZip(downloads[0])
+  assert.equal(zip.names.join(" "), "L1.1.wav L1.2a.wav L1.2b.wav L2.1.wav L2.2.wav L2.3.wav clips.csv")
+  assert.deepEqual(zip.read("L2.2.wav"), clipOf(a, 6000, 7000))
 
   // The first file goes after the reads for all five of its lines.
   resume = await holdDownloadAfter(5)

@@ -99,6 +99,21 @@ export async function withBrowser(steps) {
         }, label)
         await call("Input.insertText", { text })
       },
+      pick: (label, value) => run((it, value) => {
+        const select = document.querySelector(`[aria-label="${it}"]`)
+        select.value = value
+        select.dispatchEvent(new Event("change", { bubbles: true }))
+      }, label, value),
+      slate: async () => (await page.texts(".slate"))[0],
+
+      // Leaves the booth showing for this long, then acts, and gives the slate that's drawn next.
+      async slateAfter(ms, act) {
+        await page.drawn()
+        await sleep(ms)
+        await act()
+        await page.drawn()
+        return page.slate()
+      },
       async reload() {
         await run(() => window.isOld = true)
         await call("Page.reload")
@@ -140,7 +155,7 @@ export async function withBrowser(steps) {
     await call("Page.navigate", { url: `http://127.0.0.1:${server.address().port}/` })
     await page.waitFor("Running order")
     if (saved.script) {
-      fs.writeFileSync(`${folder}/course.json`, JSON.stringify({ settings: {}, ...saved }))
+      fs.writeFileSync(`${folder}/course.json`, JSON.stringify(saved))
       await page.choose(`${folder}/course.json`, "input[type=file]")
       await until("the backup", () => run(it => document.querySelector("textarea").value === it, saved.script))
     }
@@ -159,19 +174,4 @@ export async function withBrowser(steps) {
     server.close()
     fs.rmSync(folder, { recursive: true, maxRetries: 10 })
   }
-}
-
-// The plain header of a WAV with this many bytes of sound.
-export function wavHeader({ bits, channels, rate }, size) {
-  const header = Buffer.from("RIFF....WAVEfmt ....................data....")
-  header.writeUInt32LE(36 + size, 4)
-  header.writeUInt32LE(16, 16)
-  header.writeUInt16LE(bits === 32 ? 3 : 1, 20)
-  header.writeUInt16LE(channels, 22)
-  header.writeUInt32LE(rate, 24)
-  header.writeUInt32LE(rate * channels * bits / 8, 28)
-  header.writeUInt16LE(channels * bits / 8, 32)
-  header.writeUInt16LE(bits, 34)
-  header.writeUInt32LE(size, 40)
-  return header
 }
