@@ -1,8 +1,7 @@
 #!/usr/bin/env node
 // Doubled keys and clicks in a course of 4,000 lines, also with the processor slowed four times.
 import assert from "node:assert/strict"
-import { setTimeout as sleep } from "node:timers/promises"
-import { apart, withBrowser } from "../test/helpers/browser.mjs"
+import { twoInputs, withBrowser } from "../test/helpers/browser.mjs"
 import { course } from "../test/helpers/courses.mjs"
 
 for (const { slowdown = 1, hasCutList = false, presses = ["space", "space"] } of [
@@ -19,27 +18,19 @@ for (const { slowdown = 1, hasCutList = false, presses = ["space", "space"] } of
     await page.slowDown(slowdown)
 
     const space = at => page.press("space", at)
-    async function afterShowing(ms, act) {
-      await page.drawn()
-      await sleep(ms)
-      await act()
-      await page.drawn()
-      return (await page.texts(".slate"))[0]
-    }
-
-    assert.equal(await afterShowing(1100, () => apart(80, space, space)), "Standing by")
+    assert.equal(await page.slateAfter(1100, twoInputs(space, space)), "Standing by")
     assert(await page.shows("Recording 2 ·"))
-    assert.equal(await afterShowing(1100, () => apart(80, space, space)), "Take 4681")
+    assert.equal(await page.slateAfter(1100, twoInputs(space, space)), "Take 4681")
 
     const button = await page.middleOf("[aria-label='Good take']")
     const [first, second] = presses.map(it => at => it === "click" ? page.clickAt(button, at) : page.press(it, at))
     for (let take = 4682; take <= 4691; take++) {
-      assert.equal(await afterShowing(1100, () => apart(80, first, second)), `Take ${take}`)
+      assert.equal(await page.slateAfter(1100, twoInputs(first, second)), `Take ${take}`)
     }
 
     assert(await page.shows("3910 of 4,000 lesson lines covered"))
-    await afterShowing(1100, space)
-    assert.equal(await afterShowing(500, space), "Take 4693")
+    await page.slateAfter(1100, space)
+    assert.equal(await page.slateAfter(500, space), "Take 4693")
     console.log("passed:", { slowdown, hasCutList, presses })
   })
 }

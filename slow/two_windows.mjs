@@ -3,18 +3,12 @@
 import assert from "node:assert/strict"
 import fs from "node:fs"
 import { setTimeout as sleep } from "node:timers/promises"
-import { apart, until, withBrowser } from "../test/helpers/browser.mjs"
+import { twoInputs, until, withBrowser } from "../test/helpers/browser.mjs"
 import { course } from "../test/helpers/courses.mjs"
 
 await withBrowser(async ({ downloads, open }) => {
   const actor = await open("Booth", course(1600, 1500)), producer = await open("Cut list")
   const space = at => actor.press("space", at)
-  const slate = async () => (await actor.texts(".slate"))[0]
-  async function afterASecond(act) {
-    await sleep(1000)
-    await act()
-    await actor.drawn()
-  }
 
   async function enter(label, text) {
     await producer.type(label, text)
@@ -45,18 +39,18 @@ await withBrowser(async ({ downloads, open }) => {
     { ready: () => enter("Beep at, in recording 1", `${(beep_at += 10) / 1000}`), isInDialog: false },
   ]
 
-  await afterASecond(space)
+  await actor.slateAfter(1000, space)
   for (const ms of [0, 10, 20, 30, 50]) for (const isSpaceFirst of [true, false]) {
     for (const { ready, after, pauses, isInDialog = true } of changes) {
-      if (await slate() === "Standing by") await afterASecond(space)
+      if (await actor.slate() === "Standing by") await actor.slateAfter(1000, space)
       if (isInDialog) await producer.click("Takes of line 1.3")
       await producer.drawn()
       const change = await ready()
-      await afterASecond(() => isSpaceFirst ? apart(ms, space, change) : apart(ms, change, space))
+      await actor.slateAfter(1000, isSpaceFirst ? twoInputs(space, change, ms) : twoInputs(change, space, ms))
       await sleep(1000)
 
       const what = `${ready}, ${ms} ms ${isSpaceFirst ? "after" : "before"} Space`
-      assert.equal(await slate(), pauses ? "Standing by" : `Take ${takes + 2}`, what)
+      assert.equal(await actor.slate(), pauses ? "Standing by" : `Take ${takes + 2}`, what)
       assert.equal((await producer.texts(".stats dd"))[3], `${++takes}`, what)
 
       for (const page of [actor, producer]) await page.reload()

@@ -1,8 +1,7 @@
 #!/usr/bin/env node
 // Real keys and clicks, on a page that's busy for 0.6 seconds after each. slow/ has a large course.
 import assert from "node:assert/strict"
-import { setTimeout as sleep } from "node:timers/promises"
-import { apart, withBrowser } from "./helpers/browser.mjs"
+import { twoInputs, withBrowser } from "./helpers/browser.mjs"
 import { course } from "./helpers/courses.mjs"
 
 await withBrowser(async ({ open }) => {
@@ -15,20 +14,13 @@ await withBrowser(async ({ open }) => {
   })
 
   const space = at => page.press("space", at), fluff = at => page.press("f", at)
-  const slate = async () => (await page.texts(".slate"))[0]
-  async function pressTwice(first, second, ms = 80) {
-    await sleep(400)
-    await apart(ms, first, second)
-    await page.drawn()
-    return slate()
-  }
 
-  assert.equal(await pressTwice(space, space), "Standing by")
-  assert.equal(await pressTwice(space, space), "Take 21")
-  assert.equal(await pressTwice(space, space), "Take 22")
-  assert.equal(await pressTwice(space, fluff), "Take 23")
+  assert.equal(await page.slateAfter(400, twoInputs(space, space)), "Standing by")
+  assert.equal(await page.slateAfter(400, twoInputs(space, space)), "Take 21")
+  assert.equal(await page.slateAfter(400, twoInputs(space, space)), "Take 22")
+  assert.equal(await page.slateAfter(400, twoInputs(space, fluff)), "Take 23")
 
   const button = await page.middleOf("[aria-label='Good take']"), click = at => page.clickAt(button, at)
-  assert.equal(await pressTwice(click, click), "Take 24")
-  assert.equal(await pressTwice(space, space, 1100), "Take 26")
+  assert.equal(await page.slateAfter(400, twoInputs(click, click)), "Take 24")
+  assert.equal(await page.slateAfter(400, twoInputs(space, space, 1100)), "Take 26")
 })

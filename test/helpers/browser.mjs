@@ -14,8 +14,9 @@ const keys = {
   f: { key: "f", code: "KeyF", text: "f", windowsVirtualKeyCode: 70 },
 }
 
-// Starts `second` this long after `first`, without waiting for it. Each is told its time.
-export async function apart(ms, first, second) {
+// Two inputs as one act, with `second` made `ms` after `first`, without waiting for it. Each is told
+// its time.
+export const twoInputs = (first, second, ms = 80) => async () => {
   const at = Date.now()
   await Promise.all([first(at), sleep(ms).then(() => second(at + ms))])
 }
