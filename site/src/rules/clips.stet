@@ -175,6 +175,21 @@ pub proof fn keeps_pairs_together(script: Script, session: Session, wavs: Map<In
       if a.pass == b.pass { a.recording == b.recording }
     }
   }
+
+  // A pair's words are in one set, so a file that's too short for one is too short for both.
+  if cut_list(script, session.log) returns cuts
+      and Cues(script.phrases(), script.pairs) returns cues {
+    prove every pair in script.pairs {
+      every a in cuts {
+        every b in cuts {
+          if a.line.phrase() == pair.first and b.line.phrase() == pair.second {
+            set_of(a, cues) == set_of(b, cues)
+              and take_of(a, session)?.recording == take_of(b, session)?.recording
+          }
+        }
+      }
+    }
+  }
 }
 
 fn own_sound(cut: Cut, session: Session, wavs: Map<Int, Wav>) -> Sound {
